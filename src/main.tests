@@ -1,0 +1,92 @@
+// These tests run the real server on a simulated network, disk and clock.
+import tasks
+import server/access_test { Customer }
+import server/request_search
+import server/scenarios { Reply, TestClient, anonymous, as_user, day, kill, start, wait }
+import server/two_worlds
+
+const sans = `{"units_per_em":1000,"widths":{" ":250,"i":250},"default_width":500}`
+
+fn with_server(scenario: fn()) { scenarios.run(main, scenario) }
+
+// Returns the new member's client, and the path of their studio.
+fn sign_up(name: Str) -> (TestClient, Text) {
+  joined = anonymous().post("/join", "name={name}&password={name}+password", :form)
+  (as_user(name).with_login(joined), "/studios/{joined.text_at("id")}")
+}
+
+fn log_in(name: Str) -> TestClient {
+  as_user(name)
+    .with_login(anonymous().post("/login", "name={name}&password={name}+password", :form))
+}
+
+test "a font is saved, replaced, and survives a crash" with scenarios {
+  with_server(() => {
+    (ann, studio) = sign_up("ann")
+    expect ann.get("{studio}/fonts/sans").status() == 404
+    expect ann.put("{studio}/fonts/sans", sans.replace("1000", "2048")).status() == 201
+    expect ann.put("{studio}/fonts/sans", sans).status() == 200
+
+    kill()
+    start([])
+    expect ann.get("{studio}/fonts/sans").body == sans
+  })
+}
+
+test "a font that makes no sense is refused" with scenarios {
+  with_server(() => {
+    (ann, studio) = sign_up("ann")
+    for (good, bad) in [("1000", "0"), ("250", "-1"), (`"i"`, `"fi"`), (`"i"`, `" "`)] {
+      expect ann.put("{studio}/fonts/sans", sans.replace(good, bad)).status() == 400
+    }
+  })
+}
+
+// This runs many times, each with a different crash, power loss, full disk or failed sync.
+test "whatever fails, a font that was acknowledged is kept" with scenarios {
+  with_server(() => {
+    (ann, studio) = sign_up("ann")
+    replies = simulate(() => tasks.map_index(3, i => ann.put("{studio}/fonts/f{i}", sans)))
+    for i, reply in replies {
+      if reply.end is :status(201) { expect ann.get("{studio}/fonts/f{i}").body == sans }
+    }
+  })
+}
+
+// The next tests find each route by themselves, and copy the requests that are sent here.
+fn set_up_customer(name: Str) -> Customer {
+  (owner, studio) = sign_up(name)
+  spare = log_in(name)
+  expect owner.put("{studio}/fonts/{name}", sans).status() == 201
+  Customer { people: [owner], leavers: [(spare, spare.new_request("POST", "/logout", ""))] }
+}
+
+test "each route keeps studios apart" with scenarios {
+  set_time_limit(5m)
+  access_test.run(with_server, set_up_customer)
+}
+
+test "no sequence of requests breaks a rule" (seed: request_search.Seed) with scenarios {
+  request_search.run(with_server, seed, set_up_customer)
+}
+
+test "nobody else can tell that Ann has a font" with scenarios {
+  two_worlds.run(with_server, worlds => {
+    (ann, studio) = sign_up("ann")
+    bo = set_up_customer("bo").people[0]
+    _ = worlds.secretly(
+      owner: ann,
+      outsiders: [bo, anonymous()],
+      () => ann.put("{studio}/fonts/sans", sans),
+    )
+  })
+}
+
+test "an old session needs the password to delete the account" with scenarios {
+  with_server(() => {
+    (ann, _) = sign_up("ann")
+    wait(day)
+    expect ann.delete("/me").status() == 403
+    expect ann.call("DELETE", "/me", `{"password":"ann password"}`).status() == 204
+  })
+}

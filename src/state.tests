@@ -1,0 +1,40 @@
+// These tests break each rule in `State.rules` on purpose. The routes never do, so nothing else
+// would notice if a rule were weakened or removed.
+
+const plain_font = Font { units_per_em: 1000, widths: Map(), default_width: 500 }
+
+fn add_font(edit state: State, studio: Str, name: Str) {
+  state.fonts.put((studio, name), Private(studio, plain_font))
+}
+
+// Returns whether the rules let `user_id` make this edit, when Ann's studio has one font.
+fn is_allowed(user_id: Str, make_edit: fn(edit State)) -> Bool {
+  var before = State {}
+  add_font(edit before, "ann", "sans")
+  var after = copy before, tx = saved_state.fake_tx(user_id, Moment.epoch())
+  make_edit(edit after)
+  saved_state.run_rules(before, after, edit tx)
+  tx.broken_rule is none
+}
+
+test "only its owner changes a studio's fonts" {
+  expect is_allowed("ann", state => state.fonts.remove(("ann", "sans")))
+  expect not is_allowed("bo", state => state.fonts.remove(("ann", "sans")))
+  expect not is_allowed("bo", state => add_font(edit state, "ann", "serif"))
+}
+
+test "a document belongs to the studio that it's filed under" {
+  expect not is_allowed("bo", state => state.fonts.put(("bo", "sans"), Private("ann", plain_font)))
+}
+
+test "a studio has at most 100 fonts" {
+  expect is_allowed("ann", state => for i in 1..100 { add_font(edit state, "ann", "{i}") })
+  expect not is_allowed("ann", state => for i in 1..101 { add_font(edit state, "ann", "{i}") })
+}
+
+test "a removed member's studio is deleted, and nobody else's is" {
+  var state = State {}, tx = saved_state.fake_tx("ann", Moment.epoch())
+  for studio in ["ann", "bo"] { add_font(edit state, studio, "sans") }
+  state.remove_member(edit tx, "ann")
+  expect state.fonts.all().keys() == [("bo", "sans")]
+}
