@@ -1,0 +1,22 @@
+// Rectangles in whole pixels. The origin is at the top left, and y grows downward.
+import json { Json }
+
+// The longest side of a format. An A0 poster at 300 dpi is 14,043 pixels high.
+pub const max_side = 20_000
+
+pub type Length = Int where 0 <= it <= max_side
+pub type Side = Int where 1 <= it <= max_side
+
+pub data Extent { width: Int, height: Int }
+
+pub data Rect { x: Int, y: Int, width: Int, height: Int }
+pub Rect is Json
+
+pub fn Rect.extent(self) -> Extent { Extent { width: @width, height: @height } }
+
+pub fn Extent.fits_in(self, room: Extent) -> Bool { @width <= room.width and @height <= room.height }
+
+pub spec fn is_inside(inner: Rect, outer: Rect) -> Bool {
+  outer.x <= inner.x <= inner.x + inner.width <= outer.x + outer.width
+    and outer.y <= inner.y <= inner.y + inner.height <= outer.y + outer.height
+}
