@@ -16,3 +16,17 @@ pub data Font {
 }
 
 pub Font is Json
+
+pub data MissingLetter { letter: Text }
+
+// Adds up the widths of a text's letters, in the font's units. A line break has no width.
+pub fn Font.width_of(self, text: Str) -> Int {
+  var total = 0
+  for char in text.chars {
+    if char == '\n' { continue }
+    letter = "{char}"
+    total += @widths.get(letter) else @default_width else fail MissingLetter { letter }
+  }
+
+  total
+}
