@@ -14,9 +14,14 @@ pub Rect is Json
 
 pub fn Rect.extent(self) -> Extent { Extent { width: @width, height: @height } }
 
-pub fn Extent.fits_in(self, room: Extent) -> Bool { @width <= room.width and @height <= room.height }
+pub fn Extent.fits_in(self, room: Extent) -> Bool {
+  @width <= room.width and @height <= room.height
+}
 
 pub spec fn is_inside(inner: Rect, outer: Rect) -> Bool {
   outer.x <= inner.x <= inner.x + inner.width <= outer.x + outer.width
     and outer.y <= inner.y <= inner.y + inner.height <= outer.y + outer.height
 }
+
+// The direction in which a row or a column lines up its parts.
+pub type Axis = horizontal | vertical

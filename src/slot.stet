@@ -2,7 +2,7 @@
 import ./geometry { Extent, Side }
 import ./names { Name }
 
-pub type TypeSize = Int where 1 <= it <= 5_000  // pixels to the em
+pub type TypeSize = Int where 1 <= it <= 5_000    // pixels to the em
 pub type LineHeight = Int where 100 <= it <= 300  // as a percentage of the type size
 pub type LineCount = Int where 1 <= it <= 200
 
@@ -20,8 +20,7 @@ pub data TextSlot {
   vertical_align: VerticalAlign = :middle,
   min_width: Side = 1,
   min_height: Side = 1,
-}
-  where min_size <= max_size, "min_size can't be above max_size"
+} where min_size <= max_size, "min_size can't be above max_size"
 
 pub fn TextSlot.minimum(self) -> Extent { Extent { width: @min_width, height: @min_height } }
 

@@ -3,7 +3,8 @@ import json { Json }
 import unicode
 import extra/ucd/breaks
 import ./font { Font, UnitsPerEm }
-import ./geometry { Extent, Rect, is_inside }
+import ./geometry { Extent, Rect, max_side }
+import ./needs { Needs }
 import ./slot { Align, TextSlot, VerticalAlign }
 
 pub type Wording = Text
@@ -104,6 +105,26 @@ fn Measured.wrap(self, size: Int, width: Int, max_lines: Int) -> List<Run>? {
 
 fn Measured.wrap_in(self, slot: TextSlot, size: Int, room: Extent) -> List<Run>? {
   @wrap(size, room.width, min(slot.max_lines, room.height / slot.leading(size)))
+}
+
+// The room that the wording needs in this slot, at the slot's minimum type size.
+pub fn Measured.needs(self, slot: TextSlot) -> Needs {
+  var rooms = List<Extent>(), width = Int(slot.min_width), max_lines = Int(slot.max_lines)
+  while max_lines > 0 {
+    // A wider box never takes more lines.
+    width += (max_side - width).partition_point(
+      more => @wrap(slot.min_size, width + more, max_lines) is none
+    )
+    runs = @wrap(slot.min_size, width, max_lines) else break
+    rooms.push(Extent {
+      width,
+      height: max(runs.size * slot.leading(slot.min_size), slot.min_height),
+    })
+
+    max_lines = runs.size - 1
+  }
+
+  Needs.any_of(rooms)
 }
 
 // `y` is the top of the line, and the line is as high as its setting's `line_height`.

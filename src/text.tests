@@ -73,3 +73,22 @@ test "each line is as wide as its letters" (text: Wording, width: u8) {
     expect line.width == (quarters * 10).ceil_div(4)
   }
 }
+
+test "a wording needs one room for each number of lines" {
+  words = measure("one two three", sans)
+  expect words.needs(body).rooms.map(room => (room.width, room.height))
+    == [(25, 36), (35, 24), (65, 12)]
+
+  limited = TextSlot { ..body, max_lines: 2, min_width: 40, min_height: 15 }
+  expect words.needs(limited).rooms.map(room => (room.width, room.height)) == [(40, 24), (65, 15)]
+  expect measure("a\nb\nc", sans).needs(limited).rooms.is_empty()
+}
+
+test "a wording can be set in just the rooms that meet its needs" (
+  text: Wording,
+  width: u8,
+  height: u8,
+) {
+  (words, box) = (measure(text, sans), box_of(Int(width) + 1, height))
+  expect words.needs(body).fits_in(box.extent()) == (words.set(body, box) is not none)
+}
