@@ -23,5 +23,20 @@ pub spec fn is_inside(inner: Rect, outer: Rect) -> Bool {
     and outer.y <= inner.y <= inner.y + inner.height <= outer.y + outer.height
 }
 
+// The two may touch, but share no pixel.
+pub spec fn are_apart(a: Rect, b: Rect) -> Bool {
+  a.x + a.width <= b.x or b.x + b.width <= a.x or a.y + a.height <= b.y or b.y + b.height <= a.y
+}
+
 // The direction in which a row or a column lines up its parts.
 pub type Axis = horizontal | vertical
+
+pub fn Rect.length_along(self, axis: Axis) -> Int { if axis is :horizontal { @width } else { @height } }
+
+// Returns the strip that starts `offset` pixels along the axis, and goes all the way across it.
+pub fn Rect.strip(self, axis: Axis, offset: Int, length: Int) -> Rect {
+  match axis {
+    :horizontal => Rect { ..self, x: @x + offset, width: length }
+    :vertical => Rect { ..self, y: @y + offset, height: length }
+  }
+}
