@@ -15,6 +15,21 @@ pub data Group { parts: List<Part>, gap: Length = 0, weight: Weight = 1 }
 
 pub Part is Json { tag = :member("type") }
 
+pub fn Part.slot_names(self) -> List<Text> {
+  match self {
+    :slot(slot) => [slot.name]
+    :row(group) | :column(group) => group.parts.flat_map(part => part.slot_names())
+  }
+}
+
+// How many rows and columns are inside one another.
+pub fn Part.depth(self) -> Int {
+  match self {
+    :slot(_) => 0
+    :row(group) | :column(group) => 1 + (group.parts.map(part => part.depth()).max() else 0)
+  }
+}
+
 // A part with only the slots that are to be shown, and the room that each piece of it needs.
 pub type Plan { pub readonly needs: Needs, weight: Weight, kind: PlanKind }
 type PlanKind = slot(Text) | group(Axis, Length, List<Plan>)

@@ -1,6 +1,26 @@
 // The typed slots that a template is made of.
+import json { Json }
 import ./geometry { Extent, Side }
 import ./names { Name }
+
+pub type Slot = text(TextSlot) | small_print(TextSlot) | picture(PictureSlot)
+pub Slot is Json { tag = :member("type") }
+
+pub fn Slot.name(self) -> Str {
+  match self {
+    :text(slot) | :small_print(slot) => slot.name
+    :picture(slot) => slot.name
+  }
+}
+
+pub fn Slot.minimum(self) -> Extent {
+  match self {
+    :text(slot) | :small_print(slot) => Extent { width: slot.min_width, height: slot.min_height }
+    :picture(slot) => Extent { width: slot.min_width, height: slot.min_height }
+  }
+}
+
+pub data PictureSlot { name: Name, min_width: Side, min_height: Side }
 
 pub type TypeSize = Int where 1 <= it <= 5_000    // pixels to the em
 pub type LineHeight = Int where 100 <= it <= 300  // as a percentage of the type size
@@ -21,8 +41,6 @@ pub data TextSlot {
   min_width: Side = 1,
   min_height: Side = 1,
 } where min_size <= max_size, "min_size can't be above max_size"
-
-pub fn TextSlot.minimum(self) -> Extent { Extent { width: @min_width, height: @min_height } }
 
 // The height of one line, in pixels.
 pub fn TextSlot.leading(self, size: Int) -> Int { (size * @line_height).ceil_div(100) }
