@@ -4,7 +4,7 @@ import error
 import server/http
 import server/private_rows { Private, Reader }
 import server/saved_state { Tx }
-import ./state { Shelf }
+import ./state { Document, Shelf }
 
 // Someone who may look at one studio's work.
 pub check Viewer { reader: Reader }
@@ -30,11 +30,11 @@ pub fn Viewer.studio(self) -> Str { @reader.owner }
 pub fn Viewer.key(self, name: Str) -> (Text, Text) { (@studio(), name) }
 
 // Returns the document of this name in the viewer's studio.
-pub fn Viewer.find<T: Copy + Owned>(self, shelf: Shelf<T>, name: Str) -> T? {
+pub fn Viewer.find<T: Document>(self, shelf: Shelf<T>, name: Str) -> T? {
   stored = try shelf.get(@key(name))
   stored.read(@reader)
 }
 
-pub fn Viewer.save<T: Copy + Owned>(self, edit shelf: Shelf<T>, name: Str, take document: T) {
+pub fn Viewer.save<T: Document>(self, edit shelf: Shelf<T>, name: Str, take document: T) {
   shelf.put(@key(name), Private(@studio(), document))
 }

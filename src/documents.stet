@@ -1,23 +1,38 @@
 // The routes that save and read a studio's documents, each under a name that its author chooses.
 import error
+import json { Json }
 import server/http { Request, Response, SignedIn }
 import server/verbs { Verbs }
-import ./access
+import ./access { Viewer }
 import ./font { Font }
 import ./names { Name }
-import ./state { database }
+import ./state { Document, Shelf, database }
+import ./template { Template }
 
 pub fn add_routes(edit router: http.Router<Text>) {
+  router.read("GET /studios/:studio/fonts", list_fonts)
   router.read("GET /studios/:studio/fonts/:name", show_font)
 
   // allow(mass-assignment): the whole document is its author's to set.
   router.write("PUT /studios/:studio/fonts/:name", save_font)
+  router.write("DELETE /studios/:studio/fonts/:name", delete_font)
+
+  router.read("GET /studios/:studio/templates", list_templates)
+  router.read("GET /studios/:studio/templates/:name", show_template)
+
+  // allow(mass-assignment): the whole document is its author's to set.
+  router.write("PUT /studios/:studio/templates/:name", save_template)
+  router.write("DELETE /studios/:studio/templates/:name", delete_template)
 }
 
-fn show_font(caller: SignedIn<Text>, request: Request, studio: Str, name: Name) -> Font {
-  database.read(request, state => {
-    error.found(access.viewer_for(caller, studio).find(state.fonts, name))
-  })
+// ## Fonts
+
+fn list_fonts(caller: SignedIn<Text>, request: Request, studio: Str) -> Listing {
+  database.read(request, state => list(access.viewer_for(caller, studio), state.fonts))
+}
+
+fn show_font(caller: SignedIn<Text>, request: Request, studio: Str, name: Name) -> Response {
+  database.read(request, state => show(access.viewer_for(caller, studio), state.fonts, name))
 }
 
 fn save_font(
@@ -28,9 +43,81 @@ fn save_font(
   font: Font,
 ) -> Response {
   database.write(request, caller, (state, tx) => {
-    viewer = access.writer_for(tx, studio)
-    is_new = not state.fonts.has(viewer.key(name))
-    viewer.save(edit state.fonts, name, font)
-    http.json_of(if is_new { 201 } else { 200 }, font)
+    save(access.writer_for(tx, studio), edit state.fonts, name, font)
   })
+}
+
+fn delete_font(caller: SignedIn<Text>, request: Request, studio: Str, name: Name) -> Response {
+  database.write(request, caller, (state, tx) => {
+    delete(access.writer_for(tx, studio), edit state.fonts, name)
+  })
+}
+
+// ## Templates
+
+fn list_templates(caller: SignedIn<Text>, request: Request, studio: Str) -> Listing {
+  database.read(request, state => list(access.viewer_for(caller, studio), state.templates))
+}
+
+fn show_template(caller: SignedIn<Text>, request: Request, studio: Str, name: Name) -> Response {
+  database.read(request, state => show(access.viewer_for(caller, studio), state.templates, name))
+}
+
+fn save_template(
+  caller: SignedIn<Text>,
+  request: Request,
+  studio: Str,
+  name: Name,
+  template: Template,
+) -> Response {
+  database.write(request, caller, (state, tx) => {
+    viewer = access.writer_for(tx, studio)
+    if not template.font_names().all(font => state.fonts.has(viewer.key(font))) {
+      fail error.new(422, "A slot names a font that the studio doesn't have.", code: "no_such_font")
+    }
+
+    save(viewer, edit state.templates, name, template)
+  })
+}
+
+fn delete_template(caller: SignedIn<Text>, request: Request, studio: Str, name: Name) -> Response {
+  database.write(request, caller, (state, tx) => {
+    delete(access.writer_for(tx, studio), edit state.templates, name)
+  })
+}
+
+// ## What every kind of document has in common
+
+// A studio's quotas keep this short enough for one page.
+data Listing is Json { names: List<Text> }
+
+fn list<T: Document>(viewer: Viewer, shelf: Shelf<T>) -> Listing {
+  Listing { names: shelf.all().under(viewer.studio()).keys().map(((_, name)) => name) }
+}
+
+fn show<T: Document + Json>(viewer: Viewer, shelf: Shelf<T>, name: Str) -> Response {
+  reply(200, error.found(viewer.find(shelf, name)))
+}
+
+fn save<T: Document + Json>(
+  viewer: Viewer,
+  edit shelf: Shelf<T>,
+  name: Str,
+  document: T,
+) -> Response {
+  is_new = not shelf.has(viewer.key(name))
+  viewer.save(edit shelf, name, document)
+  reply(if is_new { 201 } else { 200 }, document)
+}
+
+// `State.rules` refuses this if another document uses the one that's deleted.
+fn delete<T: Document>(viewer: Viewer, edit shelf: Shelf<T>, name: Str) -> Response {
+  if not shelf.has(viewer.key(name)) { fail error.not_found() }
+  shelf.remove(viewer.key(name))
+  http.empty(204)
+}
+
+fn reply<T: Json>(status: u16, document: T) -> Response {
+  body = json.encode_deep(document) catch _ { panic("a template's depth is limited") }
+  http.json(status, body)
 }

@@ -31,7 +31,9 @@ pub spec fn are_apart(a: Rect, b: Rect) -> Bool {
 // The direction in which a row or a column lines up its parts.
 pub type Axis = horizontal | vertical
 
-pub fn Rect.length_along(self, axis: Axis) -> Int { if axis is :horizontal { @width } else { @height } }
+pub fn Rect.length_along(self, axis: Axis) -> Int {
+  if axis is :horizontal { @width } else { @height }
+}
 
 // Returns the strip that starts `offset` pixels along the axis, and goes all the way across it.
 pub fn Rect.strip(self, axis: Axis, offset: Int, length: Int) -> Rect {

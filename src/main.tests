@@ -1,11 +1,14 @@
 // These tests run the real server on a simulated network, disk and clock.
+import json
 import tasks
 import server/access_test { Customer }
 import server/request_search
 import server/scenarios { Reply, TestClient, anonymous, as_user, day, kill, start, wait }
 import server/two_worlds
+import ./template { Template }
 
 const sans = `{"units_per_em":1000,"widths":{" ":250,"i":250},"default_width":500}`
+const summer: Str = embed "../example/template.json"
 
 fn with_server(scenario: fn()) { scenarios.run(main, scenario) }
 
@@ -42,6 +45,51 @@ test "a font that makes no sense is refused" with scenarios {
   })
 }
 
+test "a template is saved once its fonts are, and survives a crash" with scenarios {
+  with_server(() => {
+    (ann, studio) = sign_up("ann")
+    expect ann.put("{studio}/templates/summer", summer).text_at("error") == "no_such_font"
+    expect ann.put("{studio}/fonts/sans", sans).status() == 201
+    expect ann.put("{studio}/templates/summer", summer).status() == 201
+
+    kill()
+    start([])
+    expect ann.get("{studio}/templates").body == `{"names":["summer"]}`
+    saved = ann.get("{studio}/templates/summer").body
+    expect json.decode<Template>(saved) == json.decode<Template>(summer)
+  })
+}
+
+test "a font can't be deleted while a template uses it" with scenarios {
+  with_server(() => {
+    (ann, studio) = sign_up("ann")
+    expect ann.put("{studio}/fonts/sans", sans).status() == 201
+    expect ann.put("{studio}/templates/summer", summer).status() == 201
+    expect ann.delete("{studio}/fonts/sans").status() == 409
+    expect ann.delete("{studio}/templates/summer").status() == 204
+    expect ann.delete("{studio}/fonts/sans").status() == 204
+    expect ann.delete("{studio}/fonts/sans").status() == 404
+    expect ann.get("{studio}/fonts").body == `{"names":[]}`
+  })
+}
+
+test "when a font is deleted just as a template starts to use it, only one succeeds"
+    with scenarios {
+  with_server(() => {
+    (ann, studio) = sign_up("ann")
+    expect ann.put("{studio}/fonts/sans", sans).status() == 201
+    statuses = simulate(
+      only: [],
+      () => tasks.all(
+        () => ann.delete("{studio}/fonts/sans").status(),
+        () => ann.put("{studio}/templates/summer", summer).status(),
+      ),
+    )
+
+    expect statuses == (204, 422) or statuses == (409, 201)
+  })
+}
+
 // This runs many times, each with a different crash, power loss, full disk or failed sync.
 test "whatever fails, a font that was acknowledged is kept" with scenarios {
   with_server(() => {
@@ -53,11 +101,16 @@ test "whatever fails, a font that was acknowledged is kept" with scenarios {
   })
 }
 
+const every_option = `{"slots":[{"type":"text","name":"a","font":"sans","min_size":8,"max_size":9,"line_height":110,"max_lines":2,"align":"right","vertical_align":"top","min_width":2,"min_height":2},{"type":"small_print","name":"b","font":"sans","min_size":8,"max_size":9,"line_height":110,"max_lines":2,"align":"center","vertical_align":"bottom","min_width":2,"min_height":2}],"drop_order":["a"],"arrangements":[{"name":"c","min_aspect":1,"max_aspect":2,"min_width":2,"margins":{"top":1,"right":1,"bottom":1,"left":1},"root":{"type":"slot","name":"b","weight":2}}]}`
+
 // The next tests find each route by themselves, and copy the requests that are sent here.
 fn set_up_customer(name: Str) -> Customer {
   (owner, studio) = sign_up(name)
   spare = log_in(name)
+  expect owner.put("{studio}/fonts/sans", sans).status() == 201
   expect owner.put("{studio}/fonts/{name}", sans).status() == 201
+  expect owner.put("{studio}/templates/summer", summer.replace("tile", name)).status() == 201
+  expect owner.put("{studio}/templates/{name}", every_option).status() == 201
   Customer { people: [owner], leavers: [(spare, spare.new_request("POST", "/logout", ""))] }
 }
 
@@ -73,7 +126,8 @@ test "no sequence of requests breaks a rule" (seed: request_search.Seed) with sc
 test "nobody else can tell that Ann has a font" with scenarios {
   two_worlds.run(with_server, worlds => {
     (ann, studio) = sign_up("ann")
-    bo = set_up_customer("bo").people[0]
+    (bo, his_studio) = sign_up("bo")
+    expect bo.put("{his_studio}/fonts/sans", sans).status() == 201
     _ = worlds.secretly(
       owner: ann,
       outsiders: [bo, anonymous()],

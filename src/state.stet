@@ -4,20 +4,46 @@ import server/private_rows { Private }
 import server/saved_state { Tx }
 import server/store
 import ./font { Font }
+import ./template { Template }
+
+// What a studio keeps. A document may use those of another kind, by name.
+pub trait Document: Copy + Owned + Equal { names_used(self) -> Set<Text> uses nothing }
+
+pub Font is Document {
+  fn names_used(self) -> Set<Text> { Set() }
+}
+
+pub Template is Document {
+  fn names_used(self) -> Set<Text> { @font_names() }
+}
+
+// Finds documents by their studio and a name that they use.
+pub data Uses<T> { used: store.Index<(Text, Text)> }
+
+pub Uses<T: Document> is store.Indexes<(Text, Text), Private<T>> {
+  fn add_keys(edit self, key: (Text, Text), stored: Private<T>) {
+    for name in stored.read_for_index(@used).names_used() { @used.add((key.0, name)) }
+  }
+}
 
 // Each member has a studio, whose id is their own. A shelf holds one kind of document, by studio
 // and name. Only access.stet can look inside a row.
-pub type Shelf<T: Copy + Owned> = store.Table<(Text, Text), Private<T>>
+pub type Shelf<T: Document> = store.Table<(Text, Text), Private<T>, store.InMemory, Uses<T>>
 
-pub type State { pub fonts: Shelf<Font> = store.Table() }
+pub type State {
+  pub fonts: Shelf<Font> = store.Table(),
+  pub templates: Shelf<Template> = store.Table(),
+}
+
 pub State is store.Tables
 
 pub const database = saved_state.Database<State>.new()
 
 // Deletes a removed member's studio. The library calls it as that member.
 pub fn State.remove_member(edit self, edit tx: Tx, _member_id: Str) {
-  State { fonts: _ } = self  // A new table won't compile until it's listed here.
+  State { fonts: _, templates: _ } = self  // A new table won't compile until it's listed here.
   _ = @fonts.remove_range(:under(tx.user_id))
+  _ = @templates.remove_range(:under(tx.user_id))
 }
 
 pub State is saved_state.Stored {
@@ -25,30 +51,60 @@ pub State is saved_state.Stored {
 
   // This runs after every change, whichever route made it. If a rule is broken, nothing is saved.
   fn rules(before: State, after: State, edit tx: Tx) {
-    State { fonts } = after  // A new table won't compile until it's listed here.
-
-    own_fonts = fonts.all_changes(before.fonts, ((studio, _), _, _) => studio == tx.user_id)
-    tx.guard_rule("only its owner changes a studio's fonts", own_fonts)
+    State { fonts, templates } = after  // A new table won't compile until it's listed here.
 
     tx.guard_rule(
-      "a document belongs to the studio that it's filed under",
-      is_filed_right(before.fonts, fonts),
+      "only its owner changes a studio's fonts and templates",
+      all_changed_in(before.fonts, fonts, studio => studio == tx.user_id)
+        and all_changed_in(before.templates, templates, studio => studio == tx.user_id),
     )
 
     tx.guard_rule(
-      "a studio has at most 100 fonts",
-      is_within_quota(before.fonts, fonts, 100),
-      message: "A studio can have at most 100 fonts.",
+      "a document belongs to the studio that it's filed under",
+      is_filed_right(before.fonts, fonts) and is_filed_right(before.templates, templates),
+    )
+
+    // A request can break the rules below. They have messages, so it gets 409 and that text.
+    tx.guard_rule(
+      "a font that's in use isn't deleted",
+      keeps_what_is_used(before.fonts, fonts, templates),
+      message: "A template uses this font.",
+    )
+
+    tx.guard_rule(
+      "a studio keeps to its quotas",
+      is_within_quota(before.fonts, fonts, 100)
+        and is_within_quota(before.templates, templates, 200),
+      message: "A studio can have at most 100 fonts and 200 templates.",
     )
   }
 }
 
+fn all_changed_in<T: Document>(
+  before: Shelf<T>,
+  after: Shelf<T>,
+  is_allowed: fn(Str) -> Bool,
+) -> Bool {
+  after.all_changes(before, ((studio, _), _, _) => is_allowed(studio))
+}
+
+fn keeps_what_is_used<T: Document, U: Document>(
+  before: Shelf<T>,
+  after: Shelf<T>,
+  users: Shelf<U>,
+) -> Bool {
+  after.all_changes(
+    before,
+    (key, _, row) => row is not none or users.count_by(it => it.used, key) == 0,
+  )
+}
+
 // A row's owner decides who can read it.
-fn is_filed_right<T: Copy + Owned + Equal>(before: Shelf<T>, after: Shelf<T>) -> Bool {
+fn is_filed_right<T: Document>(before: Shelf<T>, after: Shelf<T>) -> Bool {
   after.all_changes(before, ((studio, _), _, row) => row is none or row?.owner == studio)
 }
 
-fn is_within_quota<T: Copy + Owned + Equal>(before: Shelf<T>, after: Shelf<T>, quota: Int) -> Bool {
+fn is_within_quota<T: Document>(before: Shelf<T>, after: Shelf<T>, quota: Int) -> Bool {
   after.all_changes(before, ((studio, _), old_row, _) => {
     old_row is not none or after.count_under(studio) <= quota
   })

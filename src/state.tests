@@ -1,10 +1,19 @@
 // These tests break each rule in `State.rules` on purpose. The routes never do, so nothing else
 // would notice if a rule were weakened or removed.
 
+import json
+
 const plain_font = Font { units_per_em: 1000, widths: Map(), default_width: 500 }
 
 fn add_font(edit state: State, studio: Str, name: Str) {
   state.fonts.put((studio, name), Private(studio, plain_font))
+}
+
+const example_template: Str = embed "../example/template.json"
+
+fn add_template(edit state: State, studio: Str, name: Str) {
+  template = json.try_decode<Template>(example_template) else panic("the example is valid")
+  state.templates.put((studio, name), Private(studio, template))
 }
 
 // Returns whether the rules let `user_id` make this edit, when Ann's studio has one font.
@@ -17,7 +26,9 @@ fn is_allowed(user_id: Str, make_edit: fn(edit State)) -> Bool {
   tx.broken_rule is none
 }
 
-test "only its owner changes a studio's fonts" {
+test "only its owner changes a studio's fonts and templates" {
+  expect is_allowed("ann", state => add_template(edit state, "ann", "summer"))
+  expect not is_allowed("bo", state => add_template(edit state, "ann", "summer"))
   expect is_allowed("ann", state => state.fonts.remove(("ann", "sans")))
   expect not is_allowed("bo", state => state.fonts.remove(("ann", "sans")))
   expect not is_allowed("bo", state => add_font(edit state, "ann", "serif"))
@@ -27,14 +38,28 @@ test "a document belongs to the studio that it's filed under" {
   expect not is_allowed("bo", state => state.fonts.put(("bo", "sans"), Private("ann", plain_font)))
 }
 
-test "a studio has at most 100 fonts" {
+test "a font that's in use isn't deleted" {
+  expect not is_allowed("ann", state => {
+    add_template(edit state, "ann", "summer")
+    state.fonts.remove(("ann", "sans"))
+  })
+}
+
+test "a studio keeps to its quotas" {
+  expect is_allowed("ann", state => for i in 0..200 { add_template(edit state, "ann", "{i}") })
+  expect not is_allowed("ann", state => for i in 0..201 { add_template(edit state, "ann", "{i}") })
   expect is_allowed("ann", state => for i in 1..100 { add_font(edit state, "ann", "{i}") })
   expect not is_allowed("ann", state => for i in 1..101 { add_font(edit state, "ann", "{i}") })
 }
 
 test "a removed member's studio is deleted, and nobody else's is" {
   var state = State {}, tx = saved_state.fake_tx("ann", Moment.epoch())
-  for studio in ["ann", "bo"] { add_font(edit state, studio, "sans") }
+  for studio in ["ann", "bo"] {
+    add_font(edit state, studio, "sans")
+    add_template(edit state, studio, "summer")
+  }
+
   state.remove_member(edit tx, "ann")
   expect state.fonts.all().keys() == [("bo", "sans")]
+  expect state.templates.all().keys() == [("bo", "summer")]
 }
