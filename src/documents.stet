@@ -4,6 +4,7 @@ import json { Json }
 import server/http { Request, Response, SignedIn }
 import server/verbs { Verbs }
 import ./access { Viewer }
+import ./campaign { Campaign }
 import ./font { Font }
 import ./names { Name }
 import ./state { Document, Shelf, database }
@@ -23,6 +24,13 @@ pub fn add_routes(edit router: http.Router<Text>) {
   // allow(mass-assignment): the whole document is its author's to set.
   router.write("PUT /studios/:studio/templates/:name", save_template)
   router.write("DELETE /studios/:studio/templates/:name", delete_template)
+
+  router.read("GET /studios/:studio/campaigns", list_campaigns)
+  router.read("GET /studios/:studio/campaigns/:name", show_campaign)
+
+  // allow(mass-assignment): the whole document is its author's to set.
+  router.write("PUT /studios/:studio/campaigns/:name", save_campaign)
+  router.write("DELETE /studios/:studio/campaigns/:name", delete_campaign)
 }
 
 // ## Fonts
@@ -83,6 +91,39 @@ fn save_template(
 fn delete_template(caller: SignedIn<Text>, request: Request, studio: Str, name: Name) -> Response {
   database.write(request, caller, (state, tx) => {
     delete(access.writer_for(tx, studio), edit state.templates, name)
+  })
+}
+
+// ## Campaigns
+
+fn list_campaigns(caller: SignedIn<Text>, request: Request, studio: Str) -> Listing {
+  database.read(request, state => list(access.viewer_for(caller, studio), state.campaigns))
+}
+
+fn show_campaign(caller: SignedIn<Text>, request: Request, studio: Str, name: Name) -> Response {
+  database.read(request, state => show(access.viewer_for(caller, studio), state.campaigns, name))
+}
+
+fn save_campaign(
+  caller: SignedIn<Text>,
+  request: Request,
+  studio: Str,
+  name: Name,
+  campaign: Campaign,
+) -> Response {
+  database.write(request, caller, (state, tx) => {
+    viewer = access.writer_for(tx, studio)
+    if not state.templates.has(viewer.key(campaign.template)) {
+      fail error.new(422, "The studio has no template of that name.", code: "no_such_template")
+    }
+
+    save(viewer, edit state.campaigns, name, campaign)
+  })
+}
+
+fn delete_campaign(caller: SignedIn<Text>, request: Request, studio: Str, name: Name) -> Response {
+  database.write(request, caller, (state, tx) => {
+    delete(access.writer_for(tx, studio), edit state.campaigns, name)
   })
 }
 

@@ -5,10 +5,12 @@ import server/access_test { Customer }
 import server/request_search
 import server/scenarios { Reply, TestClient, anonymous, as_user, day, kill, start, wait }
 import server/two_worlds
+import ./campaign { Campaign }
 import ./template { Template }
 
 const sans = `{"units_per_em":1000,"widths":{" ":250,"i":250},"default_width":500}`
-const summer: Str = embed "../example/template.json"
+const seasonal: Str = embed "../example/template.json"
+const summer: Str = embed "../example/campaign.json"
 
 fn with_server(scenario: fn()) { scenarios.run(main, scenario) }
 
@@ -21,6 +23,12 @@ fn sign_up(name: Str) -> (TestClient, Text) {
 fn log_in(name: Str) -> TestClient {
   as_user(name)
     .with_login(anonymous().post("/login", "name={name}&password={name}+password", :form))
+}
+
+fn add_examples(client: TestClient, studio: Str) {
+  expect client.put("{studio}/fonts/sans", sans).status() == 201
+  expect client.put("{studio}/templates/seasonal", seasonal).status() == 201
+  expect client.put("{studio}/campaigns/summer", summer).status() == 201
 }
 
 test "a font is saved, replaced, and survives a crash" with scenarios {
@@ -48,15 +56,15 @@ test "a font that makes no sense is refused" with scenarios {
 test "a template is saved once its fonts are, and survives a crash" with scenarios {
   with_server(() => {
     (ann, studio) = sign_up("ann")
-    expect ann.put("{studio}/templates/summer", summer).text_at("error") == "no_such_font"
+    expect ann.put("{studio}/templates/seasonal", seasonal).text_at("error") == "no_such_font"
     expect ann.put("{studio}/fonts/sans", sans).status() == 201
-    expect ann.put("{studio}/templates/summer", summer).status() == 201
+    expect ann.put("{studio}/templates/seasonal", seasonal).status() == 201
 
     kill()
     start([])
-    expect ann.get("{studio}/templates").body == `{"names":["summer"]}`
-    saved = ann.get("{studio}/templates/summer").body
-    expect json.decode<Template>(saved) == json.decode<Template>(summer)
+    expect ann.get("{studio}/templates").body == `{"names":["seasonal"]}`
+    saved = ann.get("{studio}/templates/seasonal").body
+    expect json.decode<Template>(saved) == json.decode<Template>(seasonal)
   })
 }
 
@@ -64,9 +72,9 @@ test "a font can't be deleted while a template uses it" with scenarios {
   with_server(() => {
     (ann, studio) = sign_up("ann")
     expect ann.put("{studio}/fonts/sans", sans).status() == 201
-    expect ann.put("{studio}/templates/summer", summer).status() == 201
+    expect ann.put("{studio}/templates/seasonal", seasonal).status() == 201
     expect ann.delete("{studio}/fonts/sans").status() == 409
-    expect ann.delete("{studio}/templates/summer").status() == 204
+    expect ann.delete("{studio}/templates/seasonal").status() == 204
     expect ann.delete("{studio}/fonts/sans").status() == 204
     expect ann.delete("{studio}/fonts/sans").status() == 404
     expect ann.get("{studio}/fonts").body == `{"names":[]}`
@@ -82,11 +90,47 @@ test "when a font is deleted just as a template starts to use it, only one succe
       only: [],
       () => tasks.all(
         () => ann.delete("{studio}/fonts/sans").status(),
-        () => ann.put("{studio}/templates/summer", summer).status(),
+        () => ann.put("{studio}/templates/seasonal", seasonal).status(),
       ),
     )
 
     expect statuses == (204, 422) or statuses == (409, 201)
+  })
+}
+
+test "a campaign is saved once its template is, and keeps it from being deleted" with scenarios {
+  with_server(() => {
+    (ann, studio) = sign_up("ann")
+    expect ann.put("{studio}/campaigns/summer", summer).text_at("error") == "no_such_template"
+    add_examples(ann, studio)
+
+    kill()
+    start([])
+    expect ann.get("{studio}/campaigns").body == `{"names":["summer"]}`
+    saved = ann.get("{studio}/campaigns/summer").body
+    expect json.decode<Campaign>(saved) == json.decode<Campaign>(summer)
+
+    expect ann.delete("{studio}/templates/seasonal").status() == 409
+    expect ann.delete("{studio}/campaigns/summer").status() == 204
+    expect ann.delete("{studio}/templates/seasonal").status() == 204
+  })
+}
+
+test "a campaign that makes no sense is refused, and the reply says where" with scenarios {
+  with_server(() => {
+    (ann, studio) = sign_up("ann")
+    add_examples(ann, studio)
+    for (good, bad, field) in [
+      (`"width": 1200`, `"width": 0`, "formats[0].width"),
+      (`"width": 1200`, `"width": 1200.5`, "formats[0].width"),
+      (`"x": 1700`, `"x": 2201`, "pictures.photo"),
+      (`"Wake up by the sea"`, `" "`, "wordings.headline.short"),
+    ] {
+      refusal = ann.put("{studio}/campaigns/summer", summer.replace(good, bad))
+      expect refusal.status() == 400 and refusal.text_at("field") == field
+    }
+
+    expect ann.put("{studio}/campaigns/summer", summer.replace("button", "mobile")).status() == 400
   })
 }
 
@@ -109,8 +153,9 @@ fn set_up_customer(name: Str) -> Customer {
   spare = log_in(name)
   expect owner.put("{studio}/fonts/sans", sans).status() == 201
   expect owner.put("{studio}/fonts/{name}", sans).status() == 201
-  expect owner.put("{studio}/templates/summer", summer.replace("tile", name)).status() == 201
+  expect owner.put("{studio}/templates/seasonal", seasonal.replace("tile", name)).status() == 201
   expect owner.put("{studio}/templates/{name}", every_option).status() == 201
+  expect owner.put("{studio}/campaigns/summer", summer.replace("sea\"", "{name}\"")).status() == 201
   Customer { people: [owner], leavers: [(spare, spare.new_request("POST", "/logout", ""))] }
 }
 

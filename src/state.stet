@@ -3,6 +3,7 @@
 import server/private_rows { Private }
 import server/saved_state { Tx }
 import server/store
+import ./campaign { Campaign }
 import ./font { Font }
 import ./template { Template }
 
@@ -15,6 +16,10 @@ pub Font is Document {
 
 pub Template is Document {
   fn names_used(self) -> Set<Text> { @font_names() }
+}
+
+pub Campaign is Document {
+  fn names_used(self) -> Set<Text> { Set.of([Text(@template)]) }
 }
 
 // Finds documents by their studio and a name that they use.
@@ -33,6 +38,7 @@ pub type Shelf<T: Document> = store.Table<(Text, Text), Private<T>, store.InMemo
 pub type State {
   pub fonts: Shelf<Font> = store.Table(),
   pub templates: Shelf<Template> = store.Table(),
+  pub campaigns: Shelf<Campaign> = store.Table(),
 }
 
 pub State is store.Tables
@@ -41,9 +47,11 @@ pub const database = saved_state.Database<State>.new()
 
 // Deletes a removed member's studio. The library calls it as that member.
 pub fn State.remove_member(edit self, edit tx: Tx, _member_id: Str) {
-  State { fonts: _, templates: _ } = self  // A new table won't compile until it's listed here.
+  // A new table won't compile until it's listed here.
+  State { fonts: _, templates: _, campaigns: _ } = self
   _ = @fonts.remove_range(:under(tx.user_id))
   _ = @templates.remove_range(:under(tx.user_id))
+  _ = @campaigns.remove_range(:under(tx.user_id))
 }
 
 pub State is saved_state.Stored {
@@ -51,17 +59,21 @@ pub State is saved_state.Stored {
 
   // This runs after every change, whichever route made it. If a rule is broken, nothing is saved.
   fn rules(before: State, after: State, edit tx: Tx) {
-    State { fonts, templates } = after  // A new table won't compile until it's listed here.
+    // A new table won't compile until it's listed here.
+    State { fonts, templates, campaigns } = after
 
     tx.guard_rule(
-      "only its owner changes a studio's fonts and templates",
+      "only its owner changes a studio's documents",
       all_changed_in(before.fonts, fonts, studio => studio == tx.user_id)
-        and all_changed_in(before.templates, templates, studio => studio == tx.user_id),
+        and all_changed_in(before.templates, templates, studio => studio == tx.user_id)
+        and all_changed_in(before.campaigns, campaigns, studio => studio == tx.user_id),
     )
 
     tx.guard_rule(
       "a document belongs to the studio that it's filed under",
-      is_filed_right(before.fonts, fonts) and is_filed_right(before.templates, templates),
+      is_filed_right(before.fonts, fonts)
+        and is_filed_right(before.templates, templates)
+        and is_filed_right(before.campaigns, campaigns),
     )
 
     // A request can break the rules below. They have messages, so it gets 409 and that text.
@@ -72,10 +84,17 @@ pub State is saved_state.Stored {
     )
 
     tx.guard_rule(
+      "a template that's in use isn't deleted",
+      keeps_what_is_used(before.templates, templates, campaigns),
+      message: "A campaign uses this template.",
+    )
+
+    tx.guard_rule(
       "a studio keeps to its quotas",
       is_within_quota(before.fonts, fonts, 100)
-        and is_within_quota(before.templates, templates, 200),
-      message: "A studio can have at most 100 fonts and 200 templates.",
+        and is_within_quota(before.templates, templates, 200)
+        and is_within_quota(before.campaigns, campaigns, 1_000),
+      message: "A studio can have at most 100 fonts, 200 templates and 1,000 campaigns.",
     )
   }
 }

@@ -16,6 +16,11 @@ fn add_template(edit state: State, studio: Str, name: Str) {
   state.templates.put((studio, name), Private(studio, template))
 }
 
+fn add_campaign(edit state: State, studio: Str, name: Str) {
+  formats = [campaign.Format { name: "square", width: 200, height: 200 }]
+  state.campaigns.put((studio, name), Private(studio, Campaign { template: "seasonal", formats }))
+}
+
 // Returns whether the rules let `user_id` make this edit, when Ann's studio has one font.
 fn is_allowed(user_id: Str, make_edit: fn(edit State)) -> Bool {
   var before = State {}
@@ -26,9 +31,10 @@ fn is_allowed(user_id: Str, make_edit: fn(edit State)) -> Bool {
   tx.broken_rule is none
 }
 
-test "only its owner changes a studio's fonts and templates" {
-  expect is_allowed("ann", state => add_template(edit state, "ann", "summer"))
-  expect not is_allowed("bo", state => add_template(edit state, "ann", "summer"))
+test "only its owner changes a studio's documents" {
+  expect not is_allowed("bo", state => add_campaign(edit state, "ann", "summer"))
+  expect is_allowed("ann", state => add_template(edit state, "ann", "seasonal"))
+  expect not is_allowed("bo", state => add_template(edit state, "ann", "seasonal"))
   expect is_allowed("ann", state => state.fonts.remove(("ann", "sans")))
   expect not is_allowed("bo", state => state.fonts.remove(("ann", "sans")))
   expect not is_allowed("bo", state => add_font(edit state, "ann", "serif"))
@@ -40,12 +46,17 @@ test "a document belongs to the studio that it's filed under" {
 
 test "a font that's in use isn't deleted" {
   expect not is_allowed("ann", state => {
-    add_template(edit state, "ann", "summer")
+    add_template(edit state, "ann", "seasonal")
     state.fonts.remove(("ann", "sans"))
   })
 }
 
 test "a studio keeps to its quotas" {
+  expect is_allowed("ann", state => for i in 0..1_000 { add_campaign(edit state, "ann", "{i}") })
+  expect not is_allowed(
+    "ann",
+    state => for i in 0..1_001 { add_campaign(edit state, "ann", "{i}") },
+  )
   expect is_allowed("ann", state => for i in 0..200 { add_template(edit state, "ann", "{i}") })
   expect not is_allowed("ann", state => for i in 0..201 { add_template(edit state, "ann", "{i}") })
   expect is_allowed("ann", state => for i in 1..100 { add_font(edit state, "ann", "{i}") })
@@ -56,10 +67,12 @@ test "a removed member's studio is deleted, and nobody else's is" {
   var state = State {}, tx = saved_state.fake_tx("ann", Moment.epoch())
   for studio in ["ann", "bo"] {
     add_font(edit state, studio, "sans")
-    add_template(edit state, studio, "summer")
+    add_template(edit state, studio, "seasonal")
+    add_campaign(edit state, studio, "summer")
   }
 
   state.remove_member(edit tx, "ann")
   expect state.fonts.all().keys() == [("bo", "sans")]
-  expect state.templates.all().keys() == [("bo", "summer")]
+  expect state.templates.all().keys() == [("bo", "seasonal")]
+  expect state.campaigns.all().keys() == [("bo", "summer")]
 }
