@@ -1,0 +1,71 @@
+// Matches a campaign's copy to its template's slots, and measures it. None of that depends on the
+// format, so it's done once for them all.
+import ./campaign { Campaign }
+import ./font { Font, MissingLetter }
+import ./needs { Needs }
+import ./picture { Picture }
+import ./refusal { Refusal }
+import ./slot { Slot, TextSlot }
+import ./template { Template }
+import ./text { Measured, Wording }
+
+// A slot, and the copy that goes in it.
+pub data Item { slot: Slot, material: Material }
+
+pub type Material = text(style: TextSlot, long: Version) | picture(picture: Picture, needs: Needs)
+
+// One wording of a text.
+pub data Version { words: Measured, needs: Needs }
+
+pub fn Item.needs(self) -> Needs {
+  match @material {
+    :text(_, long) => long.needs
+    :picture(_, needs) => needs
+  }
+}
+
+// Returns an item for each slot that has copy, in the template's order. Only an optional slot may
+// have none. `fonts` has to have all of the template's.
+pub fn items_for(template: Template, fonts: Map<Text, Font>, campaign: Campaign) -> List<Item> {
+  // Copy with nowhere to go might be small print, so it's never just left out.
+  for name, _ in campaign.wordings {
+    if not template.slots.any(slot => slot.name() == name and slot is not :picture(_)) { fail Refusal.no_such_slot(name) }
+  }
+
+  for name, _ in campaign.pictures {
+    if not template.slots.any(slot => slot.name() == name and slot is :picture(_)) { fail Refusal.no_such_slot(name) }
+  }
+
+  var items = List<Item>()
+  for slot in template.slots {
+    if material_for(slot, fonts, campaign) is some(material) {
+      items.push(Item { slot, material })
+    } else if not template.drop_order.has(slot.name()) {
+      fail Refusal.missing_copy(slot.name())
+    }
+  }
+
+  items
+}
+
+fn material_for(slot: Slot, fonts: Map<Text, Font>, campaign: Campaign) -> Material? {
+  match slot {
+    :text(style) | :small_print(style) => {
+      wordings = try campaign.wordings.get(style.name)
+      :text(style, version_of(wordings.long, style, fonts))
+    }
+    :picture(_) => {
+      picture = try campaign.pictures.get(slot.name())
+      :picture(picture, Needs.any_of([picture.least_room(slot.minimum())]))
+    }
+  }
+}
+
+fn version_of(wording: Wording, style: TextSlot, fonts: Map<Text, Font>) -> Version {
+  font = fonts.get(style.font) else panic("a font that's in use can't be deleted")
+  words = text.measure(wording, font) catch MissingLetter { letter } {
+    fail Refusal.missing_letter(style.name, letter)
+  }
+
+  Version { words, needs: words.needs(style) }
+}

@@ -1,0 +1,109 @@
+import json
+import ./text { Line, Setting }
+
+// At size 10, a letter is 5 pixels wide and a line is 10 high.
+const mono = Font { units_per_em: 1000, widths: Map(), default_width: 500 }
+
+const strip = `
+  {"slots": [
+    {"type": "text", "name": "headline", "font": "mono", "min_size": 10, "max_size": 20, "line_height": 100},
+    {"type": "text", "name": "offer", "font": "mono", "min_size": 10, "max_size": 10, "line_height": 100},
+    {"type": "picture", "name": "photo", "min_width": 20, "min_height": 10},
+    {"type": "small_print", "name": "terms", "font": "mono", "min_size": 10, "max_size": 10, "line_height": 100}
+  ],
+  "drop_order": ["offer", "photo"],
+  "arrangements": [{"name": "strip", "min_aspect": 1, "margins": {"top": 1, "right": 2, "bottom": 3, "left": 4},
+    "root": {"type": "row", "parts": [
+      {"type": "slot", "name": "photo"},
+      {"type": "slot", "name": "headline"},
+      {"type": "slot", "name": "offer"},
+      {"type": "slot", "name": "terms", "weight": 0}
+    ]}}]}
+  `
+
+// On one line, the long wordings are 60, 40 and 50 pixels wide, and the short ones 20, 15 and 5.
+const sale = `
+  {"template": "strip", "formats": [{"name": "a", "width": WIDTH, "height": HEIGHT}],
+  "wordings": {
+    "headline": {"long": "Big sale now", "short": "Sale"},
+    "offer": {"long": "Save 20%", "short": "20%"},
+    "terms": {"long": "Ends 1 May", "short": "*"}
+  },
+  "pictures": {"photo": {"width": 400, "height": 200, "focus": {"x": 0, "y": 0, "width": 100, "height": 100}}}}
+  `
+
+// Lays out a campaign in a format that has this much room inside its margins.
+fn outcome(
+  width: Int,
+  height: Int,
+  template: Str = strip,
+  campaign: Str = sale,
+  font: Font = mono,
+) -> Outcome {
+  sized = campaign.replace("WIDTH", "{width + 6}").replace("HEIGHT", "{height + 4}")
+  fonts = Map.of_pairs([(Text("mono"), font)])
+  lay_out(json.decode<Template>(template), fonts, json.decode<Campaign>(sized))[0]
+}
+
+fn Outcome.slots(self) -> List<Text>? {
+  :fitted(layout) = self else return none
+  layout.boxes.map(placed => placed.slot)
+}
+
+fn one_line(text: Str, size: Int, x: Int, y: Int) -> Setting {
+  Setting { size, line_height: size, lines: [Line { text, x, y, width: text.size * size / 2 }] }
+}
+
+test "each slot gets a box, with a type size or a crop" {
+  :fitted(layout) = outcome(320, 18) else panic("it fits")
+  expect layout.boxes == [
+    Placement {
+      slot: "headline",
+      box: Rect { x: 94, y: 1, width: 90, height: 18 },
+      text: one_line("Big sale now", 15, 94, 2),
+    },
+    Placement {
+      slot: "offer",
+      box: Rect { x: 184, y: 1, width: 90, height: 18 },
+      text: one_line("Save 20%", 10, 184, 5),
+    },
+    Placement {
+      slot: "photo",
+      box: Rect { x: 13, y: 1, width: 72, height: 18 },
+      crop: Rect { x: 0, y: 0, width: 400, height: 100 },
+    },
+    Placement {
+      slot: "terms",
+      box: Rect { x: 274, y: 1, width: 50, height: 18 },
+      text: one_line("Ends 1 May", 10, 274, 5),
+    },
+  ]
+}
+
+test "a format that's too small, or that no arrangement suits, is refused" {
+  expect outcome(170, 10).slots() == ["headline", "offer", "photo", "terms"]
+  expect outcome(each(69, 0, -5), 10) is :refused(_)
+  expect outcome(300, 400) == :refused(:no_arrangement)
+}
+
+test "only an optional slot may go without copy" {
+  no_offer = sale.replace(`"offer": {"long": "Save 20%", "short": "20%"},`, "")
+  expect outcome(300, 10, campaign: no_offer).slots() == ["headline", "photo", "terms"]
+
+  no_terms = no_offer.replace(`"terms"`, `"offer"`)
+  expect outcome(300, 10, campaign: no_terms) == :refused(:missing_copy("terms"))
+}
+
+test "copy that has no slot of its kind is never silently left out" {
+  expect outcome(300, 10, template: strip.replace("terms", "legal"))
+    == :refused(:no_such_slot("terms"))
+  expect outcome(300, 10, campaign: sale.replace("offer", "photo"))
+    == :refused(:no_such_slot("photo"))
+  expect outcome(300, 10, campaign: sale.replace("photo", "offer"))
+    == :refused(:no_such_slot("offer"))
+}
+
+test "a letter that the font has no width for is named" {
+  font = Font { ..mono, widths: Map.of_pairs([("B", 500)]), default_width: none }
+  expect outcome(300, 10, font: font) == :refused(:missing_letter("headline", "i"))
+}
