@@ -12,14 +12,19 @@ import ./text { Measured, Wording }
 // A slot, and the copy that goes in it.
 pub data Item { slot: Slot, material: Material }
 
-pub type Material = text(style: TextSlot, long: Version) | picture(picture: Picture, needs: Needs)
+pub type Material = text(style: TextSlot, long: Version, short: Version?) | picture(picture: Picture, needs: Needs)
 
 // One wording of a text.
 pub data Version { words: Measured, needs: Needs }
 
+pub fn Item.name(self) -> Str { @slot.name() }
+
+// The room that the item needs, in whichever wording suits that room. A short wording isn't always
+// the smaller, since it may have a longer word.
 pub fn Item.needs(self) -> Needs {
   match @material {
-    :text(_, long) => long.needs
+    :text(_, long, some(short)) => long.needs.either(short.needs)
+    :text(_, long, none) => long.needs
     :picture(_, needs) => needs
   }
 }
@@ -50,9 +55,14 @@ pub fn items_for(template: Template, fonts: Map<Text, Font>, campaign: Campaign)
 
 fn material_for(slot: Slot, fonts: Map<Text, Font>, campaign: Campaign) -> Material? {
   match slot {
-    :text(style) | :small_print(style) => {
+    :text(style) => {
       wordings = try campaign.wordings.get(style.name)
-      :text(style, version_of(wordings.long, style, fonts))
+      long = version_of(wordings.long, style, fonts)
+      :text(style, long, wordings.short.map(short => version_of(short, style, fonts)))
+    }
+    :small_print(style) => {
+      wordings = try campaign.wordings.get(style.name)
+      :text(style, version_of(wordings.long, style, fonts), none)
     }
     :picture(_) => {
       picture = try campaign.pictures.get(slot.name())

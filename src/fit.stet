@@ -4,6 +4,8 @@ import ./campaign { Campaign }
 import ./font { Font }
 import ./geometry { Extent, Rect }
 import ./layout { Layout, Placement }
+import ./needs { Needs }
+import ./part { Part, Plan }
 import ./refusal { Refusal }
 import ./template { Template }
 
@@ -18,31 +20,88 @@ pub fn lay_out(template: Template, fonts: Map<Text, Font>, campaign: Campaign) -
   campaign.formats.map(format => fit(template, items, format.extent()))
 }
 
+// Gives up as little as it can. Slots are dropped only if short wordings aren't enough, and then
+// the texts that are left get their long wordings back wherever there's room.
 fn fit(template: Template, items: [Item], size: Extent) -> Outcome {
   arrangement = template.arrangement_for(size) else return :refused(:no_arrangement)
+  root = arrangement.root
   area = arrangement.margins.area_in(size)
-  arranged = arrangement.root.slot_names()
-  shown = items.filter(item => arranged.has(item.slot.name()))
-  plan = arrangement.root.plan(Map.of(shown, item => (Text(item.slot.name()), item.needs())))
-    else panic("an arrangement has a required slot")
-  if not plan.needs.fits_in(area.extent()) { return :refused(:not_enough_room) }
+  room = area.extent()
 
-  cells = plan.divide(area)
-  boxes = shown.map(item => {
-    cell = cells.first_where(each => each.slot == item.slot.name())
-      else panic("the plan has every slot that's shown")
-    place(item, cell.area)
+  // Dropping a slot never makes the rest need more room.
+  drop_count = template.drop_order.size.partition_point(count => {
+    not fits(root, needs_of(items, left_out(template, root, count)), room)
   })
 
-  :fitted(Layout { arrangement: arrangement.name, boxes })
+  gone = left_out(template, root, drop_count)
+  var needs = needs_of(items, gone)
+  if not fits(root, needs, room) { return :refused(:not_enough_room) }
+
+  shown = items.filter(item => not gone.has(item.name()))
+  shortened = choose_wordings(root, shown, edit needs, room)
+  cells = plan_for(root, needs).divide(area)
+  boxes = shown.map(item => {
+    cell = cells.first_where(each => each.slot == item.name())
+      else panic("the plan has every slot that's shown")
+    place(item, shortened.has(item.name()), cell.area)
+  })
+
+  dropped = gone.filter(name => items.any(item => item.name() == name))
+  :fitted(Layout { arrangement: arrangement.name, boxes, dropped, shortened })
+}
+
+// The first `count` slots in the drop order, and any others that the arrangement does without.
+fn left_out(template: Template, root: Part, count: Int) -> List<Text> {
+  arranged = root.slot_names()
+  first = template.drop_order[..count]
+  template.drop_order.filter(name => first.has(name) or not arranged.has(name))
+}
+
+fn needs_of(items: [Item], gone: [Text]) -> Map<Text, Needs> {
+  var needs = Map<Text, Needs>()
+  for item in items {
+    if not gone.has(item.name()) { needs[item.name()] = item.needs() }
+  }
+
+  needs
+}
+
+fn plan_for(root: Part, needs: Map<Text, Needs>) -> Plan {
+  root.plan(needs) else panic("an arrangement has a required slot")
+}
+
+fn fits(root: Part, needs: Map<Text, Needs>, room: Extent) -> Bool {
+  plan_for(root, needs).needs.fits_in(room)
+}
+
+// Settles each text on one wording, in the order of the template's slots. It's the long one if the
+// texts that aren't yet settled can make room for that. Returns the slots that are shortened.
+fn choose_wordings(
+  root: Part,
+  shown: [Item],
+  edit needs: Map<Text, Needs>,
+  room: Extent,
+) -> List<Text> {
+  var shortened = List<Text>()
+  for item in shown {
+    :text(_, long, some(short)) = item.material else continue
+    needs[item.name()] = long.needs
+    if not fits(root, needs, room) {
+      needs[item.name()] = short.needs
+      shortened.push(item.name())
+    }
+  }
+
+  shortened
 }
 
 // Text takes its whole cell. A picture takes as much as it can, in the middle.
-fn place(item: Item, cell: Rect) -> Placement {
-  slot = item.slot.name()
+fn place(item: Item, is_shortened: Bool, cell: Rect) -> Placement {
+  slot = item.name()
   match item.material {
-    :text(style, long) => {
-      text = long.words.set(style, cell) else panic("a cell meets its text's needs")
+    :text(style, long, short) => {
+      version = if is_shortened and short is some(shorter) { shorter } else { long }
+      text = version.words.set(style, cell) else panic("a cell meets its text's needs")
       Placement { slot, box: cell, text }
     }
     :picture(picture, _) => {

@@ -107,3 +107,44 @@ test "a letter that the font has no width for is named" {
   font = Font { ..mono, widths: Map.of_pairs([("B", 500)]), default_width: none }
   expect outcome(300, 10, font: font) == :refused(:missing_letter("headline", "i"))
 }
+
+// What was dropped, and what was shortened.
+fn Outcome.given_up(self) -> (List<Text>, List<Text>)? {
+  :fitted(layout) = self else return none
+  (layout.dropped, layout.shortened)
+}
+
+test "wordings are shortened first, and then slots are dropped in order" {
+  expect outcome(170, 10).given_up() == ([], [])
+  expect outcome(169, 10).given_up() == ([], ["offer"])
+  expect outcome(144, 10).given_up() == ([], ["headline"])
+  expect outcome(129, 10).given_up() == ([], ["headline", "offer"])
+  expect outcome(105, 10).given_up() == ([], ["headline", "offer"])
+  expect outcome(104, 10).given_up() == (["offer"], ["headline"])
+  expect outcome(89, 10).given_up() == (["offer", "photo"], ["headline"])
+  expect outcome(70, 10).slots() == ["headline", "terms"]
+}
+
+test "a dropped slot's room goes to long wordings" {
+  photo_first = strip
+    .replace(`["offer", "photo"]`, `["photo", "offer"]`)
+    .replace(`"min_width": 20`, `"min_width": 90`)
+  expect outcome(150, 10, template: photo_first).given_up() == (["photo"], [])
+}
+
+test "small print keeps its long wording, though only its short one would fit" {
+  expect outcome(69, 10) is :refused(_)
+}
+
+test "a long wording is used if it's the short one that doesn't fit" {
+  awkward = sale.replace(`"Sale"`, `"Supercalifragilistic"`)
+  expect outcome(110, 10, campaign: awkward).given_up() == (["offer", "photo"], [])
+}
+
+test "a slot that the arrangement leaves out is reported, and one with no copy isn't" {
+  no_photo = strip.replace(`{"type": "slot", "name": "photo"},`, "")
+  expect outcome(300, 10, template: no_photo).given_up() == (["photo"], [])
+
+  no_offer = sale.replace(`"offer": {"long": "Save 20%", "short": "20%"},`, "")
+  expect outcome(70, 10, campaign: no_offer).given_up() == (["photo"], ["headline"])
+}
