@@ -27,6 +27,7 @@ fn fit(template: Template, items: [Item], size: Extent) -> Outcome {
   root = arrangement.root
   area = arrangement.margins.area_in(size)
   room = area.extent()
+  if room.width <= 0 or room.height <= 0 { return :refused(:margins_too_large) }
 
   // Dropping a slot never makes the rest need more room.
   drop_count = template.drop_order.size.partition_point(count => {
@@ -34,10 +35,10 @@ fn fit(template: Template, items: [Item], size: Extent) -> Outcome {
   })
 
   gone = left_out(template, root, drop_count)
-  var needs = needs_of(items, gone)
-  if not fits(root, needs, room) { return :refused(:not_enough_room) }
-
   shown = items.filter(item => not gone.has(item.name()))
+  var needs = needs_of(items, gone)
+  if not fits(root, needs, room) { return :refused(explain(root, shown, size, room)) }
+
   shortened = choose_wordings(root, shown, edit needs, room)
   cells = plan_for(root, needs).divide(area)
   boxes = shown.map(item => {
@@ -72,6 +73,26 @@ fn plan_for(root: Part, needs: Map<Text, Needs>) -> Plan {
 
 fn fits(root: Part, needs: Map<Text, Needs>, room: Extent) -> Bool {
   plan_for(root, needs).needs.fits_in(room)
+}
+
+// Says why the required items don't fit in `room`, which is a format of this size less its margins.
+fn explain(root: Part, required: [Item], size: Extent, room: Extent) -> Refusal {
+  for item in required {
+    if item.material is not :picture(_, _) { continue }
+    var with_any_crop = needs_of(required, [])
+    with_any_crop[item.name()] = Needs.any_of([item.slot.minimum()])
+    if fits(root, with_any_crop, room) { return :focal_area_does_not_fit(item.name()) }
+  }
+
+  if required.first_where(item => not item.needs().fits_in(room)) is some(item) {
+    return :slot_does_not_fit(item.name())
+  }
+
+  needs = plan_for(root, needs_of(required, [])).needs
+  :not_enough_room(
+    needs.least_along(:horizontal, room).map(width => size.width + width - room.width),
+    needs.least_along(:vertical, room).map(height => size.height + height - room.height),
+  )
 }
 
 // Settles each text on one wording, in the order of the template's slots. It's the long one if the

@@ -82,7 +82,11 @@ test "each slot gets a box, with a type size or a crop" {
 
 test "a format that's too small, or that no arrangement suits, is refused" {
   expect outcome(170, 10).slots() == ["headline", "offer", "photo", "terms"]
-  expect outcome(each(69, 0, -5), 10) is :refused(_)
+  expect outcome(69, 10) == :refused(:not_enough_room(70 + 6, 20 + 4))
+  expect outcome(39, 30) == :refused(:not_enough_room(40 + 6, none))
+  expect outcome(49, 10) == :refused(:slot_does_not_fit("terms"))
+  expect outcome(each(0, -1), 1) == :refused(:margins_too_large)
+  expect outcome(100, 0) == :refused(:margins_too_large)
   expect outcome(300, 400) == :refused(:no_arrangement)
 }
 
@@ -147,4 +151,19 @@ test "a slot that the arrangement leaves out is reported, and one with no copy i
 
   no_offer = sale.replace(`"offer": {"long": "Save 20%", "short": "20%"},`, "")
   expect outcome(70, 10, campaign: no_offer).given_up() == (["photo"], ["headline"])
+}
+
+test "a format is refused if a required picture would lose some of its focal area" {
+  needs_photo = strip.replace(`["offer", "photo"]`, `["offer"]`)
+  wide_focus = sale.replace(`"width": 100, "height": 100`, `"width": 400, "height": 100`)
+  tall_focus =
+    sale.replace(`"width": 400`, `"width": 100`).replace(`"height": 100`, `"height": 200`)
+  expect outcome(90, 10, needs_photo).slots() == ["headline", "photo", "terms"]
+  expect outcome(90, 10, needs_photo, tall_focus) == :refused(:focal_area_does_not_fit("photo"))
+  expect outcome(90, 10, strip, tall_focus).slots() == ["headline", "terms"]
+
+  // The photo is 10 high, and has to be wide enough for that to hold all of its width.
+  very_wide = wide_focus.replace(`"height": 200`, `"height": 100`)
+  expect outcome(106, 10, needs_photo, very_wide) == :refused(:focal_area_does_not_fit("photo"))
+  expect outcome(107, 10, needs_photo, very_wide).slots() == ["headline", "photo", "terms"]
 }
