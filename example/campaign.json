@@ -7,8 +7,8 @@
     {"name": "skyscraper", "width": 160, "height": 600},
     {"name": "rectangle", "width": 300, "height": 250},
     {"name": "square", "width": 200, "height": 200},
-    {"name": "mobile", "width": 320, "height": 50},
-    {"name": "button", "width": 88, "height": 31}
+    {"name": "banner", "width": 468, "height": 50},
+    {"name": "mobile", "width": 320, "height": 50}
   ],
   "wordings": {
     "headline": {"long": "Take the night train to the coast this summer", "short": "Wake up by the sea"},

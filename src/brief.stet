@@ -12,7 +12,9 @@ import ./text { Measured, Wording }
 // A slot, and the copy that goes in it.
 pub data Item { slot: Slot, material: Material }
 
-pub type Material = text(style: TextSlot, long: Version, short: Version?) | picture(picture: Picture, needs: Needs)
+pub type Material =
+  | text(style: TextSlot, long: Version, short: Version?)
+  | picture(picture: Picture, needs: Needs)
 
 // One wording of a text.
 pub data Version { words: Measured, needs: Needs }
@@ -34,11 +36,15 @@ pub fn Item.needs(self) -> Needs {
 pub fn items_for(template: Template, fonts: Map<Text, Font>, campaign: Campaign) -> List<Item> {
   // Copy with nowhere to go might be small print, so it's never just left out.
   for name, _ in campaign.wordings {
-    if not template.slots.any(slot => slot.name() == name and slot is not :picture(_)) { fail Refusal.no_such_slot(name) }
+    if not template.slots.any(slot => slot.name() == name and slot is not :picture(_)) {
+      fail Refusal.no_such_slot(name)
+    }
   }
 
   for name, _ in campaign.pictures {
-    if not template.slots.any(slot => slot.name() == name and slot is :picture(_)) { fail Refusal.no_such_slot(name) }
+    if not template.slots.any(slot => slot.name() == name and slot is :picture(_)) {
+      fail Refusal.no_such_slot(name)
+    }
   }
 
   var items = List<Item>()

@@ -4,7 +4,13 @@ import ./geometry { Rect }
 import ./text { Setting }
 
 // `dropped` has the slots whose copy isn't shown, and `shortened` those in their short wording.
-pub data Layout { arrangement: Text, boxes: List<Placement>, dropped: List<Text>, shortened: List<Text> }
+pub data Layout {
+  arrangement: Text,
+  boxes: List<Placement>,
+  dropped: List<Text>,
+  shortened: List<Text>,
+}
+
 pub Layout is Json
 
 // `box` is in the format's pixels, and a crop is in the picture's. Each has one of the last two.

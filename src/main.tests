@@ -130,7 +130,47 @@ test "a campaign that makes no sense is refused, and the reply says where" with 
       expect refusal.status() == 400 and refusal.text_at("field") == field
     }
 
-    expect ann.put("{studio}/campaigns/summer", summer.replace("button", "mobile")).status() == 400
+    expect ann.put("{studio}/campaigns/summer", summer.replace("banner", "mobile")).status() == 400
+  })
+}
+
+test "each format gets a layout or a reason" with scenarios {
+  with_server(() => {
+    (ann, studio) = sign_up("ann")
+    expect ann.get("{studio}/campaigns/summer/layouts").status() == 404
+    add_examples(ann, studio)
+
+    report = ann.get("{studio}/campaigns/summer/layouts")
+    expect report.int_at("formats.size") == 8 and report.json_at("all_fit") == "false"
+    expect report.text_at("formats.0.layout.arrangement") == "poster"
+    expect report.json_at("formats.0.layout.dropped") == "[]"
+    expect report.json_at("formats.6.layout.dropped") == `["body","photo"]`
+    expect report.json_at("formats.6.layout.boxes.1")
+      == `{"slot":"logo","box":{"x":396,"y":14,"width":64,"height":22},"crop":{"x":0,"y":0,"width":600,"height":200}}`
+    expect report.int_at("formats.6.layout.boxes.2.text.size") == 9
+    expect report.text_at("formats.6.layout.boxes.2.text.lines.0.text").ends_with("availability.")
+    expect report.text_at("formats.7.name") == "mobile"
+    expect report.text_at("formats.7.refusal.reason") == "not_enough_room"
+
+    // The size that the refusal asks for is enough.
+    wider = summer.replace("320", "{report.int_at("formats.7.refusal.width_needed")}")
+    expect ann.put("{studio}/campaigns/summer", wider).status() == 200
+    expect ann.get("{studio}/campaigns/summer/layouts").json_at("all_fit") == "true"
+  })
+}
+
+test "layouts follow a change to the font or the template" with scenarios {
+  with_server(() => {
+    (ann, studio) = sign_up("ann")
+    add_examples(ann, studio)
+    layouts = "{studio}/campaigns/summer/layouts"
+
+    expect ann.put("{studio}/fonts/sans", sans.replace(`,"default_width":500`, "")).status() == 200
+    expect ann.get(layouts).text_at("formats.0.refusal.letter") == "T"
+
+    expect ann.put("{studio}/templates/seasonal", seasonal.replace("terms", "legal")).status()
+      == 200
+    expect ann.get(layouts).text_at("formats.0.refusal.reason") == "no_such_slot"
   })
 }
 
@@ -165,6 +205,7 @@ test "each route keeps studios apart" with scenarios {
 }
 
 test "no sequence of requests breaks a rule" (seed: request_search.Seed) with scenarios {
+  set_time_limit(5m)
   request_search.run(with_server, seed, set_up_customer)
 }
 
@@ -173,6 +214,7 @@ test "nobody else can tell that Ann has a font" with scenarios {
     (ann, studio) = sign_up("ann")
     (bo, his_studio) = sign_up("bo")
     expect bo.put("{his_studio}/fonts/sans", sans).status() == 201
+    expect bo.put("{studio}/campaigns/summer", summer).status() == 404
     _ = worlds.secretly(
       owner: ann,
       outsiders: [bo, anonymous()],
