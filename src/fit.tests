@@ -1,4 +1,6 @@
 import json
+import ./plain_fit { Attempt }
+import ./random_ad { random_ad }
 import ./text { Line, Setting }
 
 // At size 10, a letter is 5 pixels wide and a line is 10 high.
@@ -166,4 +168,96 @@ test "a format is refused if a required picture would lose some of its focal are
   very_wide = wide_focus.replace(`"height": 200`, `"height": 100`)
   expect outcome(106, 10, needs_photo, very_wide) == :refused(:focal_area_does_not_fit("photo"))
   expect outcome(107, 10, needs_photo, very_wide).slots() == ["headline", "photo", "terms"]
+}
+
+// ## Against a plain model
+
+// Checks each format of a random ad, and returns their outcomes.
+fn compare_with_model(seed: u64) -> List<Outcome> {
+  (template, campaign) = random_ad(seed)
+  outcomes = lay_out(template, Map.of_pairs([(Text("mono"), mono)]), campaign)
+  for at, format in campaign.formats {
+    match outcomes[at] {
+      :fitted(layout) => {
+        check_what_was_given_up(template, campaign, format.extent(), layout)
+        check_boxes(template, campaign, layout)
+      }
+      :refused(refusal) => {
+        bare = Attempt { template, campaign, without: template.drop_order }
+        expect not could_fit(bare, format.width, format.height)
+        if refusal is :not_enough_room(some(width), _) {
+          expect could_fit(bare, width, format.height)
+            and not could_fit(bare, width - 1, format.height)
+        }
+
+        if refusal is :not_enough_room(_, some(height)) {
+          expect could_fit(bare, format.width, height)
+            and not could_fit(bare, format.width, height - 1)
+        }
+      }
+    }
+  }
+
+  outcomes
+}
+
+fn could_fit(attempt: Attempt, width: Int, height: Int) -> Bool {
+  only = attempt.template.arrangements[0]
+  template.Margins { top, right, bottom, left } = only.margins
+  attempt.fits(only.root, width - left - right, height - top - bottom)
+}
+
+fn check_what_was_given_up(template: Template, campaign: Campaign, size: Extent, layout: Layout) {
+  count = layout.dropped.size
+  expect layout.dropped == template.drop_order[..count]
+  for fewer in 0..count {
+    expect not could_fit(
+      Attempt { template, campaign, without: template.drop_order[..fewer] },
+      size.width,
+      size.height,
+    )
+  }
+
+  var attempt = Attempt { template, campaign, without: layout.dropped }
+  for slot in template.slots {
+    attempt.long_only.push(slot.name())
+    is_shortened = layout.shortened.has(slot.name())
+    expect could_fit(attempt, size.width, size.height) != is_shortened
+    if is_shortened { _ = attempt.long_only.pop() }
+  }
+}
+
+fn check_boxes(template: Template, campaign: Campaign, layout: Layout) {
+  shown = template.slots.filter(slot => not layout.dropped.has(slot.name()))
+  expect layout.boxes.map(placed => placed.slot) == shown.map(slot => Text(slot.name()))
+  for at, Placement { slot, box, text, .. } in layout.boxes {
+    expect shown[at].minimum().fits_in(box.extent())
+    :text(style) | :small_print(style) = shown[at] else continue
+    setting = text else panic("a text slot has text")
+    wordings = campaign.wordings[slot]
+    wording = if layout.shortened.has(slot) {
+      wordings.short else panic("it has one")
+    } else {
+      wordings.long
+    }
+
+    expect setting.lines.map(line => line.text).join(" ") == wording
+    expect plain_fit.text_fits(wording, style, setting.size, box.width, box.height)
+    expect setting.size == style.max_size
+      or not plain_fit.text_fits(wording, style, setting.size + 1, box.width, box.height)
+  }
+}
+
+test "nothing is refused, dropped or shortened that could have fitted" (seed: u64) {
+  _ = compare_with_model(seed)
+}
+
+test "random ads end in every way" {
+  outcomes = List.filled_by(500, seed => compare_with_model(u64(seed))).flat_map(each => each)
+  expect outcomes.count(each => each.given_up() == ([], [])) > 100
+  expect outcomes.count(each => each is :fitted(layout) and not layout.dropped.is_empty()) > 100
+  expect outcomes.count(each => each is :fitted(layout) and not layout.shortened.is_empty()) > 100
+  expect outcomes.count(each => each is :refused(:not_enough_room(_, _))) > 10
+  expect outcomes.count(each => each is :refused(:slot_does_not_fit(_))) > 10
+  expect outcomes.count(each => each is :refused(:focal_area_does_not_fit(_))) > 10
 }
