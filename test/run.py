@@ -1,9 +1,13 @@
 #!/usr/bin/env python3
-"""Tries the built server over a real socket and a real disk."""
+"""Tries the built server over a real socket and a real disk, on the largest inputs that it takes."""
 import json
 import os
+import random
+import string
 import subprocess
+import time
 import urllib.request
+from concurrent.futures import ThreadPoolExecutor
 
 
 def start():
@@ -16,24 +20,96 @@ def call(method, path, body=None, token=None):
     headers = {"Content-Type": "application/json"}
     if token:
         headers["Authorization"] = f"Bearer {token}"
-    data = None if body is None else json.dumps(body, separators=(",", ":")).encode()
+    data = body and json.dumps(body, separators=(",", ":"), ensure_ascii=False).encode()
     request = urllib.request.Request(os.environ["URL"] + path, data, headers, method=method)
     with urllib.request.urlopen(request, timeout=60) as response:
         return json.load(response)
 
 
+def largest_font():
+    letters = " " + string.ascii_lowercase + "".join(chr(0x4E00 + i) for i in range(6400))
+    return {"units_per_em": 1000, "widths": {c: random.randint(200, 999) for c in letters}}
+
+
+def deepest_template(names, outer, inner):
+    """Every slot is in one group, which is inside seven more."""
+    slots = [
+        {"type": "text", "name": name, "font": name, "min_size": 3 + i % 7, "max_size": 5000,
+         "line_height": 100 + 6 * i}
+        for i, name in enumerate(names)
+    ]
+    root = {"type": inner, "parts": [{"type": "slot", "name": name} for name in names[7:]]}
+    for i, name in enumerate(names[:7]):
+        root = {"type": [outer, inner][i % 2], "parts": [root, {"type": "slot", "name": name}]}
+    arrangement = {"name": "all", "margins": {"top": 5, "left": 7}, "root": root}
+    return {"slots": slots, "arrangements": [arrangement], "drop_order": names[:-1]}
+
+
+def largest_campaign(template, names):
+    """As many words as a request can hold, with a place to break after every letter."""
+    def wording():
+        words = min(2500, 15_000 // len(names))
+        return " ".join(random.choice(string.ascii_lowercase) for _ in range(words))
+
+    formats = [
+        {"name": f"f{i}", "width": 1400 + 379 * i, "height": 20_000 if i % 2 else 1400 + 379 * i}
+        for i in range(50)
+    ]
+    wordings = {name: {"long": wording(), "short": wording()} for name in names}
+    return {"template": template, "formats": formats, "wordings": wordings}
+
+
+def check_report(report, campaign, fonts):
+    """Reads the rules off the JSON that a client gets."""
+    assert [f["name"] for f in report["formats"]] == [f["name"] for f in campaign["formats"]]
+    for entry in report["formats"]:
+        layout = entry["layout"]
+        edges = []
+        for placed in layout["boxes"]:
+            slot, box, text = placed["slot"], placed["box"], placed["text"]
+            left, top = box["x"], box["y"]
+            right, bottom = left + box["width"], top + box["height"]
+            assert 7 <= left < right <= entry["width"] and 5 <= top < bottom <= entry["height"]
+            assert all(r <= left or right <= l or b <= top or bottom <= t for l, t, r, b in edges)
+            edges.append((left, top, right, bottom))
+
+            wording = campaign["wordings"][slot]["short" if slot in layout["shortened"] else "long"]
+            assert " ".join(line["text"] for line in text["lines"]) == wording
+            for line in text["lines"]:
+                units = sum(fonts[slot]["widths"][c] for c in line["text"])
+                assert left <= line["x"] and units * text["size"] <= (right - line["x"]) * 1000
+                assert top <= line["y"] <= bottom - text["line_height"]
+
+
+random.seed(1)
 server = start()
 try:
     ann = call("POST", "/join", {"name": "ann", "password": "a long password"})
     token, studio = ann["token"], f"/studios/{ann['id']}"
-    font = {"units_per_em": 1000, "widths": {" ": 250}, "default_width": 500}
-    call("PUT", f"{studio}/fonts/sans", font, token)
+    names = [f"s{i}" for i in range(32)]
+    fonts = {name: largest_font() for name in names}
+    for name, font in fonts.items():
+        call("PUT", f"{studio}/fonts/{name}", font, token)
 
-    # What was saved is really on the disk.
+    reports = {}
+    for outer, inner, used in [("row", "column", 32), ("column", "row", 32), ("row", "row", 6)]:
+        name = f"{outer}-{inner}"
+        campaign = largest_campaign(name, names[-used:])
+        call("PUT", f"{studio}/templates/{name}", deepest_template(names, outer, inner), token)
+        call("PUT", f"{studio}/campaigns/{name}", campaign, token)
+
+        path, began = f"{studio}/campaigns/{name}/layouts", time.monotonic()
+        reports[path] = call("GET", path, token=token)
+        print(f"{name}: {time.monotonic() - began:.2f} s")
+        check_report(reports[path], campaign, fonts)
+
+    # What was saved is really on the disk, and gives the same layouts to several callers at once.
     server.kill()
     server.wait()
     server = start()
-    assert call("GET", f"{studio}/fonts/sans", token=token) == font
+    with ThreadPoolExecutor() as pool:
+        again = pool.map(lambda path: call("GET", path, token=token), reports)
+        assert list(again) == list(reports.values())
 
     server.terminate()
     assert server.wait(10) == 0, "the server didn't stop cleanly"
