@@ -31,9 +31,48 @@ pub fn Item.needs(self) -> Needs {
   }
 }
 
-// Returns an item for each slot that has copy, in the template's order. Only an optional slot may
-// have none. `fonts` has to have all of the template's.
-pub fn items_for(template: Template, fonts: Map<Text, Font>, campaign: Campaign) -> List<Item> {
+// The item has the campaign's own copy for its slot, and small print has no short wording.
+pub spec fn is_from(campaign: Campaign, item: Item) -> Bool {
+  match item.material {
+    :picture(picture, _) =>
+      item.slot is :picture(_) and campaign.pictures.get(item.name()) == picture
+    :text(style, long, short) => {
+      item.slot is not :small_print(print)
+        or (style == print
+          and short is none
+          and campaign.wordings.get(print.name) is some(wordings)
+          and long.words.text == wordings.long)
+    }
+  }
+}
+
+pub spec fn have_distinct_names(items: [Item]) -> Bool {
+  every j in 0..items.size {
+    every i in 0..j { items[i].name() != items[j].name() }
+  }
+}
+
+// It has an item for each slot that has copy, in the template's order.
+pub type Brief {
+  pub readonly template: Template,
+  pub readonly campaign: Campaign,
+  pub readonly items: List<Item>,
+}
+  claim have_distinct_names(@items)
+  claim every item in @items { is_from(@campaign, item) }
+  claim every item in @items {
+    item.slot is not :small_print(_) or not @template.drop_order.has(item.name())
+  }
+  claim every slot in @template.slots {
+    slot is not :small_print(_) or any item in @items { item.slot == slot }
+  }
+
+// Only an optional slot may have no copy. `fonts` has to have all of the template's.
+pub fn Brief.new(template: Template, fonts: Map<Text, Font>, campaign: Campaign) -> Brief {
+  claim if succeeds {
+    identical(result.template, template) and identical(result.campaign, campaign)
+  }
+
   // Copy with nowhere to go might be small print, so it's never just left out.
   for name, _ in campaign.wordings {
     if not template.slots.any(slot => slot.name() == name and slot is not :picture(_)) {
@@ -48,7 +87,17 @@ pub fn items_for(template: Template, fonts: Map<Text, Font>, campaign: Campaign)
   }
 
   var items = List<Item>()
-  for slot in template.slots {
+  for at, slot in template.slots {
+    invariant have_distinct_names(items)
+    invariant every item in items {
+      is_from(campaign, item) and any i in 0..at { item.slot == template.slots[i] }
+    }
+
+    invariant every i in 0..at {
+      template.slots[i] is not :small_print(_)
+        or any item in items { item.slot == template.slots[i] }
+    }
+
     if material_for(slot, fonts, campaign) is some(material) {
       items.push(Item { slot, material })
     } else if not template.drop_order.has(slot.name()) {
@@ -56,10 +105,12 @@ pub fn items_for(template: Template, fonts: Map<Text, Font>, campaign: Campaign)
     }
   }
 
-  items
+  Brief { template, campaign, items }
 }
 
 fn material_for(slot: Slot, fonts: Map<Text, Font>, campaign: Campaign) -> Material? {
+  claim if succeeds and result is some(material) { is_from(campaign, Item { slot, material }) }
+
   match slot {
     :text(style) => {
       wordings = try campaign.wordings.get(style.name)

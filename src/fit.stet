@@ -1,28 +1,42 @@
 // Fits a campaign's copy into each of its formats.
-import ./brief { Item }
+import ./brief { Brief, Item, have_distinct_names }
 import ./campaign { Campaign }
 import ./font { Font }
-import ./geometry { Extent, Rect }
+import ./geometry { Extent, Rect, is_inside }
 import ./layout { Layout, Placement }
 import ./needs { Needs }
 import ./part { Part, Plan }
+import ./promises
 import ./refusal { Refusal }
 import ./template { Template }
+import ./text { ink, printed, stays_in }
 
 pub type Outcome = fitted(Layout) | refused(Refusal)
 
 // Returns an outcome for each of the campaign's formats, in order.
 pub fn lay_out(template: Template, fonts: Map<Text, Font>, campaign: Campaign) -> List<Outcome> {
-  items = brief.items_for(template, fonts, campaign) catch refusal {
+  claim result.size == campaign.formats.size
+  claim every at, outcome in result {
+    if outcome is :fitted(layout) {
+      promises.keeps_promises(template, campaign, campaign.formats[at].extent(), layout)
+    }
+  }
+
+  prepared = Brief(template, fonts, campaign) catch refusal {
     return List.filled(campaign.formats.size, Outcome.refused(refusal))
   }
 
-  campaign.formats.map(format => fit(template, items, format.extent()))
+  campaign.formats.map(format => fit(prepared, format.extent()))
 }
 
 // Gives up as little as it can. Slots are dropped only if short wordings aren't enough, and then
 // the texts that are left get their long wordings back wherever there's room.
-fn fit(template: Template, items: [Item], size: Extent) -> Outcome {
+fn fit(prepared: Brief, size: Extent) -> Outcome {
+  claim if result is :fitted(layout) {
+    promises.keeps_promises(prepared.template, prepared.campaign, size, layout)
+  }
+
+  Brief { template, items, .. } = prepared
   arrangement = template.arrangement_for(size) else return :refused(:no_arrangement)
   root = arrangement.root
   area = arrangement.margins.area_in(size)
@@ -40,12 +54,21 @@ fn fit(template: Template, items: [Item], size: Extent) -> Outcome {
   if not fits(root, needs, room) { return :refused(explain(root, shown, size, room)) }
 
   shortened = choose_wordings(root, shown, edit needs, room)
-  cells = plan_for(root, needs).divide(area)
-  boxes = shown.map(item => {
-    cell = cells.first_where(each => each.slot == item.name())
-      else panic("the plan has every slot that's shown")
-    place(item, shortened.has(item.name()), cell.area)
-  })
+  prove every item in items {
+    if item.slot is :small_print(_) { not gone.has(item.name()) and shown.has(item) }
+  }
+
+  prove have_distinct_names(shown)
+  prove every item in shown { brief.is_from(prepared.campaign, item) }
+  boxes = place_all(shown, shortened, plan_for(root, needs), area)
+  prove every placed in boxes { promises.is_clear_of(arrangement.margins, size, placed) }
+  prove every at, item in shown {
+    if item.slot is :small_print(style) {
+      promises.shows_in_full(prepared.campaign, style, boxes[at])
+    }
+  }
+
+  prove promises.has_small_print(template, prepared.campaign, boxes)
 
   dropped = gone.filter(name => items.any(item => item.name() == name))
   :fitted(Layout { arrangement: arrangement.name, boxes, dropped, shortened })
@@ -53,6 +76,8 @@ fn fit(template: Template, items: [Item], size: Extent) -> Outcome {
 
 // The first `count` slots in the drop order, and any others that the arrangement does without.
 fn left_out(template: Template, root: Part, count: Int) -> List<Text> {
+  claim every name in result { template.drop_order.has(name) }
+
   arranged = root.slot_names()
   first = template.drop_order[..count]
   template.drop_order.filter(name => first.has(name) or not arranged.has(name))
@@ -116,8 +141,52 @@ fn choose_wordings(
   shortened
 }
 
+spec fn is_placed(item: Item, placed: Placement) -> Bool {
+  placed.slot == item.name() and match item.material {
+    :text(style, long, short) => placed.crop is none
+      and placed.text is some(setting)
+      and setting.size >= style.min_size
+      and stays_in(setting, placed.box)
+      and (short is not none or printed(setting.lines) == ink(long.words.text))
+    :picture(picture, _) => placed.text is none
+      and placed.crop is some(crop)
+      and is_inside(picture.focal_area(), crop)
+      and is_inside(crop, picture.whole())
+  }
+}
+
+fn place_all(items: [Item], shortened: [Text], plan: Plan, area: Rect) -> List<Placement> {
+  proved require have_distinct_names(items)
+  claim result.size == items.size and promises.has_no_overlap(result)
+  claim every at, placed in result { is_inside(placed.box, area) and is_placed(items[at], placed) }
+
+  cells = plan.divide(area)
+  var boxes = List<Placement>()
+  for at, item in items {
+    invariant boxes.size == at and promises.has_no_overlap(boxes)
+    invariant every i, placed in boxes {
+      is_inside(placed.box, area) and is_placed(items[i], placed)
+    }
+
+    invariant every i, placed in boxes {
+      any cell in cells {
+        cell.slot == items[i].name() and is_inside(placed.box, cell.area)
+      }
+    }
+
+    cell = cells.first_where(each => each.slot == item.name())
+      else panic("the plan has every slot that's shown")
+    boxes.push(place(item, shortened.has(item.name()), cell.area))
+  }
+
+  boxes
+}
+
 // Text takes its whole cell. A picture takes as much as it can, in the middle.
 fn place(item: Item, is_shortened: Bool, cell: Rect) -> Placement {
+  require cell.width >= 1 and cell.height >= 1
+  claim is_inside(result.box, cell) and is_placed(item, result)
+
   slot = item.name()
   match item.material {
     :text(style, long, short) => {

@@ -1,7 +1,7 @@
 // Pictures, and how they're cropped. A crop is scaled to cover its box, so it has the box's shape,
 // give or take the rounding of each to whole pixels. The focal area limits what shapes there are.
 import json { Json }
-import ./geometry { Extent, Rect, is_inside }
+import ./geometry { Extent, Rect, is_inside, max_side }
 
 pub type Offset = Int where 0 <= it < 100_000
 pub type Span = Int where 1 <= it <= 100_000
@@ -19,6 +19,12 @@ pub Picture is Json
 pub fn Picture.whole(self) -> Rect { Rect { x: 0, y: 0, width: @width, height: @height } }
 
 pub fn Picture.focal_area(self) -> Rect {
+  claim if @focus is some(area) {
+    (result.x, result.y, result.width, result.height) == (area.x, area.y, area.width, area.height)
+  } else {
+    result == Rect { x: 0, y: 0, width: @width, height: @height }
+  }
+
   area = @focus else return @whole()
   Rect { x: area.x, y: area.y, width: area.width, height: area.height }
 }
@@ -46,7 +52,9 @@ pub fn Picture.least_room(self, minimum: Extent) -> Extent {
 }
 
 pub proof fn least_room_is_exact(picture: Picture, minimum: Extent, room: Extent) {
-  require minimum.width >= 1 and minimum.height >= 1 and room.width >= 1 and room.height >= 1
+  require [minimum.width, minimum.height, room.width, room.height].all(
+    side => 1 <= side <= max_side
+  )
   claim picture.least_room(minimum).fits_in(room) == minimum.fits_in(picture.largest_box(room))
 
   focus = picture.focal_area()

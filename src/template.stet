@@ -14,7 +14,9 @@ pub data Template {
 }
   where 1 <= slots.size <= 32, "a template must have 1 to 32 slots",
     1 <= arrangements.size <= 16, "a template must have 1 to 16 arrangements",
-    are_distinct(slots.map(slot => Text(slot.name()))), "two slots have the same name",
+    every j in 0..slots.size {
+      every i in 0..j { slots[i].name() != slots[j].name() }
+    }, "two slots have the same name",
     are_distinct(arrangements.map(each => Text(each.name))), "two arrangements have the same name",
     are_distinct(drop_order), "drop_order has a slot twice",
     drop_order.all(name => is_declared(slots, name)), "drop_order names a slot that isn't in slots",
