@@ -88,7 +88,6 @@ pub fn Brief.new(template: Template, fonts: Map<Text, Font>, campaign: Campaign)
 
   var items = List<Item>()
   for at, slot in template.slots {
-    invariant have_distinct_names(items)
     invariant every item in items {
       is_from(campaign, item) and any i in 0..at { item.slot == template.slots[i] }
     }

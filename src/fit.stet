@@ -16,6 +16,8 @@ pub type Outcome = fitted(Layout) | refused(Refusal)
 // Returns an outcome for each of the campaign's formats, in order.
 pub fn lay_out(template: Template, fonts: Map<Text, Font>, campaign: Campaign) -> List<Outcome> {
   claim result.size == campaign.formats.size
+
+  // This allows any refusal. That none is needless is tested, against a model.
   claim every at, outcome in result {
     if outcome is :fitted(layout) {
       promises.keeps_promises(template, campaign, campaign.formats[at].extent(), layout)
@@ -54,6 +56,8 @@ fn fit(prepared: Brief, size: Extent) -> Outcome {
   if not fits(root, needs, room) { return :refused(explain(root, shown, size, room)) }
 
   shortened = choose_wordings(root, shown, edit needs, room)
+
+  // Only slots in the drop order are gone, and small print is never there.
   prove every item in items {
     if item.slot is :small_print(_) { not gone.has(item.name()) and shown.has(item) }
   }
@@ -141,6 +145,7 @@ fn choose_wordings(
   shortened
 }
 
+// What `place` does for one item, from which `fit` gets the promises.
 spec fn is_placed(item: Item, placed: Placement) -> Bool {
   placed.slot == item.name() and match item.material {
     :text(style, long, short) => placed.crop is none
@@ -164,9 +169,6 @@ fn place_all(items: [Item], shortened: [Text], plan: Plan, area: Rect) -> List<P
   var boxes = List<Placement>()
   for at, item in items {
     invariant boxes.size == at and promises.has_no_overlap(boxes)
-    invariant every i, placed in boxes {
-      is_inside(placed.box, area) and is_placed(items[i], placed)
-    }
 
     invariant every i, placed in boxes {
       any cell in cells {

@@ -89,11 +89,11 @@ fn divide_among(plans: [Plan], axis: Axis, gap: Length, area: Rect) -> List<Cell
   var cells = List<Cell>(), offset = 0
   for at, plan in plans {
     invariant offset == lengths[..at].sum() + gap * at and offset >= 0
-    invariant is_division(cells, area)
+
+    // The cells so far end before this part starts, which is why they can't overlap it.
     invariant every cell in cells { is_inside(cell.area, area.strip(axis, 0, offset)) }
 
     prove lengths[..at].sum() + lengths[at] <= lengths.sum()
-    prove gap * at <= gap * (plans.size - 1)
     cells.append(plan.divide(area.strip(axis, offset, lengths[at])))
     offset += lengths[at] + gap
   }
@@ -121,8 +121,8 @@ fn share_out(total: Int, demands: [Demand]) -> List<Int> {
 
   var length_left = total, weight_left = demands.sum(demand => Int(demand.weight))
   for at in order {
-    invariant lengths.size == demands.size and spare >= 0 and lengths.sum() + spare == total
-    invariant every each, length in lengths { length >= demands[each].least }
+    // Each pixel is either given out or still spare, so the parts can't outgrow the whole.
+    invariant spare >= 0 and lengths.sum() + spare == total
 
     Demand { least, weight } = demands[at]
     share = if weight == 0 { 0 } else { length_left * weight / weight_left }

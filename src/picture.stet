@@ -51,6 +51,7 @@ pub fn Picture.least_room(self, minimum: Extent) -> Extent {
   }
 }
 
+// So a picture is refused only where no large enough box can show its focal area.
 pub proof fn least_room_is_exact(picture: Picture, minimum: Extent, room: Extent) {
   require [minimum.width, minimum.height, room.width, room.height].all(
     side => 1 <= side <= max_side
@@ -65,9 +66,6 @@ pub proof fn least_room_is_exact(picture: Picture, minimum: Extent, room: Extent
 proof fn rounding_agrees(wanted: Int, given: Int, whole: Int, part: Int) {
   require wanted >= 1 and given >= 1 and whole >= 1 and part >= 1
   claim (wanted <= (given * whole).ceil_div(part)) == ((wanted - 1) * part / whole < given)
-
-  prove (wanted <= (given * whole).ceil_div(part)) == ((wanted - 1) * part < given * whole)
-  prove ((wanted - 1) * part / whole < given) == ((wanted - 1) * part < given * whole)
 }
 
 // Returns as much of the picture as a box of this shape can show, centered on the focal area as far

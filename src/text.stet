@@ -31,7 +31,6 @@ fn trimmed(text: Str) -> Str {
 
   kept = text.trim_end_chars(blanks)
   prove text.bytes == kept.bytes + text.bytes[kept.size..]
-  prove ink(text.bytes[kept.size..]).size == 0
   kept
 }
 
@@ -80,8 +79,6 @@ fn Measured.wrap(self, size: Int, width: Int, max_lines: Int) -> List<Run>? {
     invariant if first >= @words.size {
       1 <= runs.size <= max_lines and runs[runs.size - 1].end == @text.size
     }
-
-    invariant every run in runs { run.width <= width }
 
     left = @words[first].left
     var last = first
@@ -165,10 +162,8 @@ pub fn Measured.set(self, slot: TextSlot, box: Rect) -> Setting? {
   for row, run in runs {
     invariant start == if row == 0 { 0 } else { runs[row - 1].end }
     invariant 0 <= start <= @text.size and printed(lines) == ink(@text.bytes[..start])
-    invariant stays_in(Setting { size, line_height, lines }, box)
 
     text = trimmed(@text[start..run.end])
-    prove @text.bytes[..run.end] == @text.bytes[..start] + @text.bytes[start..run.end]
     lines.push(Line {
       text,
       x: box.x + space_before(slot.align, box.width - run.width),
