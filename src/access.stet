@@ -4,25 +4,42 @@ import error
 import server/http
 import server/private_rows { Private, Reader }
 import server/saved_state { Tx }
-import ./state { Document, Shelf }
+import ./state { Document, Role, Shelf, State }
 
-// Someone who may look at one studio's work.
+// Someone who works in a studio. They may see all of its work.
 pub check Viewer { reader: Reader }
 
 // Someone else's studio gets 404, as if it didn't exist.
-pub fn viewer_for(caller: http.SignedIn<Text>, studio: Str) -> Viewer {
-  claim if succeeds { result.reader.owner == caller.id }
+pub fn viewer_for(state: State, caller: http.SignedIn<Text>, studio: Str) -> Viewer {
+  claim if succeeds { state.role_in(result.reader.owner, caller.id) is not none }
 
-  if studio != caller.id { fail error.not_found() }
+  _ = error.found(state.role_in(studio, caller.id))
   Viewer { reader: private_rows.read_as(studio) }
 }
 
-// The same inside a change, for the member that it's made for.
-pub fn writer_for(tx: Tx, studio: Str) -> Viewer {
-  claim if succeeds { result.reader.owner == tx.user_id }
+pub type Action = edit_copy | edit_design | manage_people
 
-  if studio != tx.user_id { fail error.not_found() }
+table may(role: Role, action: Action) -> Bool {
+  :owner        | _                          => true
+  :art_director | :edit_copy or :edit_design => true
+  :copywriter   | :edit_copy                 => true
+  _             | _                          => false
+}
+
+// The same inside a change, for the member that it's made for, if they may do this there.
+pub fn writer_for(state: State, tx: Tx, studio: Str, action: Action) -> Viewer {
+  claim if succeeds {
+    state.role_in(result.reader.owner, tx.user_id) is some(role) and may(role, action)
+  }
+
+  role = error.found(state.role_in(studio, tx.user_id))
+  if not may(role, action) { fail error.forbidden(code: "not_allowed") }
   Viewer { reader: private_rows.read_as(studio) }
+}
+
+// The owner may remove anyone from a studio, and anyone may leave.
+pub fn check_removal(state: State, tx: Tx, studio: Str, member: Str) {
+  if member != tx.user_id { _ = writer_for(state, tx, studio, :manage_people) }
 }
 
 pub fn Viewer.studio(self) -> Str { @reader.owner }

@@ -36,11 +36,11 @@ pub fn add_routes(edit router: http.Router<Text>) {
 // ## Fonts
 
 fn list_fonts(caller: SignedIn<Text>, request: Request, studio: Str) -> Listing {
-  database.read(request, state => list(access.viewer_for(caller, studio), state.fonts))
+  database.read(request, state => list(access.viewer_for(state, caller, studio), state.fonts))
 }
 
 fn show_font(caller: SignedIn<Text>, request: Request, studio: Str, name: Name) -> Response {
-  database.read(request, state => show(access.viewer_for(caller, studio), state.fonts, name))
+  database.read(request, state => show(access.viewer_for(state, caller, studio), state.fonts, name))
 }
 
 fn save_font(
@@ -51,24 +51,29 @@ fn save_font(
   font: Font,
 ) -> Response {
   database.write(request, caller, (state, tx) => {
-    save(access.writer_for(tx, studio), edit state.fonts, name, font)
+    viewer = access.writer_for(state, tx, studio, :edit_design)
+    save(viewer, edit state.fonts, name, font)
   })
 }
 
 fn delete_font(caller: SignedIn<Text>, request: Request, studio: Str, name: Name) -> Response {
   database.write(request, caller, (state, tx) => {
-    delete(access.writer_for(tx, studio), edit state.fonts, name)
+    viewer = access.writer_for(state, tx, studio, :edit_design)
+    delete(viewer, edit state.fonts, name)
   })
 }
 
 // ## Templates
 
 fn list_templates(caller: SignedIn<Text>, request: Request, studio: Str) -> Listing {
-  database.read(request, state => list(access.viewer_for(caller, studio), state.templates))
+  database.read(request, state => list(access.viewer_for(state, caller, studio), state.templates))
 }
 
 fn show_template(caller: SignedIn<Text>, request: Request, studio: Str, name: Name) -> Response {
-  database.read(request, state => show(access.viewer_for(caller, studio), state.templates, name))
+  database.read(
+    request,
+    state => show(access.viewer_for(state, caller, studio), state.templates, name),
+  )
 }
 
 fn save_template(
@@ -79,7 +84,7 @@ fn save_template(
   template: Template,
 ) -> Response {
   database.write(request, caller, (state, tx) => {
-    viewer = access.writer_for(tx, studio)
+    viewer = access.writer_for(state, tx, studio, :edit_design)
     if not template.font_names().all(font => state.fonts.has(viewer.key(font))) {
       fail error.new(422, "A slot names a font that the studio doesn't have.", code: "no_such_font")
     }
@@ -90,18 +95,22 @@ fn save_template(
 
 fn delete_template(caller: SignedIn<Text>, request: Request, studio: Str, name: Name) -> Response {
   database.write(request, caller, (state, tx) => {
-    delete(access.writer_for(tx, studio), edit state.templates, name)
+    viewer = access.writer_for(state, tx, studio, :edit_design)
+    delete(viewer, edit state.templates, name)
   })
 }
 
 // ## Campaigns
 
 fn list_campaigns(caller: SignedIn<Text>, request: Request, studio: Str) -> Listing {
-  database.read(request, state => list(access.viewer_for(caller, studio), state.campaigns))
+  database.read(request, state => list(access.viewer_for(state, caller, studio), state.campaigns))
 }
 
 fn show_campaign(caller: SignedIn<Text>, request: Request, studio: Str, name: Name) -> Response {
-  database.read(request, state => show(access.viewer_for(caller, studio), state.campaigns, name))
+  database.read(
+    request,
+    state => show(access.viewer_for(state, caller, studio), state.campaigns, name),
+  )
 }
 
 fn save_campaign(
@@ -112,7 +121,7 @@ fn save_campaign(
   campaign: Campaign,
 ) -> Response {
   database.write(request, caller, (state, tx) => {
-    viewer = access.writer_for(tx, studio)
+    viewer = access.writer_for(state, tx, studio, :edit_copy)
     if not state.templates.has(viewer.key(campaign.template)) {
       fail error.new(422, "The studio has no template of that name.", code: "no_such_template")
     }
@@ -123,7 +132,8 @@ fn save_campaign(
 
 fn delete_campaign(caller: SignedIn<Text>, request: Request, studio: Str, name: Name) -> Response {
   database.write(request, caller, (state, tx) => {
-    delete(access.writer_for(tx, studio), edit state.campaigns, name)
+    viewer = access.writer_for(state, tx, studio, :edit_copy)
+    delete(viewer, edit state.campaigns, name)
   })
 }
 

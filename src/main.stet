@@ -13,6 +13,7 @@ import server/saved_state
 import ./access
 import ./accounts
 import ./documents
+import ./people
 import ./report
 import ./state { database }
 
@@ -22,6 +23,7 @@ claim never uses private_rows.read_as except [access.viewer_for, access.writer_f
 
 fn add_routes(edit router: http.Router<Text>) {
   accounts.add_routes(edit router)
+  people.add_routes(edit router)
   documents.add_routes(edit router)
   report.add_routes(edit router)
   router.health("/healthz", () => true)

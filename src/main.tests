@@ -174,6 +174,58 @@ test "layouts follow a change to the font or the template" with scenarios {
   })
 }
 
+// Signs up a new member and gives them a seat. Returns their client, and the seat's path.
+fn hire(owner: TestClient, studio: Str, name: Str, role: Str) -> (TestClient, Text) {
+  (client, _) = sign_up(name)
+  seat = "{studio}/people/{client.get("/studios").text_at("studios.0.id")}"
+  expect owner.put(seat, json.object().put("role", role).finish()).status() == 204
+  (client, seat)
+}
+
+test "a copywriter writes campaigns, and an art director designs too" with scenarios {
+  with_server(() => {
+    (ann, studio) = sign_up("ann")
+    (di, _) = hire(ann, studio, "dinah", "art_director")
+    (cy, cy_seat) = hire(ann, studio, "cyril", "copywriter")
+    add_examples(di, studio)
+
+    expect cy.put("{studio}/campaigns/summer", summer).status() == 200
+    expect cy.get("{studio}/campaigns/summer/layouts").status() == 200
+    expect cy.put("{studio}/templates/seasonal", seasonal).status() == 403
+    expect cy.put("{studio}/fonts/sans", sans).status() == 403
+    expect "/studios/{cy.get("/studios").text_at("studios.1.id")}" == studio
+    expect cy.get("{studio}/people").int_at("people.size") == 3
+
+    promotion = `{"role":"art_director"}`
+    expect di.put(cy_seat, promotion).status() == 403 and cy.put(cy_seat, promotion).status() == 403
+    expect di.delete(cy_seat).status() == 403
+    expect ann.put(cy_seat, `{"role":"owner"}`).status() == 400
+    expect ann.put("{studio}/people/{studio.trim_prefix("/studios/")}", promotion).status() == 422
+    expect ann.put("{studio}/people/nobody", promotion).status() == 404
+    expect ann.put(cy_seat, promotion).status() == 204
+    expect cy.put("{studio}/fonts/sans", sans).status() == 200
+  })
+}
+
+test "a seat ends when it's given up, taken away, or the studio's owner leaves" with scenarios {
+  with_server(() => {
+    (ann, studio) = sign_up("ann")
+    (cy, seat) = hire(ann, studio, "cyril", "copywriter")
+    add_examples(ann, studio)
+    removal = match each(0..3) {
+      0 => cy.delete(seat)
+      1 => ann.delete(seat)
+      else => ann.delete("/me")
+    }
+
+    expect removal.status() == 204
+    wait(1m)
+    expect cy.get("{studio}/campaigns/summer").status() == 404
+    expect cy.put("{studio}/campaigns/summer", summer).status() == 404
+    expect cy.get("/studios").int_at("studios.size") == 1
+  })
+}
+
 // This runs many times, each with a different crash, power loss, full disk or failed sync.
 test "whatever fails, a font that was acknowledged is kept" with scenarios {
   with_server(() => {
@@ -190,18 +242,34 @@ const every_option = `{"slots":[{"type":"text","name":"a","font":"sans","min_siz
 // The next tests find each route by themselves, and copy the requests that are sent here.
 fn set_up_customer(name: Str) -> Customer {
   (owner, studio) = sign_up(name)
+  (writer, _) = hire(owner, studio, "{name}_writer", "copywriter")
+  (director, seat) = hire(owner, studio, "{name}_director", "art_director")
   spare = log_in(name)
   expect owner.put("{studio}/fonts/sans", sans).status() == 201
   expect owner.put("{studio}/fonts/{name}", sans).status() == 201
   expect owner.put("{studio}/templates/seasonal", seasonal.replace("tile", name)).status() == 201
   expect owner.put("{studio}/templates/{name}", every_option).status() == 201
   expect owner.put("{studio}/campaigns/summer", summer.replace("sea\"", "{name}\"")).status() == 201
-  Customer { people: [owner], leavers: [(spare, spare.new_request("POST", "/logout", ""))] }
+  Customer {
+    people: [owner, writer],
+    refused: [
+      (writer, "PUT DELETE /studios/:studio/fonts/*"),
+      (writer, "PUT DELETE /studios/:studio/templates/*"),
+    ],
+    leavers: [
+      (spare, spare.new_request("POST", "/logout", "")),
+      (director, owner.new_request("DELETE", seat, "")),
+    ],
+  }
 }
 
 test "each route keeps studios apart" with scenarios {
   set_time_limit(5m)
-  access_test.run(with_server, set_up_customer)
+
+  // One person may work in several studios, so an owner may add anyone whose id they have.
+  access_test.run(with_server, set_up_customer, [
+    :shared_input("PUT /studios/:studio/people/:member", "member"),
+  ])
 }
 
 test "no sequence of requests breaks a rule" (seed: request_search.Seed) with scenarios {

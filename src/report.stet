@@ -31,7 +31,7 @@ data Entry {
 
 fn show_layouts(caller: SignedIn<Text>, request: Request, studio: Str, name: Name) -> Report {
   (template, fonts, campaign) = database.read(request, state => {
-    viewer = access.viewer_for(caller, studio)
+    viewer = access.viewer_for(state, caller, studio)
     campaign = error.found(viewer.find(state.campaigns, name))
     template = viewer.find(state.templates, campaign.template)
       else panic("a template that's in use can't be deleted")

@@ -35,7 +35,20 @@ pub Uses<T: Document> is store.Indexes<(Text, Text), Private<T>> {
 // and name. Only access.stet can look inside a row.
 pub type Shelf<T: Document> = store.Table<(Text, Text), Private<T>, store.InMemory, Uses<T>>
 
+pub type Role = owner | art_director | copywriter
+
+// Someone's place in another member's studio.
+pub data Seat { role: Role } where role is not :owner
+
+pub data SeatIndexes { member: store.Index<Text> }
+
+pub SeatIndexes is store.Indexes<(Text, Text), Seat> {
+  fn add_keys(edit self, key: (Text, Text), _seat: Seat) { @member.add(key.1) }
+}
+
 pub type State {
+  // by studio and member
+  pub seats: store.Table<(Text, Text), Seat, store.InMemory, SeatIndexes> = store.Table(),
   pub fonts: Shelf<Font> = store.Table(),
   pub templates: Shelf<Template> = store.Table(),
   pub campaigns: Shelf<Campaign> = store.Table(),
@@ -45,10 +58,20 @@ pub State is store.Tables
 
 pub const database = saved_state.Database<State>.new()
 
-// Deletes a removed member's studio. The library calls it as that member.
+pub fn State.role_in(self, studio: Str, member: Str) -> Role? {
+  // The rules and access.stet both call this, so only this claim would notice a mistake in it.
+  claim if member != studio { result == @seats.get((studio, member))?.role }
+
+  if member == studio { :owner } else { @seats.get((studio, member))?.role }
+}
+
+// Deletes a removed member's studio, and their seats in others. The library calls it as that
+// member.
 pub fn State.remove_member(edit self, edit tx: Tx, _member_id: Str) {
   // A new table won't compile until it's listed here.
-  State { fonts: _, templates: _, campaigns: _ } = self
+  State { seats: _, fonts: _, templates: _, campaigns: _ } = self
+  for key in @seats.all_with_key(it => it.member, tx.user_id).keys() { @seats.remove(key) }
+  _ = @seats.remove_range(:under(tx.user_id))
   _ = @fonts.remove_range(:under(tx.user_id))
   _ = @templates.remove_range(:under(tx.user_id))
   _ = @campaigns.remove_range(:under(tx.user_id))
@@ -60,13 +83,32 @@ pub State is saved_state.Stored {
   // This runs after every change, whichever route made it. If a rule is broken, nothing is saved.
   fn rules(before: State, after: State, edit tx: Tx) {
     // A new table won't compile until it's listed here.
-    State { fonts, templates, campaigns } = after
+    State { seats, fonts, templates, campaigns } = after
 
     tx.guard_rule(
-      "only its owner changes a studio's documents",
-      all_changed_in(before.fonts, fonts, studio => studio == tx.user_id)
-        and all_changed_in(before.templates, templates, studio => studio == tx.user_id)
-        and all_changed_in(before.campaigns, campaigns, studio => studio == tx.user_id),
+      "only its owner changes who works in a studio, though anyone may leave",
+      seats.all_changes(before.seats, ((studio, member), _, seat) => {
+        studio == tx.user_id or (member == tx.user_id and seat is none)
+      }),
+    )
+
+    tx.guard_rule(
+      "only an art director changes fonts and templates",
+      all_changed_in(before.fonts, fonts, studio => before.directs(studio, tx.user_id))
+        and all_changed_in(
+          before.templates,
+          templates,
+          studio => before.directs(studio, tx.user_id),
+        ),
+    )
+
+    tx.guard_rule(
+      "only those who work in a studio change its campaigns",
+      all_changed_in(
+        before.campaigns,
+        campaigns,
+        studio => before.role_in(studio, tx.user_id) is not none,
+      ),
     )
 
     tx.guard_rule(
@@ -90,6 +132,12 @@ pub State is saved_state.Stored {
     )
 
     tx.guard_rule(
+      "a studio has at most 100 people besides its owner",
+      seats.all_changes(before.seats, ((studio, _), _, _) => seats.count_under(studio) <= 100),
+      message: "A studio can have at most 100 people besides its owner.",
+    )
+
+    tx.guard_rule(
       "a studio keeps to its quotas",
       is_within_quota(before.fonts, fonts, 100)
         and is_within_quota(before.templates, templates, 200)
@@ -97,6 +145,10 @@ pub State is saved_state.Stored {
       message: "A studio can have at most 100 fonts, 200 templates and 1,000 campaigns.",
     )
   }
+}
+
+fn State.directs(self, studio: Str, member: Str) -> Bool {
+  @role_in(studio, member) is some(:owner | :art_director)
 }
 
 fn all_changed_in<T: Document>(

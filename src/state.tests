@@ -21,23 +21,44 @@ fn add_campaign(edit state: State, studio: Str, name: Str) {
   state.campaigns.put((studio, name), Private(studio, Campaign { template: "seasonal", formats }))
 }
 
-// Returns whether the rules let `user_id` make this edit, when Ann's studio has one font.
+// Returns whether the rules let `user_id` make this edit, when Ann's studio has one font, Di is
+// an art director there, and Cy is a copywriter.
 fn is_allowed(user_id: Str, make_edit: fn(edit State)) -> Bool {
   var before = State {}
   add_font(edit before, "ann", "sans")
+  before.seats.put(("ann", "di"), Seat { role: :art_director })
+  before.seats.put(("ann", "cy"), Seat { role: :copywriter })
   var after = copy before, tx = saved_state.fake_tx(user_id, Moment.epoch())
   make_edit(edit after)
   saved_state.run_rules(before, after, edit tx)
   tx.broken_rule is none
 }
 
-test "only its owner changes a studio's documents" {
-  expect not is_allowed("bo", state => add_campaign(edit state, "ann", "summer"))
-  expect is_allowed("ann", state => add_template(edit state, "ann", "seasonal"))
-  expect not is_allowed("bo", state => add_template(edit state, "ann", "seasonal"))
-  expect is_allowed("ann", state => state.fonts.remove(("ann", "sans")))
-  expect not is_allowed("bo", state => state.fonts.remove(("ann", "sans")))
-  expect not is_allowed("bo", state => add_font(edit state, "ann", "serif"))
+test "only its owner changes who works in a studio, though anyone may leave" {
+  user = each("ann", "di", "cy", "bo")
+  promote = Seat { role: :art_director }
+  expect is_allowed(user, state => state.seats.put(("ann", "cy"), promote)) == (user == "ann")
+  expect is_allowed(user, state => state.seats.put(("ann", "bo"), promote)) == (user == "ann")
+  expect is_allowed(user, state => state.seats.remove(("ann", "cy"))) == (user is "ann" | "cy")
+}
+
+test "only an art director changes fonts and templates" {
+  user = each("ann", "di", "cy", "bo")
+  may = user is "ann" | "di"
+  expect is_allowed(user, state => add_template(edit state, "ann", "seasonal")) == may
+  expect is_allowed(user, state => add_font(edit state, "ann", "serif")) == may
+  expect is_allowed(user, state => state.fonts.remove(("ann", "sans"))) == may
+}
+
+test "only those who work in a studio change its campaigns" {
+  user = each("ann", "di", "cy", "bo")
+  expect is_allowed(user, state => add_campaign(edit state, "ann", "summer")) == (user != "bo")
+}
+
+test "a studio has at most 100 people besides its owner" {
+  seat = Seat { role: :copywriter }
+  expect is_allowed("ann", state => for i in 2..100 { state.seats.put(("ann", "{i}"), seat) })
+  expect not is_allowed("ann", state => for i in 2..101 { state.seats.put(("ann", "{i}"), seat) })
 }
 
 test "a document belongs to the studio that it's filed under" {
@@ -69,10 +90,14 @@ test "a removed member's studio is deleted, and nobody else's is" {
     add_font(edit state, studio, "sans")
     add_template(edit state, studio, "seasonal")
     add_campaign(edit state, studio, "summer")
+    for member in ["ann", "cy"] {
+      state.seats.put((studio, member), Seat { role: :copywriter })
+    }
   }
 
   state.remove_member(edit tx, "ann")
   expect state.fonts.all().keys() == [("bo", "sans")]
   expect state.templates.all().keys() == [("bo", "seasonal")]
   expect state.campaigns.all().keys() == [("bo", "summer")]
+  expect state.seats.all().keys() == [("bo", "cy")]
 }
