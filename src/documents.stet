@@ -1,6 +1,8 @@
 // The routes that save and read a studio's documents, each under a name that its author chooses.
+import codec
 import error
 import json { Json }
+import sha256
 import server/http { Request, Response, SignedIn }
 import server/verbs { Verbs }
 import ./access { Viewer }
@@ -52,14 +54,14 @@ fn save_font(
 ) -> Response {
   database.write(request, caller, (state, tx) => {
     viewer = access.writer_for(state, tx, studio, :edit_design)
-    save(viewer, edit state.fonts, name, font)
+    save(request, viewer, edit state.fonts, name, font)
   })
 }
 
 fn delete_font(caller: SignedIn<Text>, request: Request, studio: Str, name: Name) -> Response {
   database.write(request, caller, (state, tx) => {
     viewer = access.writer_for(state, tx, studio, :edit_design)
-    delete(viewer, edit state.fonts, name)
+    delete(request, viewer, edit state.fonts, name)
   })
 }
 
@@ -89,14 +91,14 @@ fn save_template(
       fail error.new(422, "A slot names a font that the studio doesn't have.", code: "no_such_font")
     }
 
-    save(viewer, edit state.templates, name, template)
+    save(request, viewer, edit state.templates, name, template)
   })
 }
 
 fn delete_template(caller: SignedIn<Text>, request: Request, studio: Str, name: Name) -> Response {
   database.write(request, caller, (state, tx) => {
     viewer = access.writer_for(state, tx, studio, :edit_design)
-    delete(viewer, edit state.templates, name)
+    delete(request, viewer, edit state.templates, name)
   })
 }
 
@@ -126,14 +128,14 @@ fn save_campaign(
       fail error.new(422, "The studio has no template of that name.", code: "no_such_template")
     }
 
-    save(viewer, edit state.campaigns, name, campaign)
+    save(request, viewer, edit state.campaigns, name, campaign)
   })
 }
 
 fn delete_campaign(caller: SignedIn<Text>, request: Request, studio: Str, name: Name) -> Response {
   database.write(request, caller, (state, tx) => {
     viewer = access.writer_for(state, tx, studio, :edit_copy)
-    delete(viewer, edit state.campaigns, name)
+    delete(request, viewer, edit state.campaigns, name)
   })
 }
 
@@ -151,24 +153,46 @@ fn show<T: Document + Json>(viewer: Viewer, shelf: Shelf<T>, name: Str) -> Respo
 }
 
 fn save<T: Document + Json>(
+  request: Request,
   viewer: Viewer,
   edit shelf: Shelf<T>,
   name: Str,
   document: T,
 ) -> Response {
-  is_new = not shelf.has(viewer.key(name))
+  current = viewer.find(shelf, name)
+  check_unchanged(request, current)
   viewer.save(edit shelf, name, document)
-  reply(if is_new { 201 } else { 200 }, document)
+  reply(if current is none { 201 } else { 200 }, document)
 }
 
 // `State.rules` refuses this if another document uses the one that's deleted.
-fn delete<T: Document>(viewer: Viewer, edit shelf: Shelf<T>, name: Str) -> Response {
-  if not shelf.has(viewer.key(name)) { fail error.not_found() }
+fn delete<T: Document + Json>(
+  request: Request,
+  viewer: Viewer,
+  edit shelf: Shelf<T>,
+  name: Str,
+) -> Response {
+  check_unchanged(request, some(error.found(viewer.find(shelf, name))))
   shelf.remove(viewer.key(name))
   http.empty(204)
 }
 
+// Honors If-Match and If-None-Match, so that one person needn't overwrite another's edit unseen.
+fn check_unchanged<T: Json>(request: Request, current: T?) {
+  version = current.map(document => version_of(encode(document)))
+  if request.check_preconditions(version) is :precondition_failed {
+    fail error.new(412, "Someone has changed this since you read it.", code: "changed")
+  }
+}
+
 fn reply<T: Json>(status: u16, document: T) -> Response {
-  body = json.encode_deep(document) catch _ { panic("a template's depth is limited") }
-  http.json(status, body)
+  body = encode(document)
+  etag = version_of(body).etag()
+  http.json(status, body).header("etag", etag)
+}
+
+fn version_of(body: Str) -> http.Version { http.Version { tag: codec.hex(sha256.sha256(body)) } }
+
+fn encode<T: Json>(document: T) -> Text {
+  json.encode_deep(document) catch _ { panic("a template's depth is limited") }
 }

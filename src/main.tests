@@ -226,13 +226,42 @@ test "a seat ends when it's given up, taken away, or the studio's owner leaves" 
   })
 }
 
-// This runs many times, each with a different crash, power loss, full disk or failed sync.
-test "whatever fails, a font that was acknowledged is kept" with scenarios {
+test "when two people edit the campaign that they both read, one is told that it has changed"
+    with scenarios {
   with_server(() => {
     (ann, studio) = sign_up("ann")
-    replies = simulate(() => tasks.map_index(3, i => ann.put("{studio}/fonts/f{i}", sans)))
-    for i, reply in replies {
-      if reply.end is :status(201) { expect ann.get("{studio}/fonts/f{i}").body == sans }
+    (cy, _) = hire(ann, studio, "cyril", "copywriter")
+    add_examples(ann, studio)
+    path = "{studio}/campaigns/summer"
+    seen = ann.get(path).header("etag")
+
+    (hers, his) = simulate(
+      only: [],
+      () => tasks.all(
+        () => ann.with_header("if-match", seen).put(path, summer.replace("30 June", "1 July")),
+        () => cy.with_header("if-match", seen).put(path, summer.replace("$59", "$49")),
+      ),
+    )
+
+    expect [hers.status(), his.status()].sorted() == [200, 412]
+    expect ann.get(path).body == if hers.status() == 200 { hers.body } else { his.body }
+    expect ann.with_header("if-match", seen).delete(path).status() == 412
+    expect ann.with_header("if-none-match", "*").put(path, summer).status() == 412
+  })
+}
+
+// This runs many times, each with a different crash, power loss, full disk or failed sync.
+test "whatever fails, a document that was acknowledged is kept" with scenarios {
+  with_server(() => {
+    (ann, studio) = sign_up("ann")
+    add_examples(ann, studio)
+    documents = [("fonts/new", sans), ("templates/new", seasonal), ("campaigns/new", summer)]
+    replies =
+      simulate(() => tasks.map(documents, ((path, body)) => ann.put("{studio}/{path}", body)))
+    for at, (path, _) in documents {
+      if replies[at].end is :status(201) {
+        expect ann.get("{studio}/{path}").body == replies[at].body
+      }
     }
   })
 }
