@@ -13,3 +13,21 @@
 5. Every size that I ask for gets a layout or a reason, and nothing is refused, dropped or shortened that could have fitted. Parts are dropped only in the order that I gave.
 6. Nobody outside my studio sees or changes its work, and only an art director changes a template.
 7. What the service says it has saved stays saved.
+
+## Other rules
+- A name has 1 to 64 lower-case letters, digits, hyphens and underscores.
+- A request's body is at most 64 KiB. A studio has at most 100 fonts, 200 templates, 1,000 campaigns and 100 people besides its owner, and gets 409 past that.
+- A template has at most 32 slots and 16 arrangements, nested 8 deep, and at least one required slot. A campaign has at most 50 formats, of up to 20,000 pixels a side. A picture is at most 100,000 pixels a side.
+- A wording has at most 5,000 characters, and is set in at most 200 lines of at most 5,000-pixel type. It can't have a soft hyphen, or a control character other than a line feed.
+- Lines break where Unicode allows and at each line feed. Words are never hyphenated or cut. A width is the sum of its code points' widths, with no kerning, ligatures or normalization.
+- A `short` wording for small print is saved, and never used.
+- Dropping goes strictly from the front of the order. A slot stays dropped even if a later drop would have made room for it.
+- A slot that an arrangement leaves out is listed in `dropped`, wherever it is in the order. An optional slot with no copy is just absent.
+- If a format doesn't fit the first arrangement that suits it, no other is tried.
+- If every part of a row or a column has weight 0, the spare room is left at its end.
+- A picture's box that's smaller than its share is centered there. A picture may be scaled up past its own resolution.
+- A campaign can be saved with copy that's missing or doesn't match its template. Every format is then refused, and so it is if any wording that could be used has a letter with no width.
+- Layouts aren't stored. They change as soon as the campaign, its template or a font does.
+- A template's fonts and a campaign's template have to exist when it's saved (422), and can't be deleted while it uses them (409).
+- Without `If-Match`, the last save wins.
+- Anyone can sign up. A studio that you don't work in gets 404, and an action beyond your role gets 403.
