@@ -1,7 +1,7 @@
 // Measuring a wording, wrapping it, and setting it in a box.
 import json { Json }
 import unicode
-import extra/ucd/breaks
+import ./breaks
 import ./font { Font, UnitsPerEm }
 import ./geometry { Extent, Rect, max_side }
 import ./needs { Needs }
@@ -45,18 +45,13 @@ pub type Measured { pub readonly text: Text, words: List<Word>, units_per_em: Un
 pub fn measure(text: Wording, font: Font) -> Measured {
   claim if succeeds { result.text == text }
 
-  var words = List<Word>(), left = 0
-  for segment in breaks.wrap_segments(text) {
-    whole = segment.text + segment.trailing_space
-    right = left + font.width_of(trimmed(whole))
-    words.push(Word {
-      start: segment.offset,
-      left,
-      right,
-      ends_line: segment.break_kind is :mandatory,
-    })
-
-    left += font.width_of(whole)
+  var words = List<Word>(), start = 0, left = 0
+  for piece in breaks.pieces(text) {
+    end = start + piece.size
+    right = left + font.width_of(trimmed(piece))
+    words.push(Word { start, left, right, ends_line: piece.ends_with("\n") or end == text.size })
+    start = end
+    left += font.width_of(piece)
   }
 
   Measured { text, words, units_per_em: font.units_per_em }

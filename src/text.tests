@@ -20,7 +20,7 @@ test "a width is rounded up once for each line" {
   expect wrapped("iii", 8) == ["iii"] and wrapped("iii", 7) is none
 }
 
-test "lines break where Unicode allows, and at each line feed" {
+test "lines break only where they may, and at each line feed" {
   expect wrapped("half-term", 25) == ["half-", "term"]
   expect wrapped("a  b \n\nc\n", 100) == ["a  b", "", "c"]
   expect wrapped("日本語。", 10) == ["日本", "語。"]

@@ -1,0 +1,56 @@
+// Where a line of text may break. This is a small, cautious part of Unicode's rules: a break that's
+// missed only costs room, but a wrong one can change what a price says.
+import unicode
+
+// Splits a text at each place where a line may break. Spaces and line feeds stay with what's before
+// them, so the pieces add up to the text.
+pub fn pieces(text: Str) -> List<Str> {
+  var found = List<Str>(), start = 0, at = 0
+  var earlier = '\n', before = '\n'
+
+  // A letter is never parted from its accents, so only the first character of each cluster counts.
+  for cluster in unicode.graphemes(text) {
+    after = cluster.chars.first() else panic("a cluster isn't empty")
+    if at > 0 and may_break(earlier, before, after) {
+      found.push(text[start..at])
+      start = at
+    }
+
+    (earlier, before) = (before, after)
+    at += cluster.size
+  }
+
+  found.push(text[start..])
+  found
+}
+
+// Whether a line may end between `before` and `after`. `earlier` is the character before those.
+fn may_break(earlier: Char, before: Char, after: Char) -> Bool {
+  if before == '\n' { return true }
+  if after is ' ' | '\n' or cannot_start_line(after) { return false }
+  if before is ' ' | '\u{200b}' | '\u{3000}' { return true }
+  if is_glue(before) or is_glue(after) or cannot_end_line(before) { return false }
+
+  // This leaves 3-5, 1/2 and -€5 whole.
+  if before is '-' | '/' | '–' | '—' {
+    return unicode.is_letter(earlier) and unicode.is_letter(after)
+  }
+
+  // Chinese and Japanese have no spaces, but a number keeps its unit, as in 500円.
+  (is_spaceless(before) or is_spaceless(after)) and not unicode.is_digit(before)
+}
+
+fn cannot_start_line(char: Char) -> Bool {
+  char is '!' | '?' | ',' | '.' | ':' | ';' | '%' | '、' | '。' | '，' | '！' | '？' | '：' | '；'
+      | '％' | 'ー' | '々'
+    or unicode.category(char) is :close_punctuation | :final_punctuation
+}
+
+fn cannot_end_line(char: Char) -> Bool {
+  unicode.category(char) is :open_punctuation | :initial_punctuation | :currency_symbol
+}
+
+// The no-break spaces, and the word joiner.
+fn is_glue(char: Char) -> Bool { char is '\u{a0}' | '\u{2007}' | '\u{202f}' | '\u{2060}' }
+
+fn is_spaceless(char: Char) -> Bool { unicode.script(char) is :han | :hiragana | :katakana }

@@ -1,0 +1,23 @@
+fn marked(text: Str) -> Text { pieces(text).join("|") }
+
+test "a line may break after spaces, and has to after a line feed" {
+  expect marked("  a  b \n\n c\n") == "  |a  |b \n|\n| |c\n"
+  expect marked("a\n!") == "a\n|!"
+}
+
+test "a hyphen, a dash or a slash between letters allows a break" {
+  expect marked("half-term x.com/terms now—or") == "half-|term |x.com/|terms |now—|or"
+}
+
+test "numbers and prices stay whole" {
+  expect marked("-€5 3-5 1/2 20 % 1,000.50") == "-€5 |3-5 |1/2 |20 % |1,000.50"
+  expect marked("10\u{a0}kg") == "10\u{a0}kg"
+}
+
+test "Chinese and Japanese break between characters, apart from punctuation and units" {
+  expect marked("「日本」は500円。セール") == "「日|本」|は|500円。|セー|ル"
+}
+
+test "a letter keeps its marks" { expect marked("か\u{3099}き") == "か\u{3099}|き" }
+
+test "the pieces add up to the text" (text: Text) { expect pieces(text).join("") == text }
