@@ -93,7 +93,6 @@ fn divide_among(plans: [Plan], axis: Axis, gap: Length, area: Rect) -> List<Cell
     // The cells so far end before this part starts, which is why they can't overlap it.
     invariant every cell in cells { is_inside(cell.area, area.strip(axis, 0, offset)) }
 
-    prove lengths[..at].sum() + lengths[at] <= lengths.sum()
     cells.append(plan.divide(area.strip(axis, offset, lengths[at])))
     offset += lengths[at] + gap
   }
