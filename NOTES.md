@@ -4,11 +4,12 @@
 - **Is there small print that isn't required?** The spec speaks of "required small print". Here every `small_print` slot is required. Print that may go is a `text` slot in the drop order.
 - **Which comes first, shortening or dropping?** The spec doesn't say. Short wordings are tried before anything is dropped.
 - **Must a picture fill the room that it's given?** Here it needn't. If no crop of that shape holds the focal area, the picture's box is made narrower or lower, down to the slot's minimum size. Only past that does it not fit.
+- **May rounding cost a picture part of a pixel?** A crop holds the whole focal area, but it and its box are in whole pixels, so their shapes seldom agree exactly. A 1001 by 500 logo has no smaller box of just its shape. Here, less than one of the format's pixels may stick out when a crop is scaled to cover its box.
 
 ## Rules that must always hold
 1. Every box is at whole pixels, inside the margins, and clear of every other box.
 2. Small print is never dropped, shortened or set below its minimum size.
-3. A crop never cuts into my picture's focal area, and never reaches outside the picture.
+3. A crop never cuts into my picture's focal area, and never reaches outside the picture. Scaling it to cover its box cuts off less than a pixel.
 4. Text never spills out of its box, and no slot is smaller than its minimums.
 5. Every size that I ask for gets a layout or a reason, and nothing is refused, dropped or shortened that could have fitted. Parts are dropped only in the order that I gave.
 6. Nobody outside my studio sees or changes its work, and only an art director changes a template.
@@ -25,7 +26,7 @@
 - A slot that an arrangement leaves out is listed in `dropped`, wherever it is in the order. An optional slot with no copy is just absent.
 - If a format doesn't fit the first arrangement that suits it, no other is tried.
 - If every part of a row or a column has weight 0, the spare room is left at its end.
-- A picture's box that's smaller than its share is centered there. A picture may be scaled up past its own resolution.
+- A picture's box that's smaller than its share is centered there. A crop has its picture's whole width or whole height. A picture may be scaled up past its own resolution, and its box then gives way to the shape of a crop in whole pixels.
 - A campaign can be saved with copy that's missing or doesn't match its template. Every format is then refused, and so it is if any wording that could be used has a letter with no width.
 - Layouts aren't stored. They change as soon as the campaign, its template or a font does.
 - A template's fonts and a campaign's template have to exist when it's saved (422), and can't be deleted while it uses them (409).

@@ -122,7 +122,7 @@ fn material_for(slot: Slot, fonts: Map<Text, Font>, campaign: Campaign) -> Mater
     }
     :picture(_) => {
       picture = try campaign.pictures.get(slot.name())
-      :picture(picture, Needs.any_of([picture.least_room(slot.minimum())]))
+      :picture(picture, Needs.any_of(picture.least_rooms(slot.minimum())))
     }
   }
 }

@@ -2,10 +2,11 @@
 import ./brief { Brief, Item, have_distinct_names }
 import ./campaign { Campaign }
 import ./font { Font }
-import ./geometry { Extent, Rect, is_inside }
+import ./geometry { Extent, Rect, covers_closely, is_inside }
 import ./layout { Layout, Placement }
 import ./needs { Needs }
 import ./part { Part, Plan }
+import ./picture { Framing }
 import ./promises
 import ./refusal { Refusal }
 import ./template { Template }
@@ -157,6 +158,7 @@ spec fn is_placed(item: Item, placed: Placement) -> Bool {
       and placed.crop is some(crop)
       and is_inside(picture.focal_area(), crop)
       and is_inside(crop, picture.whole())
+      and covers_closely(crop.extent(), placed.box.extent())
   }
 }
 
@@ -197,7 +199,8 @@ fn place(item: Item, is_shortened: Bool, cell: Rect) -> Placement {
       Placement { slot, box: cell, text }
     }
     :picture(picture, _) => {
-      size = picture.largest_box(cell.extent())
+      Framing { box: size, crop } = picture.frame(item.slot.minimum(), cell.extent())
+        else panic("a cell meets its picture's needs")
       box = Rect {
         x: cell.x + (cell.width - size.width) / 2,
         y: cell.y + (cell.height - size.height) / 2,
@@ -205,7 +208,7 @@ fn place(item: Item, is_shortened: Bool, cell: Rect) -> Placement {
         height: size.height,
       }
 
-      Placement { slot, box, crop: picture.crop_for(size) }
+      Placement { slot, box, crop }
     }
   }
 }

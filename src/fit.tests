@@ -166,8 +166,8 @@ test "a format is refused if a required picture would lose some of its focal are
 
   // The photo is 10 high, and has to be wide enough for that to hold all of its width.
   very_wide = wide_focus.replace(`"height": 200`, `"height": 100`)
-  expect outcome(106, 10, needs_photo, very_wide) == :refused(:focal_area_does_not_fit("photo"))
-  expect outcome(107, 10, needs_photo, very_wide).slots() == ["headline", "photo", "terms"]
+  expect outcome(109, 10, needs_photo, very_wide) == :refused(:focal_area_does_not_fit("photo"))
+  expect outcome(110, 10, needs_photo, very_wide).slots() == ["headline", "photo", "terms"]
 }
 
 // ## Against a plain model
@@ -230,8 +230,12 @@ fn check_what_was_given_up(template: Template, campaign: Campaign, size: Extent,
 fn check_boxes(template: Template, campaign: Campaign, layout: Layout) {
   shown = template.slots.filter(slot => not layout.dropped.has(slot.name()))
   expect layout.boxes.map(placed => placed.slot) == shown.map(slot => Text(slot.name()))
-  for at, Placement { slot, box, text, .. } in layout.boxes {
+  for at, Placement { slot, box, text, crop } in layout.boxes {
     expect shown[at].minimum().fits_in(box.extent())
+    if crop is some(Rect { width, height, .. }) {
+      expect plain_fit.covers_closely(width, height, box.width, box.height)
+    }
+
     :text(style) | :small_print(style) = shown[at] else continue
     setting = text else panic("a text slot has text")
     wordings = campaign.wordings[slot]

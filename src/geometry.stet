@@ -14,6 +14,8 @@ pub Rect is Json
 
 pub fn Rect.extent(self) -> Extent { Extent { width: @width, height: @height } }
 
+pub fn Extent.area(self) -> Int { @width * @height }
+
 pub fn Extent.fits_in(self, room: Extent) -> Bool {
   @width <= room.width and @height <= room.height
 }
@@ -26,6 +28,15 @@ pub spec fn is_inside(inner: Rect, outer: Rect) -> Bool {
 // The two may touch, but share no pixel.
 pub spec fn are_apart(a: Rect, b: Rect) -> Bool {
   a.x + a.width <= b.x or b.x + b.width <= a.x or a.y + a.height <= b.y or b.y + b.height <= a.y
+}
+
+// Scaled by just enough to cover the box, the crop sticks out of it by less than a pixel.
+pub spec fn covers_closely(crop: Extent, box: Extent) -> Bool {
+  if crop.width * box.height >= box.width * crop.height {
+    crop.width * box.height < (box.width + 1) * crop.height  // It's as high as the box.
+  } else {
+    crop.height * box.width < (box.height + 1) * crop.width  // It's as wide as the box.
+  }
 }
 
 // The direction in which a row or a column lines up its parts.

@@ -146,7 +146,7 @@ test "each format gets a layout or a reason" with scenarios {
     expect report.json_at("formats.0.layout.dropped") == "[]"
     expect report.json_at("formats.6.layout.dropped") == `["body","photo"]`
     expect report.json_at("formats.6.layout.boxes.1")
-      == `{"slot":"logo","box":{"x":396,"y":14,"width":64,"height":22},"crop":{"x":0,"y":0,"width":600,"height":200}}`
+      == `{"slot":"logo","box":{"x":396,"y":14,"width":63,"height":21},"crop":{"x":0,"y":0,"width":600,"height":200}}`
     expect report.int_at("formats.6.layout.boxes.2.text.size") == 9
     expect report.text_at("formats.6.layout.boxes.2.text.lines.0.text").ends_with("availability.")
     expect report.text_at("formats.7.name") == "mobile"
@@ -156,6 +156,20 @@ test "each format gets a layout or a reason" with scenarios {
     wider = summer.replace("320", "{report.int_at("formats.7.refusal.width_needed")}")
     expect ann.put("{studio}/campaigns/summer", wider).status() == 200
     expect ann.get("{studio}/campaigns/summer/layouts").json_at("all_fit") == "true"
+  })
+}
+
+test "a long, low logo isn't cut off when it's scaled to cover its box" with scenarios {
+  with_server(() => {
+    (ann, studio) = sign_up("ann")
+    add_examples(ann, studio)
+    wordmark = summer.replace(`"width": 600, "height": 200`, `"width": 1000, "height": 100`)
+    expect ann.put("{studio}/campaigns/summer", wordmark).status() == 200
+
+    report = ann.get("{studio}/campaigns/summer/layouts")
+    logo = "formats.2.layout.boxes.3"
+    expect report.text_at("{logo}.slot") == "logo"
+    expect (report.int_at("{logo}.box.width"), report.int_at("{logo}.box.height")) == (160, 16)
   })
 }
 

@@ -1,7 +1,10 @@
-// Pictures, and how they're cropped. A crop is scaled to cover its box, so it has the box's shape,
-// give or take the rounding of each to whole pixels. The focal area limits what shapes there are.
+// Pictures, and how they're cropped. A crop is scaled to cover its box, and whatever sticks out is
+// lost. Both are in whole pixels, so their shapes seldom agree exactly, but they're chosen together
+// so that less than a pixel sticks out. The focal area limits what shapes there are.
+part proofs/picture
+
 import json { Json }
-import ./geometry { Extent, Rect, is_inside, max_side }
+import ./geometry { Extent, Rect, covers_closely, is_inside, max_side }
 
 pub type Offset = Int where 0 <= it < 100_000
 pub type Span = Int where 1 <= it <= 100_000
@@ -29,21 +32,55 @@ pub fn Picture.focal_area(self) -> Rect {
   Rect { x: area.x, y: area.y, width: area.width, height: area.height }
 }
 
-// Returns the largest box in `room` whose crop can hold the focal area. That's all of the room,
-// unless it's too wide or too tall.
-pub fn Picture.largest_box(self, room: Extent) -> Extent {
-  require room.width >= 1 and room.height >= 1
-  claim 1 <= result.width <= room.width and 1 <= result.height <= room.height
-
-  focus = @focal_area()
-  Extent {
-    width: min(room.width, (room.height * @width).ceil_div(focus.height)),
-    height: min(room.height, (room.width * @height).ceil_div(focus.width)),
-  }
+// Scaled until it's as high as the box, the crop is less than a pixel wider, and scaled until it's
+// as wide, it's less than a pixel higher. Covering the box takes one of those two scales.
+fn barely_overhangs(crop: Extent, box: Extent) -> Bool {
+  crop.width * box.height < (box.width + 1) * crop.height
+    and crop.height * box.width < (box.height + 1) * crop.width
 }
 
-// Returns the least room in which `largest_box` is as large as `minimum`.
-pub fn Picture.least_room(self, minimum: Extent) -> Extent {
+// The size of a picture's box, and the part of the picture that it shows.
+pub data Framing { box: Extent, crop: Rect }
+
+// Returns the largest box in `room` that can show the focal area, if it's as large as `minimum`.
+pub fn Picture.frame(self, minimum: Extent, room: Extent) -> Framing? {
+  require minimum.width >= 1 and minimum.height >= 1
+  require 1 <= room.width <= max_side and 1 <= room.height <= max_side
+  claim if result is some(Framing { box, crop }) {
+    minimum.fits_in(box)
+      and box.fits_in(room)
+      and is_inside(@focal_area(), crop)
+      and is_inside(crop, @whole())
+      and covers_closely(crop.extent(), box)
+  }
+
+  (more, less) = @crops_near(room)
+  (first, second) = (@box_for(more, room), @box_for(less, room))
+  prefers_second =
+    minimum.fits_in(second) and (not minimum.fits_in(first) or second.area() > first.area())
+  box = if prefers_second { second } else { first }
+  if not minimum.fits_in(box) { return none }
+
+  // The box may not have the room's shape, so its crop is cut afresh.
+  spec chosen = if prefers_second { less } else { more }
+  proof box_suits_its_crop(self, chosen, room)
+  proof a_near_crop_suits(self, chosen, box, box, box)
+  (wider, closer) = @crops_near(box)
+  Framing { box, crop: @around_focus(if barely_overhangs(wider, box) { wider } else { closer }) }
+}
+
+// Returns the least rooms in which `frame` finds a box. They only differ if the picture is
+// enlarged.
+pub fn Picture.least_rooms(self, minimum: Extent) -> [Extent; 2] {
+  require minimum.width >= 1 and minimum.height >= 1
+
+  least = @least_for_focus(minimum)
+  (more, less) = @crops_near(least)
+  [grown_for(more, least), grown_for(less, least)]
+}
+
+// The least that `box_for` can start from, and still have `minimum` once it has trimmed the box.
+fn Picture.least_for_focus(self, minimum: Extent) -> Extent {
   focus = @focal_area()
   Extent {
     width: max(minimum.width, (minimum.height - 1) * focus.width / @height + 1),
@@ -51,32 +88,58 @@ pub fn Picture.least_room(self, minimum: Extent) -> Extent {
   }
 }
 
-// So a picture is refused only where no large enough box can show its focal area.
-pub proof fn least_room_is_exact(picture: Picture, minimum: Extent, room: Extent) {
-  require [minimum.width, minimum.height, room.width, room.height].all(
-    side => 1 <= side <= max_side
-  )
-  claim picture.least_room(minimum).fits_in(room) == minimum.fits_in(picture.largest_box(room))
-
-  focus = picture.focal_area()
-  rounding_agrees(minimum.width, room.height, picture.width, focus.height)
-  rounding_agrees(minimum.height, room.width, picture.height, focus.width)
-}
-
-proof fn rounding_agrees(wanted: Int, given: Int, whole: Int, part: Int) {
-  require wanted >= 1 and given >= 1 and whole >= 1 and part >= 1
-  claim (wanted <= (given * whole).ceil_div(part)) == ((wanted - 1) * part / whole < given)
-}
-
-// Returns as much of the picture as a box of this shape can show, centered on the focal area as far
-// as the picture's edges allow. The box has to come from `largest_box`, or the crop is distorted.
-pub fn Picture.crop_for(self, box: Extent) -> Rect {
-  require box.width >= 1 and box.height >= 1
-  claim is_inside(@focal_area(), result) and is_inside(result, @whole())
+// Returns the sizes of the two crops that come closest to this shape, one rounded up and one down.
+// Each holds the focal area, and has the picture's whole width or its whole height.
+fn Picture.crops_near(self, shape: Extent) -> (Extent, Extent) {
+  require shape.width >= 1 and shape.height >= 1
 
   focus = @focal_area()
-  width = (@height * box.width).ceil_div(box.height).clamp(focus.width, @width)
-  height = (@width * box.height).ceil_div(box.width).clamp(focus.height, @height)
+  (across, down) = (@height * shape.width, @width * shape.height)
+  more = Extent {
+    width: across.ceil_div(shape.height).clamp(focus.width, @width),
+    height: down.ceil_div(shape.width).clamp(focus.height, @height),
+  }
+
+  less = Extent {
+    width: (across / shape.height).clamp(focus.width, @width),
+    height: (down / shape.width).clamp(focus.height, @height),
+  }
+
+  (more, less)
+}
+
+// Returns the largest box in `room` for a crop of this size. A side is 0 if there's none.
+fn Picture.box_for(self, crop: Extent, room: Extent) -> Extent {
+  most = shrunk_for(crop, room)
+
+  // A logo of 10 by 1 could cover 169 by 16 and lose under a pixel, but at 160 it loses nothing.
+  focus = @focal_area()
+  Extent {
+    width: min(most.width, (most.height * @width).ceil_div(focus.height)),
+    height: min(most.height, (most.width * @height).ceil_div(focus.width)),
+  }
+}
+
+// The largest box in `room` that the crop barely overhangs.
+fn shrunk_for(crop: Extent, room: Extent) -> Extent {
+  Extent {
+    width: min(room.width, ((room.height + 1) * crop.width - 1) / crop.height),
+    height: min(room.height, ((room.width + 1) * crop.height - 1) / crop.width),
+  }
+}
+
+// The smallest such box that's as large as `least`.
+fn grown_for(crop: Extent, least: Extent) -> Extent {
+  Extent {
+    width: max(least.width, least.height * crop.width / crop.height),
+    height: max(least.height, least.width * crop.height / crop.width),
+  }
+}
+
+// Centers a crop on the focal area, as far as the picture's edges allow.
+fn Picture.around_focus(self, size: Extent) -> Rect {
+  Extent { width, height } = size
+  focus = @focal_area()
   Rect {
     x: (focus.x - (width - focus.width) / 2).clamp(0, @width - width),
     y: (focus.y - (height - focus.height) / 2).clamp(0, @height - height),

@@ -8,21 +8,39 @@ const logo = Picture { width: 1001, height: 500 }
 
 fn extent(width: Int, height: Int) -> Extent { Extent { width, height } }
 
+fn Picture.in_room(self, width: Int, height: Int) -> Framing {
+  @frame(extent(1, 1), extent(width, height)) else panic("it fits")
+}
+
 test "a crop is centered on the focal area, until it meets an edge" {
-  expect portrait.crop_for(extent(50, 100)) == Rect { x: 750, y: 0, width: 400, height: 800 }
-  expect portrait.crop_for(extent(100, 100)) == Rect { x: 400, y: 0, width: 800, height: 800 }
-  expect portrait.crop_for(extent(300, 100)) == Rect { x: 0, y: 100, width: 1200, height: 400 }
+  expect portrait.in_room(50, 100).crop == Rect { x: 750, y: 0, width: 400, height: 800 }
+  expect portrait.in_room(100, 100).crop == Rect { x: 400, y: 0, width: 800, height: 800 }
+  expect portrait.in_room(300, 100).crop == Rect { x: 0, y: 100, width: 1200, height: 400 }
 }
 
 test "a box gives way where its shape would cut the focal area" {
-  expect portrait.largest_box(extent(200, 100)) == extent(200, 100)
-  expect portrait.largest_box(extent(728, 90)) == extent(270, 90)
-  expect portrait.largest_box(extent(30, 600)) == extent(30, 80)
+  expect portrait.in_room(200, 100).box == extent(200, 100)
+  expect portrait.in_room(728, 90).box == extent(270, 90)
+  expect portrait.in_room(30, 600).box == extent(30, 80)
 }
 
 test "a picture with no focus is shown whole, at any scale" {
-  box = logo.largest_box(extent(300, 40))
-  expect box == extent(81, 40) and logo.crop_for(box) == logo.whole()
+  expect logo.in_room(300, 40) == Framing { box: extent(81, 40), crop: logo.whole() }
+}
+
+test "a long, low logo gets a box of its own shape" {
+  wordmark = Picture { width: 1000, height: 100 }
+  expect wordmark.in_room(each(150, 151, 159), 16).box == extent(150, 15)
+  expect wordmark.in_room(each(160, 169, 500), 16).box == extent(160, 16)
+  expect wordmark.frame(extent(48, 16), extent(159, 90)) is none
+  expect wordmark.frame(extent(1, 1), extent(9, 90)) is none
+}
+
+test "an enlarged picture's box takes the shape of a crop in whole pixels" {
+  icon = Picture { width: 10, height: 10, focus: Focus { x: 0, y: 0, width: 10, height: 7 } }
+  expect icon.in_room(1000, 730).box == extent(1000, 700)
+  expect icon.in_room(1000, 790).box == extent(988, 790)
+  expect icon.least_rooms(extent(1000, 730)) == [extent(1000, 800), extent(1042, 730)]
 }
 
 test "a focus that leaves the picture is refused" {
@@ -37,11 +55,28 @@ test "a picture is stretched by no more than rounding" (
   width: geometry.Side,
   height: geometry.Side,
 ) {
-  box = picture.largest_box(extent(width, height))
-  crop = picture.crop_for(box)
+  Framing { box, crop } = picture.frame(extent(1, 1), extent(width, height)) else {
+    // Even a box that's one pixel across would be too long for the room.
+    focus = picture.focal_area()
+    expect focus.width >= (width + 1) * picture.height
+      or focus.height >= (height + 1) * picture.width
+    return
+  }
 
   // With a pixel less on one side of each, the shapes would cross over.
   expect (crop.width - 1) * (box.height - 1) < crop.height * box.width
   expect (crop.height - 1) * (box.width - 1) < crop.width * box.height
   expect crop.width == picture.width or crop.height == picture.height
+}
+
+test "a picture that isn't enlarged fills any room whose shape can hold its focal area" (
+  picture: Picture,
+  width: geometry.Side,
+  height: geometry.Side,
+) {
+  focus = picture.focal_area()
+  if width > picture.width or height > picture.height { return }
+  if focus.width * height > width * picture.height { return }
+  if focus.height * width > height * picture.width { return }
+  expect picture.in_room(width, height).box == extent(width, height)
 }

@@ -81,17 +81,34 @@ pub fn text_fits(text: Str, slot: TextSlot, size: Int, width: Int, height: Int) 
     and lines * (size * slot.line_height).ceil_div(100) <= height
 }
 
-// Some box has to be less than a pixel wider than the widest crop, and likewise the tallest.
+// Tries every box. One may be under a pixel wider than the widest crop, and likewise the tallest.
 fn picture_fits(picture: Picture, slot: PictureSlot, width: Int, height: Int) -> Bool {
   focus_width = picture.focus?.width else picture.width
   focus_height = picture.focus?.height else picture.height
   for w in slot.min_width..=width {
     for h in slot.min_height..=height {
-      if (w - 1) * focus_height < h * picture.width and (h - 1) * focus_width < w * picture.height {
-        return true
+      if (w - 1) * focus_height >= h * picture.width { continue }
+      if (h - 1) * focus_width >= w * picture.height { continue }
+
+      // A crop has the picture's whole height or its whole width.
+      for across in focus_width..=picture.width {
+        if covers_closely(across, picture.height, w, h) { return true }
+      }
+
+      for down in focus_height..=picture.height {
+        if covers_closely(picture.width, down, w, h) { return true }
       }
     }
   }
 
   false
+}
+
+// Whether less than a pixel of a crop sticks out, once it's scaled to cover a box.
+pub fn covers_closely(crop_width: Int, crop_height: Int, width: Int, height: Int) -> Bool {
+  if crop_width * height >= width * crop_height {
+    crop_width * height / crop_height == width
+  } else {
+    crop_height * width / crop_width == height
+  }
 }

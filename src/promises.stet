@@ -1,7 +1,7 @@
 // What a layout promises, in terms of the template and the campaign as their authors wrote them.
 // `fit.lay_out` is proved to keep each of these.
 import ./campaign { Campaign }
-import ./geometry { Extent, are_apart, is_inside }
+import ./geometry { Extent, are_apart, covers_closely, is_inside }
 import ./layout { Layout, Placement }
 import ./slot { TextSlot }
 import ./template { Margins, Template }
@@ -58,11 +58,13 @@ pub spec fn shows_in_full(campaign: Campaign, style: TextSlot, placed: Placement
 }
 
 // A box that isn't text has a crop, which holds its picture's focal area and stays in the picture.
+// Scaled to cover its box, it loses less than a pixel.
 pub spec fn keeps_focus(campaign: Campaign, placed: Placement) -> Bool {
   crop = placed.crop else return placed.text is not none
   campaign.pictures.get(placed.slot) is some(picture)
     and is_inside(picture.focal_area(), crop)
     and is_inside(crop, picture.whole())
+    and covers_closely(crop.extent(), placed.box.extent())
 }
 
 // Every line is inside its box, going by the width that was measured for it.

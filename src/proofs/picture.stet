@@ -1,0 +1,152 @@
+// Why trying two crops is enough, and why `least_rooms` and `frame` agree.
+part of picture
+
+// So a picture is refused only where `frame` has no box for it, and never given a cell without one.
+pub proof fn least_rooms_are_exact(picture: Picture, minimum: Extent, room: Extent) {
+  require [minimum.width, minimum.height, room.width, room.height].all(
+    side => 1 <= side <= max_side
+  )
+  claim picture.least_rooms(minimum).any(least => least.fits_in(room))
+    == (picture.frame(minimum, room) is not none)
+
+  least = picture.least_for_focus(minimum)
+  (a, b) = picture.crops_near(least)
+  (c, d) = picture.crops_near(room)
+  prove is_full_crop(picture, a) and is_full_crop(picture, b)
+  prove is_full_crop(picture, c) and is_full_crop(picture, d)
+  grown_fits_if_it_suits(a, least, room)
+  grown_fits_if_it_suits(b, least, room)
+  box_will_do_if_it_suits(picture, c, minimum, room)
+  box_will_do_if_it_suits(picture, d, minimum, room)
+  if suits(a, least, room) { a_near_crop_suits(picture, a, least, room, room) }
+  if suits(b, least, room) { a_near_crop_suits(picture, b, least, room, room) }
+  if suits(c, least, room) { a_near_crop_suits(picture, c, least, least, room) }
+  if suits(d, least, room) { a_near_crop_suits(picture, d, least, least, room) }
+}
+
+// A crop that holds the focal area, and has the picture's whole width or its whole height.
+spec fn is_full_crop(picture: Picture, crop: Extent) -> Bool {
+  focus = picture.focal_area()
+  focus.width <= crop.width <= picture.width
+    and focus.height <= crop.height <= picture.height
+    and (crop.width == picture.width or crop.height == picture.height)
+}
+
+// The crop barely overhangs some box that's between `least` and `room`.
+spec fn suits(crop: Extent, least: Extent, room: Extent) -> Bool {
+  least.fits_in(room)
+    and crop.width * least.height < (room.width + 1) * crop.height
+    and crop.height * least.width < (room.height + 1) * crop.width
+}
+
+// This is why two crops are enough to try. The shapes that suit have no gaps between them, so if
+// any crop's does, so does that of the nearest on the same side of `shape`.
+proof fn a_near_crop_suits(
+  picture: Picture,
+  crop: Extent,
+  least: Extent,
+  shape: Extent,
+  room: Extent,
+) {
+  require 1 <= least.width <= shape.width <= room.width <= max_side
+  require 1 <= least.height <= shape.height <= room.height <= max_side
+  require is_full_crop(picture, crop) and suits(crop, least, room)
+  claim suits(picture.crops_near(shape).0, least, room)
+    or suits(picture.crops_near(shape).1, least, room)
+
+  (more, less) = picture.crops_near(shape)
+  prove is_full_crop(picture, more) and is_full_crop(picture, less)
+  a_near_crop_is_between(picture, crop, shape)
+  if is_between(crop, more, shape) {
+    between_suits(crop, more, least, shape, room)
+  } else {
+    between_suits(crop, less, least, shape, room)
+  }
+}
+
+spec fn is_no_wider(a: Extent, b: Extent) -> Bool { a.width * b.height <= b.width * a.height }
+
+spec fn is_between(a: Extent, middle: Extent, b: Extent) -> Bool {
+  (is_no_wider(a, middle) and is_no_wider(middle, b))
+    or (is_no_wider(b, middle) and is_no_wider(middle, a))
+}
+
+proof fn a_near_crop_is_between(picture: Picture, crop: Extent, shape: Extent) {
+  require 1 <= shape.width <= max_side and 1 <= shape.height <= max_side
+  require is_full_crop(picture, crop)
+  claim is_between(crop, picture.crops_near(shape).0, shape)
+    or is_between(crop, picture.crops_near(shape).1, shape)
+
+  (more, less) = picture.crops_near(shape)
+  if is_no_wider(picture.whole().extent(), shape) {
+    prove more.width == picture.width and less.width == picture.width
+    if is_no_wider(crop, shape) {
+      prove more.height <= crop.height
+      prove is_no_wider(crop, more) and is_no_wider(more, shape)
+    } else {
+      prove crop.width == picture.width and crop.height <= less.height
+      prove is_no_wider(shape, less) and is_no_wider(less, crop)
+    }
+  } else {
+    prove more.height == picture.height and less.height == picture.height
+    if is_no_wider(shape, crop) {
+      prove more.width <= crop.width
+      prove is_no_wider(more, crop) and is_no_wider(shape, more)
+    } else {
+      prove crop.height == picture.height and crop.width <= less.width
+      prove is_no_wider(less, shape) and is_no_wider(crop, less)
+    }
+  }
+}
+
+proof fn box_suits_its_crop(picture: Picture, crop: Extent, room: Extent) {
+  require 1 <= room.width <= max_side and 1 <= room.height <= max_side
+  require is_full_crop(picture, crop)
+  claim suits(crop, picture.box_for(crop, room), picture.box_for(crop, room))
+
+  (most, box, focus) = (shrunk_for(crop, room), picture.box_for(crop, room), picture.focal_area())
+  prove suits(crop, most, most)
+  trimming_is_safe(crop.width, crop.height, picture.width, focus.height, most.height)
+  trimming_is_safe(crop.height, crop.width, picture.height, focus.width, most.width)
+  prove crop.width * most.height < (box.width + 1) * crop.height
+  prove crop.height * most.width < (box.height + 1) * crop.width
+}
+
+proof fn trimming_is_safe(long: Int, short: Int, whole: Int, part: Int, given: Int) {
+  require 1 <= long <= whole and 1 <= part <= short and given >= 0
+  claim long * given <= (given * whole).ceil_div(part) * short
+}
+
+proof fn between_suits(crop: Extent, near: Extent, least: Extent, shape: Extent, room: Extent) {
+  require 1 <= least.width <= shape.width <= room.width
+  require 1 <= least.height <= shape.height <= room.height
+  require crop.width >= 1 and crop.height >= 1 and near.width >= 1 and near.height >= 1
+  require suits(crop, least, room) and is_between(crop, near, shape)
+  claim suits(near, least, room)
+}
+
+proof fn grown_fits_if_it_suits(crop: Extent, least: Extent, room: Extent) {
+  require crop.width >= 1 and crop.height >= 1 and least.width >= 1 and least.height >= 1
+  require [crop.width, crop.height, least.width, least.height].all(side => side <= 2_000_000_000)
+  claim grown_for(crop, least).fits_in(room) == suits(crop, least, room)
+}
+
+proof fn box_will_do_if_it_suits(picture: Picture, crop: Extent, minimum: Extent, room: Extent) {
+  require [minimum.width, minimum.height, room.width, room.height].all(
+    side => 1 <= side <= max_side
+  )
+  require is_full_crop(picture, crop)
+  claim minimum.fits_in(picture.box_for(crop, room))
+    == suits(crop, picture.least_for_focus(minimum), room)
+
+  (most, least, focus) =
+    (shrunk_for(crop, room), picture.least_for_focus(minimum), picture.focal_area())
+  prove least.fits_in(most) == suits(crop, least, room)
+  rounding_agrees(minimum.width, most.height, picture.width, focus.height)
+  rounding_agrees(minimum.height, most.width, picture.height, focus.width)
+}
+
+proof fn rounding_agrees(wanted: Int, given: Int, whole: Int, part: Int) {
+  require wanted >= 1 and given >= 0 and whole >= 1 and part >= 1
+  claim (wanted <= (given * whole).ceil_div(part)) == ((wanted - 1) * part / whole < given)
+}
