@@ -5,6 +5,8 @@ import unicode
 // Splits a text at each place where a line may break. Spaces and line feeds stay with what's before
 // them, so the pieces add up to the text.
 pub fn pieces(text: Str) -> List<Str> {
+  claim result.flat_map(piece => piece.bytes) == text.bytes
+
   var found = List<Str>(), start = 0, at = 0
   var earlier = '\n', before = '\n'
 

@@ -31,19 +31,28 @@ pub fn Item.needs(self) -> Needs {
   }
 }
 
-// The item has the campaign's own copy for its slot, and small print has no short wording.
-pub spec fn is_from(campaign: Campaign, item: Item) -> Bool {
+// The item has the campaign's own copy for its slot, measured in the slot's font. Small print has
+// no short wording.
+pub spec fn is_from(campaign: Campaign, fonts: Map<Text, Font>, item: Item) -> Bool {
   match item.material {
     :picture(picture, _) =>
       item.slot is :picture(_) and campaign.pictures.get(item.name()) == picture
     :text(style, long, short) => {
-      item.slot is not :small_print(print)
-        or (style == print
-          and short is none
-          and campaign.wordings.get(print.name) is some(wordings)
-          and long.words.text == wordings.long)
+      :text(own) | :small_print(own) = item.slot else return false
+      style == own
+        and campaign.wordings.get(style.name) is some(wordings)
+        and fonts.get(style.font) is some(font)
+        and is_version_of(long, wordings.long, font)
+        and (short is not some(shorter)
+          or (item.slot is :text(_)
+            and wordings.short is some(wording)
+            and is_version_of(shorter, wording, font)))
     }
   }
+}
+
+pub spec fn is_version_of(version: Version, wording: Str, font: Font) -> Bool {
+  version.words.text == wording and identical(version.words.font, font)
 }
 
 pub spec fn have_distinct_names(items: [Item]) -> Bool {
@@ -55,11 +64,13 @@ pub spec fn have_distinct_names(items: [Item]) -> Bool {
 // It has an item for each slot that has copy, in the template's order.
 pub type Brief {
   pub readonly template: Template,
+  pub readonly fonts: ProofOnly<Map<Text, Font>>,
   pub readonly campaign: Campaign,
   pub readonly items: List<Item>,
 }
   claim have_distinct_names(@items)
-  claim every item in @items { is_from(@campaign, item) }
+  claim every item in @items { @template.slots.has(item.slot) }
+  claim every item in @items { is_from(@campaign, @fonts, item) }
   claim every item in @items {
     item.slot is not :small_print(_) or not @template.drop_order.has(item.name())
   }
@@ -70,7 +81,9 @@ pub type Brief {
 // Only an optional slot may have no copy. `fonts` has to have all of the template's.
 pub fn Brief.new(template: Template, fonts: Map<Text, Font>, campaign: Campaign) -> Brief {
   claim if succeeds {
-    identical(result.template, template) and identical(result.campaign, campaign)
+    identical(result.template, template)
+      and identical(result.fonts, fonts)
+      and identical(result.campaign, campaign)
   }
 
   // Copy with nowhere to go might be small print, so it's never just left out.
@@ -89,7 +102,7 @@ pub fn Brief.new(template: Template, fonts: Map<Text, Font>, campaign: Campaign)
   var items = List<Item>()
   for at, slot in template.slots {
     invariant every item in items {
-      is_from(campaign, item) and any i in 0..at { item.slot == template.slots[i] }
+      is_from(campaign, fonts, item) and any i in 0..at { item.slot == template.slots[i] }
     }
 
     invariant every i in 0..at {
@@ -104,11 +117,13 @@ pub fn Brief.new(template: Template, fonts: Map<Text, Font>, campaign: Campaign)
     }
   }
 
-  Brief { template, campaign, items }
+  Brief { template, fonts: proof_only(fonts), campaign, items }
 }
 
 fn material_for(slot: Slot, fonts: Map<Text, Font>, campaign: Campaign) -> Material? {
-  claim if succeeds and result is some(material) { is_from(campaign, Item { slot, material }) }
+  claim if succeeds and result is some(material) {
+    is_from(campaign, fonts, Item { slot, material })
+  }
 
   match slot {
     :text(style) => {

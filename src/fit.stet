@@ -1,5 +1,5 @@
 // Fits a campaign's copy into each of its formats.
-import ./brief { Brief, Item, have_distinct_names }
+import ./brief { Brief, Item, Version, have_distinct_names }
 import ./campaign { Campaign }
 import ./font { Font }
 import ./geometry { Extent, Rect, covers_closely, is_inside }
@@ -10,7 +10,7 @@ import ./picture { Framing }
 import ./promises
 import ./refusal { Refusal }
 import ./template { Template }
-import ./text { ink, printed, stays_in }
+import ./text { Setting, ink, is_as_wide_as_its_letters, printed, stays_in }
 
 pub type Outcome = fitted(Layout) | refused(Refusal)
 
@@ -21,7 +21,7 @@ pub fn lay_out(template: Template, fonts: Map<Text, Font>, campaign: Campaign) -
   // This allows any refusal. That none is needless is tested, against a model.
   claim every at, outcome in result {
     if outcome is :fitted(layout) {
-      promises.keeps_promises(template, campaign, campaign.formats[at].extent(), layout)
+      promises.keeps_promises(template, fonts, campaign, campaign.formats[at].extent(), layout)
     }
   }
 
@@ -36,7 +36,7 @@ pub fn lay_out(template: Template, fonts: Map<Text, Font>, campaign: Campaign) -
 // the texts that are left get their long wordings back wherever there's room.
 fn fit(prepared: Brief, size: Extent) -> Outcome {
   claim if result is :fitted(layout) {
-    promises.keeps_promises(prepared.template, prepared.campaign, size, layout)
+    promises.keeps_promises(prepared.template, prepared.fonts, prepared.campaign, size, layout)
   }
 
   Brief { template, items, .. } = prepared
@@ -64,12 +64,18 @@ fn fit(prepared: Brief, size: Extent) -> Outcome {
   }
 
   prove have_distinct_names(shown)
-  prove every item in shown { brief.is_from(prepared.campaign, item) }
+  prove every item in shown { brief.is_from(prepared.campaign, prepared.fonts, item) }
   boxes = place_all(shown, shortened, plan_for(root, needs), area)
   prove every placed in boxes { promises.is_clear_of(arrangement.margins, size, placed) }
   prove every at, item in shown {
     if item.slot is :small_print(style) {
       promises.shows_in_full(prepared.campaign, style, boxes[at])
+    }
+  }
+
+  prove every at, placed in boxes {
+    if placed.text is some(setting) {
+      promises.is_measured_for(shown[at].slot, prepared.fonts, setting)
     }
   }
 
@@ -153,12 +159,20 @@ spec fn is_placed(item: Item, placed: Placement) -> Bool {
       and placed.text is some(setting)
       and setting.size >= style.min_size
       and stays_in(setting, placed.box)
+      and (is_measured_in(long, setting)
+        or (short is some(shorter) and is_measured_in(shorter, setting)))
       and (short is not none or printed(setting.lines) == ink(long.words.text))
     :picture(picture, _) => placed.text is none
       and placed.crop is some(crop)
       and is_inside(picture.focal_area(), crop)
       and is_inside(crop, picture.whole())
       and covers_closely(crop.extent(), placed.box.extent())
+  }
+}
+
+spec fn is_measured_in(version: Version, setting: Setting) -> Bool {
+  every line in setting.lines {
+    is_as_wide_as_its_letters(line, setting.size, version.words.font)
   }
 }
 

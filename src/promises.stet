@@ -1,14 +1,16 @@
 // What a layout promises, in terms of the template and the campaign as their authors wrote them.
 // `fit.lay_out` is proved to keep each of these.
 import ./campaign { Campaign }
+import ./font { Font }
 import ./geometry { Extent, are_apart, covers_closely, is_inside }
 import ./layout { Layout, Placement }
-import ./slot { TextSlot }
+import ./slot { Slot, TextSlot }
 import ./template { Margins, Template }
-import ./text { ink, printed, stays_in }
+import ./text { Setting, ink, is_as_wide_as_its_letters, printed, stays_in }
 
 pub spec fn keeps_promises(
   template: Template,
+  fonts: Map<Text, Font>,
   campaign: Campaign,
   size: Extent,
   layout: Layout,
@@ -16,7 +18,9 @@ pub spec fn keeps_promises(
   keeps_margins(template, size, layout)
     and has_no_overlap(layout.boxes)
     and has_small_print(template, campaign, layout.boxes)
-    and every placed in layout.boxes { keeps_focus(campaign, placed) and holds_its_text(placed) }
+    and every placed in layout.boxes {
+      keeps_focus(campaign, placed) and holds_its_text(template, fonts, placed)
+    }
 }
 
 // Every box is inside the margins of the arrangement that the layout names.
@@ -67,7 +71,16 @@ pub spec fn keeps_focus(campaign: Campaign, placed: Placement) -> Bool {
     and covers_closely(crop.extent(), placed.box.extent())
 }
 
-// Every line is inside its box, going by the width that was measured for it.
-pub spec fn holds_its_text(placed: Placement) -> Bool {
-  placed.text is not some(setting) or stays_in(setting, placed.box)
+// Every line is inside its box, and is as wide as its letters are in the slot's font at that size.
+pub spec fn holds_its_text(template: Template, fonts: Map<Text, Font>, placed: Placement) -> Bool {
+  setting = placed.text else return true
+  stays_in(setting, placed.box) and any slot in template.slots {
+    slot.name() == placed.slot and is_measured_for(slot, fonts, setting)
+  }
+}
+
+pub spec fn is_measured_for(slot: Slot, fonts: Map<Text, Font>, setting: Setting) -> Bool {
+  :text(style) | :small_print(style) = slot else return false
+  fonts.get(style.font) is some(font)
+    and every line in setting.lines { is_as_wide_as_its_letters(line, setting.size, font) }
 }

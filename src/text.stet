@@ -1,8 +1,10 @@
 // Measuring a wording, wrapping it, and setting it in a box.
+part proofs/text
+
 import json { Json }
 import unicode
 import ./breaks
-import ./font { Font, UnitsPerEm }
+import ./font { Font, UnitsPerEm, spans_add_up }
 import ./geometry { Extent, Rect, max_side }
 import ./needs { Needs }
 import ./slot { Align, TextSlot, VerticalAlign }
@@ -26,39 +28,105 @@ const blanks = ascii_set(" \n")
 // What a reader sees of a text, however it's broken into lines.
 pub spec fn ink(text: [u8]) -> [u8] { text.filter(byte => byte != ' ' and byte != '\n') }
 
+// The text without the blanks at its end.
+pub spec fn visible(text: [u8]) -> [u8] {
+  last = text.last() else return []
+  if last == ' ' or last == '\n' { visible(text[..text.size - 1]) } else { text }
+}
+
 fn trimmed(text: Str) -> Str {
   claim ink(result) == ink(text)
+  claim result.bytes == visible(text)
 
   kept = text.trim_end_chars(blanks)
   prove text.bytes == kept.bytes + text.bytes[kept.size..]
   kept
 }
 
-// What lies between two places where a line may break. `start` is a byte offset. `left` and `right`
-// are where its letters would begin and end if the whole wording were on one line, in font units.
+// What lies between two places where a line may break. `start` is a byte offset. If the whole
+// wording were on one line, the word would begin at `left`, and the last letter so far end at
+// `right`.
 data Word { start: Size, left: Int, right: Int, ends_line: Bool }
 
+// The word runs up to byte `end`, and its places are right for this font, in the font's units.
+spec fn is_measured(word: Word, end: Int, text: Str, font: Font) -> Bool {
+  word.start <= end <= text.size
+    and word.left == font.span(text.bytes[..word.start])
+    and word.right == font.span(visible(text.bytes[..end]))
+}
+
+// Where the word at `at` ends, if the last one ends at `last_end`.
+spec fn end_of(words: [Word], at: Int, last_end: Int) -> Int {
+  words.get(at + 1)?.start else last_end
+}
+
 // A wording that has been measured in one font.
-pub type Measured { pub readonly text: Text, words: List<Word>, units_per_em: UnitsPerEm }
-  where not words.is_empty()
+pub type Measured {
+  pub readonly text: Text,
+  pub readonly font: ProofOnly<Font>,
+  words: List<Word>,
+  units_per_em: UnitsPerEm,
+} where not words.is_empty()
+  claim @units_per_em == @font.units_per_em and @font.has_letters(@text) and @words[0].start == 0
+  claim every at, word in @words {
+    is_measured(word, end_of(@words, at, @text.size), @text, @font)
+  }
 
 pub fn measure(text: Wording, font: Font) -> Measured {
-  claim if succeeds { result.text == text }
+  claim if succeeds { result.text == text and identical(result.font, font) }
 
-  var words = List<Word>(), start = 0, left = 0
-  for piece in breaks.pieces(text) {
+  var words = List<Word>(), start = 0, left = 0, right = 0
+  pieces = breaks.pieces(text)
+  for at, piece in pieces {
+    invariant words.size == at and if at == 0 { start == 0 } else { words[0].start == 0 }
+    invariant 0 <= start <= text.size
+      and text.bytes[..start] == pieces[..at].flat_map(each => each.bytes)
+    invariant is_utf8(text.bytes[..start]) and font.has_letters(text.bytes[..start])
+    invariant left == font.span(text.bytes[..start])
+      and right == font.span(visible(text.bytes[..start]))
+    invariant every i, word in words { is_measured(word, end_of(words, i, start), text, font) }
+
     end = start + piece.size
-    right = left + font.width_of(trimmed(piece))
+    prove pieces == pieces[..at] + [piece] + pieces[at + 1..]
+    prove end <= text.size and text.bytes[..end] == text.bytes[..start] + piece.bytes
+    proof utf8_join(text.bytes[..start], piece)
+    proof spans_add_up(font, text.bytes[..start], piece)
+    proof visible_span(font, text.bytes[..start], piece)
+    letters = trimmed(piece)
+    if not letters.is_empty() { right = left + font.width_of(letters) }
     words.push(Word { start, left, right, ends_line: piece.ends_with("\n") or end == text.size })
     start = end
     left += font.width_of(piece)
   }
 
-  Measured { text, words, units_per_em: font.units_per_em }
+  Measured { text, font: proof_only(font), words, units_per_em: font.units_per_em }
 }
 
 // A wrapped line. It ends at byte `end`, where the next one starts, and its width is in pixels.
 data Run { end: Size, width: Int }
+
+// `pixels` is the width of so many of the font's units at this type size, rounded up.
+pub spec fn is_in_pixels(pixels: Int, units: Int, size: Int, font: Font) -> Bool {
+  (pixels - 1) * font.units_per_em < units * size <= pixels * font.units_per_em
+}
+
+// Each run is as wide as the letters between its end and that of the run before.
+spec fn are_measured(runs: [Run], text: Str, font: Font, size: Int) -> Bool {
+  every row, run in runs {
+    is_run(if row == 0 { 0 } else { runs[row - 1].end }, run, text, font, size)
+  }
+}
+
+spec fn is_run(start: Size, run: Run, text: Str, font: Font, size: Int) -> Bool {
+  start <= text.size
+    and run.end <= text.size
+    and is_in_pixels(
+      run.width,
+      max(font.span(visible(text.bytes[..run.end])) - font.span(text.bytes[..start]), 0),
+      size,
+      font,
+    )
+}
 
 // Fills each line with as many words as fit, which takes the fewest lines. Returns none if a word
 // is too wide, or if that's over `max_lines`.
@@ -67,6 +135,7 @@ fn Measured.wrap(self, size: Int, width: Int, max_lines: Int) -> List<Run>? {
     1 <= runs.size <= max_lines
       and runs[runs.size - 1].end == @text.size
       and every run in runs { run.width <= width }
+      and are_measured(runs, @text, @font, size)
   }
 
   var runs = List<Run>(), first = 0
@@ -74,6 +143,9 @@ fn Measured.wrap(self, size: Int, width: Int, max_lines: Int) -> List<Run>? {
     invariant if first >= @words.size {
       1 <= runs.size <= max_lines and runs[runs.size - 1].end == @text.size
     }
+
+    invariant are_measured(runs, @text, @font, size)
+    invariant if first < @words.size { @words[first].start == (runs.last()?.end else 0) }
 
     left = @words[first].left
     var last = first
@@ -84,7 +156,7 @@ fn Measured.wrap(self, size: Int, width: Int, max_lines: Int) -> List<Run>? {
 
     run = Run {
       end: @words.get(last + 1)?.start else @text.size,
-      width: ((@words[last].right - left) * size).ceil_div(@units_per_em),
+      width: (max(@words[last].right - left, 0) * size).ceil_div(@units_per_em),
     }
 
     if run.width > width or runs.size >= max_lines { return none }
@@ -135,6 +207,11 @@ pub spec fn stays_in(setting: Setting, box: Rect) -> Bool {
   }
 }
 
+// The line's width is that of its letters in this font and size, rounded up to a whole pixel.
+pub spec fn is_as_wide_as_its_letters(line: Line, size: Int, font: Font) -> Bool {
+  is_in_pixels(line.width, font.span(line.text), size, font)
+}
+
 // Sets the wording at the largest size that the slot allows and the box holds, if there is one.
 pub fn Measured.set(self, slot: TextSlot, box: Rect) -> Setting? {
   require box.height >= 0
@@ -142,6 +219,7 @@ pub fn Measured.set(self, slot: TextSlot, box: Rect) -> Setting? {
     slot.min_size <= setting.size <= slot.max_size
       and printed(setting.lines) == ink(@text)
       and stays_in(setting, box)
+      and every line in setting.lines { is_as_wide_as_its_letters(line, setting.size, @font) }
   }
 
   room = box.extent()
@@ -157,8 +235,12 @@ pub fn Measured.set(self, slot: TextSlot, box: Rect) -> Setting? {
   for row, run in runs {
     invariant start == if row == 0 { 0 } else { runs[row - 1].end }
     invariant 0 <= start <= @text.size and printed(lines) == ink(@text.bytes[..start])
+    invariant every line in lines { is_as_wide_as_its_letters(line, size, @font) }
 
     text = trimmed(@text[start..run.end])
+    prove is_run(start, run, @text, @font, size)
+    prove @text.bytes[..run.end] == @text.bytes[..start] + @text.bytes[start..run.end]
+    proof visible_span(@font, @text[..start], @text[start..run.end])
     lines.push(Line {
       text,
       x: box.x + space_before(slot.align, box.width - run.width),

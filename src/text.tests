@@ -74,6 +74,12 @@ test "each line is as wide as its letters" (text: Wording, width: u8) {
   }
 }
 
+test "blanks count at the start of a line and not at its end, and an empty line has no width" {
+  setting = measure("  ai  \n \n\né i\n", sans).set(body, box_of(100, 100)) else panic("it fits")
+  expect setting.lines.map(line => (line.text, line.width))
+    == [("  ai", 18), ("", 0), ("", 0), ("é i", 13)]
+}
+
 test "a wording needs one room for each number of lines" {
   words = measure("one two three", sans)
   expect words.needs(body).rooms.map(room => (room.width, room.height))

@@ -1,0 +1,34 @@
+// Why a line's width can be read off its first and last words, with no need to measure it again.
+part of text
+
+proof fn visible_span(font: Font, before: [u8], piece: [u8]) {
+  require is_utf8(before)
+  claim if visible(piece).size == 0 {
+    visible(before + piece) == visible(before)
+      and font.span(visible(before)) <= font.span(before)
+      and font.span(visible(piece)) == 0
+  } else {
+    font.span(visible(before + piece)) == font.span(before) + font.span(visible(piece))
+  }
+
+  visible_of_two(before, piece)
+  visible_is_a_prefix(before)
+  spans_add_up(font, before, visible(piece))
+  spans_add_up(font, visible(before), before[visible(before).size..])
+}
+
+proof fn visible_of_two(before: [u8], piece: [u8]) {
+  claim visible(before + piece)
+    == if visible(piece).size == 0 { visible(before) } else { before + visible(piece) }
+
+  if piece.size > 0 { visible_of_two(before, piece[..piece.size - 1]) }
+}
+
+proof fn visible_is_a_prefix(text: [u8]) {
+  require is_utf8(text)
+  claim visible(text).is_prefix_of(text) and is_utf8(visible(text))
+
+  if text.last() is some(last) and (last == ' ' or last == '\n') {
+    visible_is_a_prefix(text[..text.size - 1])
+  }
+}
