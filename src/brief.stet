@@ -75,7 +75,9 @@ pub type Brief {
     item.slot is not :small_print(_) or not @template.drop_order.has(item.name())
   }
   claim every slot in @template.slots {
-    slot is not :small_print(_) or any item in @items { item.slot == slot }
+    if @campaign.has_copy_for(slot.name()) or not @template.drop_order.has(slot.name()) {
+      any item in @items { item.slot == slot }
+    }
   }
 
 // Only an optional slot may have no copy. `fonts` has to have all of the template's.
@@ -99,6 +101,14 @@ pub fn Brief.new(template: Template, fonts: Map<Text, Font>, campaign: Campaign)
     }
   }
 
+  prove every slot in template.slots {
+    if slot is :picture(_) {
+      not campaign.wordings.has(slot.name())
+    } else {
+      not campaign.pictures.has(slot.name())
+    }
+  }
+
   var items = List<Item>()
   for at, slot in template.slots {
     invariant every item in items {
@@ -106,8 +116,10 @@ pub fn Brief.new(template: Template, fonts: Map<Text, Font>, campaign: Campaign)
     }
 
     invariant every i in 0..at {
-      template.slots[i] is not :small_print(_)
-        or any item in items { item.slot == template.slots[i] }
+      if campaign.has_copy_for(template.slots[i].name())
+          or not template.drop_order.has(template.slots[i].name()) {
+        any item in items { item.slot == template.slots[i] }
+      }
     }
 
     if material_for(slot, fonts, campaign) is some(material) {
@@ -123,6 +135,14 @@ pub fn Brief.new(template: Template, fonts: Map<Text, Font>, campaign: Campaign)
 fn material_for(slot: Slot, fonts: Map<Text, Font>, campaign: Campaign) -> Material? {
   claim if succeeds and result is some(material) {
     is_from(campaign, fonts, Item { slot, material })
+  }
+
+  claim if succeeds and result is none {
+    if slot is :picture(_) {
+      not campaign.pictures.has(slot.name())
+    } else {
+      not campaign.wordings.has(slot.name())
+    }
   }
 
   match slot {

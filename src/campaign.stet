@@ -17,6 +17,10 @@ pub data Campaign {
 
 pub Campaign is Json
 
+pub spec fn Campaign.has_copy_for(self, slot: Str) -> Bool {
+  @wordings.has(slot) or @pictures.has(slot)
+}
+
 pub data Format { name: Name, width: Side, height: Side }
 
 pub fn Format.extent(self) -> Extent { Extent { width: @width, height: @height } }

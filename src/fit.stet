@@ -39,6 +39,9 @@ fn fit(prepared: Brief, size: Extent) -> Outcome {
     promises.keeps_promises(prepared.template, prepared.fonts, prepared.campaign, size, layout)
   }
 
+  claim (result is :refused(:no_arrangement))
+    == not prepared.template.arrangements.any(each => promises.is_for(each, size))
+
   Brief { template, items, .. } = prepared
   arrangement = template.arrangement_for(size) else return :refused(:no_arrangement)
   root = arrangement.root
@@ -82,12 +85,24 @@ fn fit(prepared: Brief, size: Extent) -> Outcome {
   prove promises.has_small_print(template, prepared.campaign, boxes)
 
   dropped = gone.filter(name => items.any(item => item.name() == name))
-  :fitted(Layout { arrangement: arrangement.name, boxes, dropped, shortened })
+  layout = Layout { arrangement: arrangement.name, boxes, dropped, shortened }
+  prove every item in items {
+    promises.has_box(layout.boxes, item.name()) == not gone.has(item.name())
+  }
+
+  prove every name in gone { not promises.has_box(layout.boxes, name) }
+  prove promises.drops_in_order(template.drop_order, root, layout)
+  prove promises.follows_its_arrangement(template, size, layout)
+  prove promises.accounts_for_every_slot(template, prepared.campaign, layout)
+  :fitted(layout)
 }
 
 // The first `count` slots in the drop order, and any others that the arrangement does without.
 fn left_out(template: Template, root: Part, count: Int) -> List<Text> {
   claim every name in result { template.drop_order.has(name) }
+  claim every at, name in template.drop_order {
+    result.has(name) == (at < count or not root.has_slot(name))
+  }
 
   arranged = root.slot_names()
   first = template.drop_order[..count]

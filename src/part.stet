@@ -15,7 +15,16 @@ pub data Group { parts: List<Part>, gap: Length = 0, weight: Weight = 1 }
 
 pub Part is Json { tag = :member("type") }
 
+pub spec fn Part.has_slot(self, name: Str) -> Bool {
+  match self {
+    :slot(slot) => slot.name == name
+    :row(group) | :column(group) => any part in group.parts { part.has_slot(name) }
+  }
+}
+
 pub fn Part.slot_names(self) -> List<Text> {
+  claim every name: Text { result.has(name) == @has_slot(name) }
+
   match self {
     :slot(slot) => [slot.name]
     :row(group) | :column(group) => group.parts.flat_map(part => part.slot_names())

@@ -4,8 +4,10 @@ import ./campaign { Campaign }
 import ./font { Font }
 import ./geometry { Extent, are_apart, covers_closely, is_inside }
 import ./layout { Layout, Placement }
+import ./names { Name }
+import ./part { Part }
 import ./slot { Slot, TextSlot }
-import ./template { Margins, Template }
+import ./template { Arrangement, Margins, Template }
 import ./text { Setting, ink, is_as_wide_as_its_letters, printed, stays_in }
 
 pub spec fn keeps_promises(
@@ -15,19 +17,45 @@ pub spec fn keeps_promises(
   size: Extent,
   layout: Layout,
 ) -> Bool {
-  keeps_margins(template, size, layout)
+  follows_its_arrangement(template, size, layout)
     and has_no_overlap(layout.boxes)
     and has_small_print(template, campaign, layout.boxes)
+    and accounts_for_every_slot(template, campaign, layout)
     and every placed in layout.boxes {
       keeps_focus(campaign, placed) and holds_its_text(template, fonts, placed)
     }
 }
 
-// Every box is inside the margins of the arrangement that the layout names.
-pub spec fn keeps_margins(template: Template, size: Extent, layout: Layout) -> Bool {
-  any arrangement in template.arrangements {
-    arrangement.name == layout.arrangement
-      and every placed in layout.boxes { is_clear_of(arrangement.margins, size, placed) }
+// ## The arrangement
+
+// The layout has the name and the margins of the first arrangement that's for the format's size.
+pub spec fn follows_its_arrangement(template: Template, size: Extent, layout: Layout) -> Bool {
+  arrangement = template.arrangements.first_where(each => is_for(each, size)) else return false
+  arrangement.name == layout.arrangement
+    and drops_in_order(template.drop_order, arrangement.root, layout)
+    and every placed in layout.boxes { is_clear_of(arrangement.margins, size, placed) }
+}
+
+// An aspect's `units` are hundredths.
+pub spec fn is_for(arrangement: Arrangement, size: Extent) -> Bool {
+  if size.width < arrangement.min_width { return false }
+  if arrangement.min_aspect is some(low) and 100 * size.width < low.units * size.height {
+    return false
+  }
+
+  if arrangement.max_aspect is some(high) and 100 * size.width > high.units * size.height {
+    return false
+  }
+
+  true
+}
+
+// A slot that the arrangement has a place for is only dropped once all those before it have gone.
+pub spec fn drops_in_order(order: [Name], root: Part, layout: Layout) -> Bool {
+  every j in 0..order.size {
+    if layout.dropped.has(order[j]) and root.has_slot(order[j]) {
+      every i in 0..j { not has_box(layout.boxes, order[i]) }
+    }
   }
 }
 
@@ -41,6 +69,33 @@ pub spec fn has_no_overlap(boxes: [Placement]) -> Bool {
   every j in 0..boxes.size {
     every i in 0..j { are_apart(boxes[i].box, boxes[j].box) }
   }
+}
+
+// ## Which slots are shown
+
+// Each required slot has a box, and none has two. `dropped` has just the slots that have copy and
+// no box.
+pub spec fn accounts_for_every_slot(
+  template: Template,
+  campaign: Campaign,
+  layout: Layout,
+) -> Bool {
+  Layout { boxes, dropped, .. } = layout
+  (every j in 0..boxes.size {
+    every i in 0..j { boxes[i].slot != boxes[j].slot }
+  })
+    and (every name in dropped {
+      any optional in template.drop_order { optional == name and campaign.has_copy_for(optional) }
+    })
+    and every slot in template.slots {
+      is_shown = has_box(boxes, slot.name())
+      (is_shown or template.drop_order.has(slot.name()))
+        and dropped.has(slot.name()) == (campaign.has_copy_for(slot.name()) and not is_shown)
+    }
+}
+
+pub spec fn has_box(boxes: [Placement], name: Str) -> Bool {
+  any placed in boxes { placed.slot == name }
 }
 
 // Each slot of small print has a box with every letter of its long wording, in order, at its
@@ -60,6 +115,8 @@ pub spec fn shows_in_full(campaign: Campaign, style: TextSlot, placed: Placement
     and setting.size >= style.min_size
     and printed(setting.lines) == ink(wordings.long)
 }
+
+// ## What's in a box
 
 // A box that isn't text has a crop, which holds its picture's focal area and stays in the picture.
 // Scaled to cover its box, it loses less than a pixel.
