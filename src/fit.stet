@@ -1,8 +1,10 @@
 // Fits a campaign's copy into each of its formats.
-import ./brief { Brief, Item, Version, have_distinct_names }
+part proofs/fit
+
+import ./brief { Brief, Item, have_distinct_names }
 import ./campaign { Campaign }
 import ./font { Font }
-import ./geometry { Extent, Rect, covers_closely, is_inside }
+import ./geometry { Extent, Rect, is_inside }
 import ./layout { Layout, Placement }
 import ./needs { Needs }
 import ./part { Part, Plan }
@@ -10,7 +12,6 @@ import ./picture { Framing }
 import ./promises
 import ./refusal { Refusal }
 import ./template { Template }
-import ./text { Setting, ink, is_as_wide_as_its_letters, printed, stays_in }
 
 pub type Outcome = fitted(Layout) | refused(Refusal)
 
@@ -60,40 +61,17 @@ fn fit(prepared: Brief, size: Extent) -> Outcome {
   if not fits(root, needs, room) { return :refused(explain(root, shown, size, room)) }
 
   shortened = choose_wordings(root, shown, edit needs, room)
-
-  // Only slots in the drop order are gone, and small print is never there.
-  prove every item in items {
-    if item.slot is :small_print(_) { not gone.has(item.name()) and shown.has(item) }
-  }
-
-  prove have_distinct_names(shown)
-  prove every item in shown { brief.is_from(prepared.campaign, prepared.fonts, item) }
+  proof filtering_keeps_facts(prepared, gone, shown)
   boxes = place_all(shown, shortened, plan_for(root, needs), area)
-  prove every placed in boxes { promises.is_clear_of(arrangement.margins, size, placed) }
-  prove every at, item in shown {
-    if item.slot is :small_print(style) {
-      promises.shows_in_full(prepared.campaign, style, boxes[at])
-    }
-  }
-
-  prove every at, placed in boxes {
-    if placed.text is some(setting) {
-      promises.is_measured_for(shown[at].slot, prepared.fonts, setting)
-    }
-  }
-
-  prove promises.has_small_print(template, prepared.campaign, boxes)
-
   dropped = gone.filter(name => items.any(item => item.name() == name))
   layout = Layout { arrangement: arrangement.name, boxes, dropped, shortened }
-  prove every item in items {
-    promises.has_box(layout.boxes, item.name()) == not gone.has(item.name())
-  }
 
-  prove every name in gone { not promises.has_box(layout.boxes, name) }
+  proof accounts_for_slots(prepared, gone, shown, layout)
+  proof shows_copy(prepared, shown, layout)
+  proof keeps_small_print(template, prepared.fonts, prepared.campaign, layout)
+  prove every placed in layout.boxes { promises.is_clear_of(arrangement.margins, size, placed) }
   prove promises.drops_in_order(template.drop_order, root, layout)
   prove promises.follows_its_arrangement(template, size, layout)
-  prove promises.accounts_for_every_slot(template, prepared.campaign, layout)
   :fitted(layout)
 }
 
@@ -154,6 +132,12 @@ fn choose_wordings(
   edit needs: Map<Text, Needs>,
   room: Extent,
 ) -> List<Text> {
+  claim every name in result {
+    any item in shown {
+      item.name() == name and item.material is :text(_, _, some(_))
+    }
+  }
+
   var shortened = List<Text>()
   for item in shown {
     :text(_, long, some(short)) = item.material else continue
@@ -168,33 +152,22 @@ fn choose_wordings(
 }
 
 // What `place` does for one item, from which `fit` gets the promises.
-spec fn is_placed(item: Item, placed: Placement) -> Bool {
+spec fn is_placed(item: Item, is_shortened: Bool, placed: Placement) -> Bool {
   placed.slot == item.name() and match item.material {
-    :text(style, long, short) => placed.crop is none
-      and placed.text is some(setting)
-      and setting.size >= style.min_size
-      and stays_in(setting, placed.box)
-      and (is_measured_in(long, setting)
-        or (short is some(shorter) and is_measured_in(shorter, setting)))
-      and (short is not none or printed(setting.lines) == ink(long.words.text))
-    :picture(picture, _) => placed.text is none
-      and placed.crop is some(crop)
-      and is_inside(picture.focal_area(), crop)
-      and is_inside(crop, picture.whole())
-      and covers_closely(crop.extent(), placed.box.extent())
-  }
-}
-
-spec fn is_measured_in(version: Version, setting: Setting) -> Bool {
-  every line in setting.lines {
-    is_as_wide_as_its_letters(line, setting.size, version.words.font)
+    :text(style, long, short) => {
+      version = if is_shortened and short is some(shorter) { shorter } else { long }
+      promises.shows_text(version.words.text, style, version.words.font, placed)
+    }
+    :picture(picture, _) => promises.shows_picture(picture, placed)
   }
 }
 
 fn place_all(items: [Item], shortened: [Text], plan: Plan, area: Rect) -> List<Placement> {
   proved require have_distinct_names(items)
   claim result.size == items.size and promises.has_no_overlap(result)
-  claim every at, placed in result { is_inside(placed.box, area) and is_placed(items[at], placed) }
+  claim every at, placed in result {
+    is_inside(placed.box, area) and is_placed(items[at], shortened.has(items[at].name()), placed)
+  }
 
   cells = plan.divide(area)
   var boxes = List<Placement>()
@@ -218,7 +191,7 @@ fn place_all(items: [Item], shortened: [Text], plan: Plan, area: Rect) -> List<P
 // Text takes its whole cell. A picture takes as much as it can, in the middle.
 fn place(item: Item, is_shortened: Bool, cell: Rect) -> Placement {
   require cell.width >= 1 and cell.height >= 1
-  claim is_inside(result.box, cell) and is_placed(item, result)
+  claim is_inside(result.box, cell) and is_placed(item, is_shortened, result)
 
   slot = item.name()
   match item.material {

@@ -6,9 +6,10 @@ import ./geometry { Extent, are_apart, covers_closely, is_inside }
 import ./layout { Layout, Placement }
 import ./names { Name }
 import ./part { Part }
+import ./picture { Picture }
 import ./slot { Slot, TextSlot }
 import ./template { Arrangement, Margins, Template }
-import ./text { Setting, ink, is_as_wide_as_its_letters, printed, stays_in }
+import ./text { ink, is_set, printed }
 
 pub spec fn keeps_promises(
   template: Template,
@@ -21,9 +22,7 @@ pub spec fn keeps_promises(
     and has_no_overlap(layout.boxes)
     and has_small_print(template, campaign, layout.boxes)
     and accounts_for_every_slot(template, campaign, layout)
-    and every placed in layout.boxes {
-      keeps_focus(campaign, placed) and holds_its_text(template, fonts, placed)
-    }
+    and shows_the_copy(template, fonts, campaign, layout)
 }
 
 // ## The arrangement
@@ -118,26 +117,55 @@ pub spec fn shows_in_full(campaign: Campaign, style: TextSlot, placed: Placement
 
 // ## What's in a box
 
-// A box that isn't text has a crop, which holds its picture's focal area and stays in the picture.
-// Scaled to cover its box, it loses less than a pixel.
-pub spec fn keeps_focus(campaign: Campaign, placed: Placement) -> Bool {
-  crop = placed.crop else return placed.text is not none
-  campaign.pictures.get(placed.slot) is some(picture)
+// Each box is for one of the template's slots, and `shortened` names only slots that have a box.
+pub spec fn shows_the_copy(
+  template: Template,
+  fonts: Map<Text, Font>,
+  campaign: Campaign,
+  layout: Layout,
+) -> Bool {
+  (every name in layout.shortened { has_box(layout.boxes, name) })
+    and every placed in layout.boxes {
+      any slot in template.slots {
+        fills(slot, fonts, campaign, layout.shortened.has(placed.slot), placed)
+      }
+    }
+}
+
+// The box has its slot's kind of copy. That's the short wording just if the layout says so, which
+// it can only say of a `text` slot.
+pub spec fn fills(
+  slot: Slot,
+  fonts: Map<Text, Font>,
+  campaign: Campaign,
+  is_shortened: Bool,
+  placed: Placement,
+) -> Bool {
+  if placed.slot != slot.name() or (is_shortened and slot is not :text(_)) { return false }
+  match slot {
+    :picture(_) =>
+      campaign.pictures.get(slot.name()) is some(picture) and shows_picture(picture, placed)
+    :text(style) | :small_print(style) => {
+      font = fonts.get(style.font) else return false
+      wordings = campaign.wordings.get(style.name) else return false
+      if not is_shortened { return shows_text(wordings.long, style, font, placed) }
+      wordings.short is some(short) and shows_text(short, style, font, placed)
+    }
+  }
+}
+
+// The crop holds the focal area and stays in the picture. Scaled to cover its box, it loses less
+// than a pixel.
+pub spec fn shows_picture(picture: Picture, placed: Placement) -> Bool {
+  placed.text is none
+    and placed.crop is some(crop)
     and is_inside(picture.focal_area(), crop)
     and is_inside(crop, picture.whole())
     and covers_closely(crop.extent(), placed.box.extent())
 }
 
-// Every line is inside its box, and is as wide as its letters are in the slot's font at that size.
-pub spec fn holds_its_text(template: Template, fonts: Map<Text, Font>, placed: Placement) -> Bool {
-  setting = placed.text else return true
-  stays_in(setting, placed.box) and any slot in template.slots {
-    slot.name() == placed.slot and is_measured_for(slot, fonts, setting)
-  }
-}
-
-pub spec fn is_measured_for(slot: Slot, fonts: Map<Text, Font>, setting: Setting) -> Bool {
-  :text(style) | :small_print(style) = slot else return false
-  fonts.get(style.font) is some(font)
-    and every line in setting.lines { is_as_wide_as_its_letters(line, setting.size, font) }
+pub spec fn shows_text(wording: Str, style: TextSlot, font: Font, placed: Placement) -> Bool {
+  placed.crop is none
+    and placed.text is some(setting)
+    and is_set(setting, wording, style, font, placed.box)
 }

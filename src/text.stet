@@ -212,15 +212,34 @@ pub spec fn is_as_wide_as_its_letters(line: Line, size: Int, font: Font) -> Bool
   is_in_pixels(line.width, font.span(line.text), size, font)
 }
 
+// The lines are the text cut into pieces, each less the blanks at its end. So no space is lost from
+// the middle of a line either.
+pub spec fn spells_out(lines: [Line], text: [u8]) -> Bool {
+  last = lines.last() else return text.size == 0
+  any cut in 0..=text.size {
+    last.text.bytes == visible(text[cut..]) and spells_out(lines[..lines.size - 1], text[..cut])
+  }
+}
+
+// The setting has the whole wording, inside the box and as the slot allows, and no line runs into
+// the next.
+pub spec fn is_set(setting: Setting, wording: Str, slot: TextSlot, font: Font, box: Rect) -> Bool {
+  Setting { size, line_height, lines } = setting
+  spells_out(lines, wording)
+    and printed(lines) == ink(wording)
+    and slot.min_size <= size <= slot.max_size
+    and lines.size <= slot.max_lines
+    and line_height * 100 >= size * slot.line_height
+    and (every row in 1..lines.size { lines[row].y == lines[row - 1].y + line_height })
+    and stays_in(setting, box)
+    and font.has_letters(wording)
+    and every line in lines { is_as_wide_as_its_letters(line, size, font) }
+}
+
 // Sets the wording at the largest size that the slot allows and the box holds, if there is one.
 pub fn Measured.set(self, slot: TextSlot, box: Rect) -> Setting? {
   require box.height >= 0
-  claim if result is some(setting) {
-    slot.min_size <= setting.size <= slot.max_size
-      and printed(setting.lines) == ink(@text)
-      and stays_in(setting, box)
-      and every line in setting.lines { is_as_wide_as_its_letters(line, setting.size, @font) }
-  }
+  claim if result is some(setting) { is_set(setting, @text, slot, @font, box) }
 
   room = box.extent()
   size = slot.min_size + (slot.max_size - slot.min_size).partition_point(step => {
@@ -235,6 +254,8 @@ pub fn Measured.set(self, slot: TextSlot, box: Rect) -> Setting? {
   for row, run in runs {
     invariant start == if row == 0 { 0 } else { runs[row - 1].end }
     invariant 0 <= start <= @text.size and printed(lines) == ink(@text.bytes[..start])
+    invariant spells_out(lines, @text.bytes[..start])
+    invariant lines.size == row and every i, line in lines { line.y == top + i * line_height }
     invariant every line in lines { is_as_wide_as_its_letters(line, size, @font) }
 
     text = trimmed(@text[start..run.end])
@@ -248,6 +269,7 @@ pub fn Measured.set(self, slot: TextSlot, box: Rect) -> Setting? {
       width: run.width,
     })
 
+    proof one_more_line(lines, @text.bytes[..run.end], start)
     start = run.end
   }
 

@@ -1,4 +1,4 @@
-// Why a line's width can be read off its first and last words, with no need to measure it again.
+// Lemmas for text.stet. Most say why a line's width can be read off its first and last words.
 part of text
 
 proof fn visible_span(font: Font, before: [u8], piece: [u8]) {
@@ -31,4 +31,11 @@ proof fn visible_is_a_prefix(text: [u8]) {
   if text.last() is some(last) and (last == ' ' or last == '\n') {
     visible_is_a_prefix(text[..text.size - 1])
   }
+}
+
+proof fn one_more_line(lines: [Line], text: [u8], cut: Int) {
+  require lines.size >= 1 and 0 <= cut <= text.size
+  require lines[lines.size - 1].text.bytes == visible(text[cut..])
+  require spells_out(lines[..lines.size - 1], text[..cut])
+  claim spells_out(lines, text)
 }

@@ -1,0 +1,106 @@
+// How the promises follow from what `place_all` does for each item that's shown.
+part of fit
+
+proof fn filtering_keeps_facts(prepared: Brief, gone: [Text], shown: [Item]) {
+  require identical(shown, prepared.items.filter(item => not gone.has(item.name())))
+  claim have_distinct_names(shown)
+  claim every item in shown {
+    brief.is_from(prepared.campaign, prepared.fonts, item)
+      and prepared.template.slots.has(item.slot)
+  }
+
+  claim every item in shown {
+    not gone.has(item.name()) and prepared.campaign.has_copy_for(item.name())
+  }
+
+  claim every item in prepared.items {
+    gone.has(item.name()) or any each in shown { each.name() == item.name() }
+  }
+}
+
+proof fn accounts_for_slots(prepared: Brief, gone: [Text], shown: [Item], layout: Layout) {
+  require have_distinct_names(shown)
+  require every item in shown { not gone.has(item.name()) }
+  require every item in prepared.items {
+    gone.has(item.name()) or any each in shown { each.name() == item.name() }
+  }
+
+  require every name in gone {
+    any optional in prepared.template.drop_order { optional == name }
+  }
+
+  require layout.boxes.size == shown.size
+  require every at, placed in layout.boxes { placed.slot == shown[at].name() }
+  require layout.dropped == gone.filter(name => prepared.items.any(item => item.name() == name))
+  claim every name in gone { not promises.has_box(layout.boxes, name) }
+  claim promises.accounts_for_every_slot(prepared.template, prepared.campaign, layout)
+
+  Brief { template, campaign, items, .. } = prepared
+  prove every item in items { campaign.has_copy_for(item.name()) }
+  prove every item in items {
+    promises.has_box(layout.boxes, item.name()) == not gone.has(item.name())
+  }
+
+  prove every name in layout.dropped {
+    any optional in template.drop_order { optional == name and campaign.has_copy_for(optional) }
+  }
+
+  prove every slot in template.slots {
+    campaign.has_copy_for(slot.name()) == items.any(item => item.name() == slot.name())
+  }
+
+  prove every slot in template.slots {
+    layout.dropped.has(slot.name())
+      == (campaign.has_copy_for(slot.name()) and gone.has(slot.name()))
+  }
+
+  prove every slot in template.slots {
+    promises.has_box(layout.boxes, slot.name()) or template.drop_order.has(slot.name())
+  }
+}
+
+proof fn shows_copy(prepared: Brief, shown: [Item], layout: Layout) {
+  require have_distinct_names(shown) and layout.boxes.size == shown.size
+  require every item in shown {
+    brief.is_from(prepared.campaign, prepared.fonts, item)
+      and prepared.template.slots.has(item.slot)
+  }
+
+  require every name in layout.shortened {
+    any item in shown {
+      item.name() == name and item.material is :text(_, _, some(_))
+    }
+  }
+
+  require every at, placed in layout.boxes {
+    is_placed(shown[at], layout.shortened.has(shown[at].name()), placed)
+  }
+
+  claim promises.shows_the_copy(prepared.template, prepared.fonts, prepared.campaign, layout)
+
+  prove every item in shown {
+    if layout.shortened.has(item.name()) { item.material is :text(_, _, some(_)) }
+  }
+
+  prove every at, placed in layout.boxes {
+    promises.fills(
+      shown[at].slot,
+      prepared.fonts,
+      prepared.campaign,
+      layout.shortened.has(placed.slot),
+      placed,
+    )
+  }
+}
+
+// Small print is never in the drop order, so it has a box, and that can't be shortened.
+proof fn keeps_small_print(
+  template: Template,
+  fonts: Map<Text, Font>,
+  campaign: Campaign,
+  layout: Layout,
+) {
+  require promises.accounts_for_every_slot(template, campaign, layout)
+  require promises.shows_the_copy(template, fonts, campaign, layout)
+  claim promises.has_small_print(template, campaign, layout.boxes)
+}
