@@ -24,6 +24,8 @@ pub fn Item.name(self) -> Str { @slot.name() }
 // The room that the item needs, in whichever wording suits that room. A short wording isn't always
 // the smaller, since it may have a longer word.
 pub fn Item.needs(self) -> Needs {
+  claim if asks_for_its_minimum(self) { result.asks_for(@slot.minimum()) }
+
   match @material {
     :text(_, long, some(short)) => long.needs.either(short.needs)
     :text(_, long, none) => long.needs
@@ -55,6 +57,16 @@ pub spec fn is_version_of(version: Version, wording: Str, font: Font) -> Bool {
   version.words.text == wording and identical(version.words.font, font)
 }
 
+// Whichever wording is chosen, it needs at least its slot's minimum size.
+pub spec fn asks_for_its_minimum(item: Item) -> Bool {
+  minimum = item.slot.minimum()
+  match item.material {
+    :text(_, long, short) => long.needs.asks_for(minimum)
+      and (short is not some(shorter) or shorter.needs.asks_for(minimum))
+    :picture(_, needs) => needs.asks_for(minimum)
+  }
+}
+
 pub spec fn have_distinct_names(items: [Item]) -> Bool {
   every j in 0..items.size {
     every i in 0..j { items[i].name() != items[j].name() }
@@ -70,7 +82,9 @@ pub type Brief {
 }
   claim have_distinct_names(@items)
   claim every item in @items { @template.slots.has(item.slot) }
-  claim every item in @items { is_from(@campaign, @fonts, item) }
+  claim every item in @items {
+    is_from(@campaign, @fonts, item) and asks_for_its_minimum(item)
+  }
   claim every item in @items {
     item.slot is not :small_print(_) or not @template.drop_order.has(item.name())
   }
@@ -112,7 +126,9 @@ pub fn Brief.new(template: Template, fonts: Map<Text, Font>, campaign: Campaign)
   var items = List<Item>()
   for at, slot in template.slots {
     invariant every item in items {
-      is_from(campaign, fonts, item) and any i in 0..at { item.slot == template.slots[i] }
+      is_from(campaign, fonts, item)
+        and asks_for_its_minimum(item)
+        and any i in 0..at { item.slot == template.slots[i] }
     }
 
     invariant every i in 0..at {
@@ -135,6 +151,7 @@ pub fn Brief.new(template: Template, fonts: Map<Text, Font>, campaign: Campaign)
 fn material_for(slot: Slot, fonts: Map<Text, Font>, campaign: Campaign) -> Material? {
   claim if succeeds and result is some(material) {
     is_from(campaign, fonts, Item { slot, material })
+      and asks_for_its_minimum(Item { slot, material })
   }
 
   claim if succeeds and result is none {

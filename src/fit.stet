@@ -60,9 +60,10 @@ fn fit(prepared: Brief, size: Extent) -> Outcome {
   var needs = needs_of(items, gone)
   if not fits(root, needs, room) { return :refused(explain(root, shown, size, room)) }
 
-  shortened = choose_wordings(root, shown, edit needs, room)
   proof filtering_keeps_facts(prepared, gone, shown)
-  boxes = place_all(shown, shortened, plan_for(root, needs), area)
+  prove keeps_minimums(needs, shown)
+  shortened = choose_wordings(root, shown, edit needs, room)
+  boxes = place_all(shown, shortened, root, needs, area)
   dropped = gone.filter(name => items.any(item => item.name() == name))
   layout = Layout { arrangement: arrangement.name, boxes, dropped, shortened }
 
@@ -87,9 +88,24 @@ fn left_out(template: Template, root: Part, count: Int) -> List<Text> {
   template.drop_order.filter(name => first.has(name) or not arranged.has(name))
 }
 
+spec fn are_sound(items: [Item]) -> Bool {
+  have_distinct_names(items) and every item in items { brief.asks_for_its_minimum(item) }
+}
+
+// None of the items can be given less than its slot's minimum size.
+spec fn keeps_minimums(needs: Map<Text, Needs>, items: [Item]) -> Bool {
+  every item in items {
+    needs.get(item.name()) is not some(own) or own.asks_for(item.slot.minimum())
+  }
+}
+
 fn needs_of(items: [Item], gone: [Text]) -> Map<Text, Needs> {
+  claim if are_sound(items) { keeps_minimums(result, items) }
+
   var needs = Map<Text, Needs>()
   for item in items {
+    invariant if are_sound(items) { keeps_minimums(needs, items) }
+
     if not gone.has(item.name()) { needs[item.name()] = item.needs() }
   }
 
@@ -138,8 +154,13 @@ fn choose_wordings(
     }
   }
 
+  proved require are_sound(shown) and keeps_minimums(needs, shown)
+  claim keeps_minimums(needs, shown)
+
   var shortened = List<Text>()
   for item in shown {
+    invariant keeps_minimums(needs, shown)
+
     :text(_, long, some(short)) = item.material else continue
     needs[item.name()] = long.needs
     if not fits(root, needs, room) {
@@ -153,22 +174,31 @@ fn choose_wordings(
 
 // What `place` does for one item, from which `fit` gets the promises.
 spec fn is_placed(item: Item, is_shortened: Bool, placed: Placement) -> Bool {
-  placed.slot == item.name() and match item.material {
-    :text(style, long, short) => {
-      version = if is_shortened and short is some(shorter) { shorter } else { long }
-      promises.shows_text(version.words.text, style, version.words.font, placed)
+  placed.slot == item.name()
+    and item.slot.minimum().fits_in(placed.box.extent())
+    and match item.material {
+      :text(style, long, short) => {
+        version = if is_shortened and short is some(shorter) { shorter } else { long }
+        promises.shows_text(version.words.text, style, version.words.font, placed)
+      }
+      :picture(picture, _) => promises.shows_picture(picture, placed)
     }
-    :picture(picture, _) => promises.shows_picture(picture, placed)
-  }
 }
 
-fn place_all(items: [Item], shortened: [Text], plan: Plan, area: Rect) -> List<Placement> {
-  proved require have_distinct_names(items)
+fn place_all(
+  items: [Item],
+  shortened: [Text],
+  root: Part,
+  needs: Map<Text, Needs>,
+  area: Rect,
+) -> List<Placement> {
+  proved require have_distinct_names(items) and keeps_minimums(needs, items)
   claim result.size == items.size and promises.has_no_overlap(result)
   claim every at, placed in result {
     is_inside(placed.box, area) and is_placed(items[at], shortened.has(items[at].name()), placed)
   }
 
+  plan = plan_for(root, needs)
   cells = plan.divide(area)
   var boxes = List<Placement>()
   for at, item in items {
@@ -182,6 +212,7 @@ fn place_all(items: [Item], shortened: [Text], plan: Plan, area: Rect) -> List<P
 
     cell = cells.first_where(each => each.slot == item.name())
       else panic("the plan has every slot that's shown")
+    proof part.accepted_cell_meets_needs(plan, needs, cell)
     boxes.push(place(item, shortened.has(item.name()), cell.area))
   }
 
@@ -190,7 +221,7 @@ fn place_all(items: [Item], shortened: [Text], plan: Plan, area: Rect) -> List<P
 
 // Text takes its whole cell. A picture takes as much as it can, in the middle.
 fn place(item: Item, is_shortened: Bool, cell: Rect) -> Placement {
-  require cell.width >= 1 and cell.height >= 1
+  proved require item.slot.minimum().fits_in(cell.extent())
   claim is_inside(result.box, cell) and is_placed(item, is_shortened, result)
 
   slot = item.name()

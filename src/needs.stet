@@ -8,6 +8,8 @@ pub type Needs { pub readonly rooms: List<Extent> }
 
 // Any of these rooms will do.
 pub fn Needs.any_of(candidates: [Extent]) -> Needs {
+  claim every room in result.rooms { candidates.has(room) }
+
   var rooms = List<Extent>()
   for room in candidates.sorted_by(each => (each.width, each.height)) {
     if rooms.last() is some(narrower) and narrower.height <= room.height { continue }
@@ -20,6 +22,13 @@ pub fn Needs.any_of(candidates: [Extent]) -> Needs {
 pub fn Needs.either(self, other: Needs) -> Needs { Needs.any_of(@rooms + other.rooms) }
 
 pub fn Needs.fits_in(self, room: Extent) -> Bool { @rooms.any(least => least.fits_in(room)) }
+
+// Nothing smaller than `minimum` will do.
+pub spec fn Needs.asks_for(self, minimum: Extent) -> Bool {
+  every room in @rooms {
+    minimum.width <= room.width and minimum.height <= room.height
+  }
+}
 
 // Returns the least length along `axis` that's enough, if the room stays as it is the other way.
 pub fn Needs.least_along(self, axis: Axis, room: Extent) -> Int? {

@@ -43,9 +43,37 @@ pub fn Part.depth(self) -> Int {
 pub type Plan { pub readonly needs: Needs, weight: Weight, kind: PlanKind }
 type PlanKind = slot(Text) | group(Axis, Length, List<Plan>)
 
+// Each slot in the plan has the needs that `shown` gives it.
+pub spec fn Plan.is_for(self, shown: Map<Text, Needs>) -> Bool {
+  match @kind {
+    :slot(name) => shown.get(name) == @needs
+    :group(_, _, plans) => every plan in plans { plan.is_for(shown) }
+  }
+}
+
+// The cell is for one of the plan's slots, and meets that slot's needs.
+pub spec fn Plan.accepts(self, cell: Cell) -> Bool {
+  match @kind {
+    :slot(name) => name == cell.slot and @needs.fits_in(cell.area.extent())
+    :group(_, _, plans) => any plan in plans { plan.accepts(cell) }
+  }
+}
+
+pub proof fn accepted_cell_meets_needs(plan: Plan, shown: Map<Text, Needs>, cell: Cell) {
+  require plan.is_for(shown) and plan.accepts(cell)
+  claim shown.get(cell.slot) is some(needs) and needs.fits_in(cell.area.extent())
+
+  if plan.kind is :group(_, _, plans)
+      and plans.first_where(each => each.accepts(cell)) is some(inner) {
+    accepted_cell_meets_needs(inner, shown, cell)
+  }
+}
+
 // Slots that aren't in `shown` are left out with their gaps, and so are groups that end up empty.
 // Returns none if nothing is left.
 pub fn Part.plan(self, shown: Map<Text, Needs>) -> Plan? {
+  claim if result is some(plan) { plan.is_for(shown) }
+
   match self {
     :slot(slot) => Plan {
       needs: try shown.get(slot.name),
@@ -58,6 +86,8 @@ pub fn Part.plan(self, shown: Map<Text, Needs>) -> Plan? {
 }
 
 fn Group.plan(self, axis: Axis, shown: Map<Text, Needs>) -> Plan? {
+  claim if result is some(plan) { plan.is_for(shown) }
+
   plans = @parts.filter_map(part => part.plan(shown))
   var needs = (try plans.first()).needs
   for plan in plans[1..] { needs = needs.joined(plan.needs, axis, @gap) }
@@ -76,7 +106,9 @@ pub spec fn is_division(cells: [Cell], area: Rect) -> Bool {
 // Gives each slot a cell that meets its needs. The area has to meet the plan's.
 pub fn Plan.divide(self, area: Rect) -> List<Cell> {
   require area.width >= 0 and area.height >= 0
+  require @needs.fits_in(area.extent())
   claim is_division(result, area)
+  claim every cell in result { @accepts(cell) }
 
   match @kind {
     :slot(slot) => [Cell { slot, area }]
@@ -87,6 +119,9 @@ pub fn Plan.divide(self, area: Rect) -> List<Cell> {
 fn divide_among(plans: [Plan], axis: Axis, gap: Length, area: Rect) -> List<Cell> {
   require area.width >= 0 and area.height >= 0
   claim is_division(result, area)
+  claim every cell in result {
+    any plan in plans { plan.accepts(cell) }
+  }
 
   demands = plans.map(plan => {
     least =

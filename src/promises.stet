@@ -132,8 +132,8 @@ pub spec fn shows_the_copy(
     }
 }
 
-// The box has its slot's kind of copy. That's the short wording just if the layout says so, which
-// it can only say of a `text` slot.
+// The box meets its slot's minimum size, and has its slot's kind of copy. That's the short wording
+// just if the layout says so, which it can only say of a `text` slot.
 pub spec fn fills(
   slot: Slot,
   fonts: Map<Text, Font>,
@@ -142,6 +142,10 @@ pub spec fn fills(
   placed: Placement,
 ) -> Bool {
   if placed.slot != slot.name() or (is_shortened and slot is not :text(_)) { return false }
+  if placed.box.width < slot.minimum().width or placed.box.height < slot.minimum().height {
+    return false
+  }
+
   match slot {
     :picture(_) =>
       campaign.pictures.get(slot.name()) is some(picture) and shows_picture(picture, placed)

@@ -14,6 +14,15 @@ pub fn Slot.name(self) -> Str {
 }
 
 pub fn Slot.minimum(self) -> Extent {
+  // The promises call this too, so only this claim would notice a mistake in it.
+  claim if self is :text(slot) | :small_print(slot) {
+    result.width == slot.min_width and result.height == slot.min_height
+  }
+
+  claim if self is :picture(slot) {
+    result.width == slot.min_width and result.height == slot.min_height
+  }
+
   match self {
     :text(slot) | :small_print(slot) => Extent { width: slot.min_width, height: slot.min_height }
     :picture(slot) => Extent { width: slot.min_width, height: slot.min_height }

@@ -173,8 +173,15 @@ fn Measured.wrap_in(self, slot: TextSlot, size: Int, room: Extent) -> List<Run>?
 
 // The room that the wording needs in this slot, at the slot's minimum type size.
 pub fn Measured.needs(self, slot: TextSlot) -> Needs {
+  claim result.asks_for(Extent { width: slot.min_width, height: slot.min_height })
+
   var rooms = List<Extent>(), width = Int(slot.min_width), max_lines = Int(slot.max_lines)
   while max_lines > 0 {
+    invariant width >= slot.min_width
+    invariant every room in rooms {
+      room.width >= slot.min_width and room.height >= slot.min_height
+    }
+
     // A wider box never takes more lines.
     width += (max_side - width).partition_point(
       more => @wrap(slot.min_size, width + more, max_lines) is none

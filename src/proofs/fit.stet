@@ -3,7 +3,7 @@ part of fit
 
 proof fn filtering_keeps_facts(prepared: Brief, gone: [Text], shown: [Item]) {
   require identical(shown, prepared.items.filter(item => not gone.has(item.name())))
-  claim have_distinct_names(shown)
+  claim are_sound(shown)
   claim every item in shown {
     brief.is_from(prepared.campaign, prepared.fonts, item)
       and prepared.template.slots.has(item.slot)
