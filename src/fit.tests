@@ -1,6 +1,8 @@
 import json
-import ./plain_fit { Attempt }
+import ./plain_fit { Ad, Attempt, has_place }
+import ./plain_text { PlainLine }
 import ./random_ad { random_ad }
+import ./slot { TextSlot }
 import ./text { Line, Setting }
 
 // At size 10, a letter is 5 pixels wide and a line is 10 high.
@@ -173,62 +175,111 @@ test "a format is refused if a required picture would lose some of its focal are
 // ## Against a plain model
 
 // Checks each format of a random ad, and returns their outcomes.
-fn compare_with_model(seed: u64) -> List<Outcome> {
-  (template, campaign) = random_ad(seed)
-  outcomes = lay_out(template, Map.of_pairs([(Text("mono"), mono)]), campaign)
-  for at, format in campaign.formats {
+fn compare_with_model(ad: Ad) -> List<Outcome> {
+  outcomes = lay_out(ad.template, ad.fonts, ad.campaign)
+  faults = faults_in_copy(ad)
+  for at, format in ad.campaign.formats {
+    if not faults.is_empty() {
+      expect outcomes[at] is :refused(refusal) and faults.has(refusal)
+      continue
+    }
+
+    arrangement = ad.arrangement_for(format.width, format.height) else {
+      expect outcomes[at] == :refused(:no_arrangement)
+      continue
+    }
+
+    bare = Attempt { ad, arrangement, without: ad.template.drop_order }
     match outcomes[at] {
       :fitted(layout) => {
-        check_what_was_given_up(template, campaign, format.extent(), layout)
-        check_boxes(template, campaign, layout)
+        expect layout.arrangement == arrangement.name
+        check_what_was_given_up(bare, format.extent(), layout)
+        check_boxes(ad, layout)
       }
-      :refused(refusal) => {
-        bare = Attempt { template, campaign, without: template.drop_order }
-        expect not could_fit(bare, format.width, format.height)
-        if refusal is :not_enough_room(some(width), _) {
-          expect could_fit(bare, width, format.height)
-            and not could_fit(bare, width - 1, format.height)
-        }
-
-        if refusal is :not_enough_room(_, some(height)) {
-          expect could_fit(bare, format.width, height)
-            and not could_fit(bare, format.width, height - 1)
-        }
-      }
+      :refused(refusal) => check_refusal(bare, format.extent(), refusal)
     }
   }
 
   outcomes
 }
 
-fn could_fit(attempt: Attempt, width: Int, height: Int) -> Bool {
-  only = attempt.template.arrangements[0]
-  template.Margins { top, right, bottom, left } = only.margins
-  attempt.fits(only.root, width - left - right, height - top - bottom)
-}
+fn faults_in_copy(ad: Ad) -> List<Refusal> {
+  Ad { template, fonts, campaign } = ad
+  var faults = List<Refusal>()
+  for slot in template.slots {
+    name = slot.name()
+    if not ad.has_copy(name) {
+      if not template.drop_order.has(name) { faults.push(:missing_copy(name)) }
+      continue
+    }
 
-fn check_what_was_given_up(template: Template, campaign: Campaign, size: Extent, layout: Layout) {
-  count = layout.dropped.size
-  expect layout.dropped == template.drop_order[..count]
-  for fewer in 0..count {
-    expect not could_fit(
-      Attempt { template, campaign, without: template.drop_order[..fewer] },
-      size.width,
-      size.height,
-    )
+    if campaign.pictures.has(name) != (slot is :picture(_)) { faults.push(:no_such_slot(name)) }
+    :text(style) | :small_print(style) = slot else continue
+    wordings = campaign.wordings.get(name) else continue
+    usable = if slot is :text(_) and wordings.short is some(short) {
+      "{wordings.long}{short}"
+    } else {
+      Text(wordings.long)
+    }
+
+    for letter in usable.chars {
+      if plain_text.width_of(letter, fonts[style.font]) is none {
+        faults.push(:missing_letter(name, "{letter}"))
+      }
+    }
   }
 
-  var attempt = Attempt { template, campaign, without: layout.dropped }
-  for slot in template.slots {
+  faults
+}
+
+// Not even the required slots fit, and the reason that's given is true.
+fn check_refusal(bare: Attempt, size: Extent, refusal: Refusal) {
+  Extent { width, height } = size
+  (across, down) = bare.room_in(width, height)
+  expect not bare.fits_format(width, height)
+  expect (refusal is :margins_too_large) == (across <= 0 or down <= 0)
+  match refusal {
+    :margins_too_large => {}
+    :focal_area_does_not_fit(slot) =>
+      expect Attempt { ..bare, any_crop: [slot] }.fits_format(width, height)
+    :slot_does_not_fit(slot) =>
+      expect not bare.without.has(slot) and not bare.slot_fits(slot, across, down)
+    :not_enough_room(wider, higher) => {
+      // No ad here needs as much as 500 pixels.
+      expect bare.fits_format(wider else 500, height) == (wider is not none)
+      expect bare.fits_format(width, higher else 500) == (higher is not none)
+      if wider is some(enough) { expect not bare.fits_format(enough - 1, height) }
+      if higher is some(enough) { expect not bare.fits_format(width, enough - 1) }
+    }
+    else => panic("the copy is sound, and an arrangement suits the format")
+  }
+}
+
+fn check_what_was_given_up(bare: Attempt, size: Extent, layout: Layout) {
+  Attempt { ad, arrangement, .. } = bare
+  order = ad.template.drop_order
+  var count = 0
+  while not Attempt { ..bare, without: order[..count] }.fits_format(size.width, size.height) {
+    count += 1
+  }
+
+  expect layout.dropped == order.filter(name => {
+    ad.has_copy(name) and (order[..count].has(name) or not has_place(arrangement.root, name))
+  })
+
+  var attempt = Attempt { ..bare, without: layout.dropped }
+  for slot in ad.template.slots {
     attempt.long_only.push(slot.name())
     is_shortened = layout.shortened.has(slot.name())
-    expect could_fit(attempt, size.width, size.height) != is_shortened
+    expect attempt.fits_format(size.width, size.height) != is_shortened
     if is_shortened { _ = attempt.long_only.pop() }
   }
 }
 
-fn check_boxes(template: Template, campaign: Campaign, layout: Layout) {
-  shown = template.slots.filter(slot => not layout.dropped.has(slot.name()))
+fn check_boxes(ad: Ad, layout: Layout) {
+  shown = ad.template.slots.filter(
+    slot => ad.has_copy(slot.name()) and not layout.dropped.has(slot.name())
+  )
   expect layout.boxes.map(placed => placed.slot) == shown.map(slot => Text(slot.name()))
   for at, Placement { slot, box, text, crop } in layout.boxes {
     expect shown[at].minimum().fits_in(box.extent())
@@ -237,31 +288,65 @@ fn check_boxes(template: Template, campaign: Campaign, layout: Layout) {
     }
 
     :text(style) | :small_print(style) = shown[at] else continue
-    setting = text else panic("a text slot has text")
-    wordings = campaign.wordings[slot]
+    wordings = ad.campaign.wordings[slot]
     wording = if layout.shortened.has(slot) {
       wordings.short else panic("it has one")
     } else {
       wordings.long
     }
 
-    expect setting.lines.map(line => line.text).join(" ") == wording
-    expect plain_fit.text_fits(wording, style, setting.size, box.width, box.height)
-    expect setting.size == style.max_size
-      or not plain_fit.text_fits(wording, style, setting.size + 1, box.width, box.height)
+    expect text == largest_setting(wording, style, ad.fonts[style.font], box)
   }
 }
 
+fn largest_setting(wording: Str, style: TextSlot, font: Font, box: Rect) -> Setting {
+  for size in reverse style.min_size..=style.max_size {
+    plain = plain_text.set(wording, style, font, size, box.width, box.height) else continue
+    line_height = plain_text.line_height(style, size)
+
+    // An alignment's number is how many halves of the spare room go before the text.
+    top = box.y + (box.height - plain.size * line_height) * Int(style.vertical_align) / 2
+    lines = List.filled_by(plain.size, row => {
+      PlainLine { text, width } = plain[row]
+      Line {
+        text,
+        x: box.x + (box.width - width) * Int(style.align) / 2,
+        y: top + row * line_height,
+        width,
+      }
+    })
+
+    return Setting { size, line_height, lines }
+  }
+
+  panic("the wording fits its box")
+}
+
 test "nothing is refused, dropped or shortened that could have fitted" (seed: u64) {
-  _ = compare_with_model(seed)
+  _ = compare_with_model(random_ad(seed))
 }
 
 test "random ads end in every way" {
-  outcomes = List.filled_by(500, seed => compare_with_model(u64(seed))).flat_map(each => each)
+  set_time_limit(120s)
+  outcomes =
+    List.filled_by(800, seed => compare_with_model(random_ad(u64(seed)))).flat_map(each => each)
   expect outcomes.count(each => each.given_up() == ([], [])) > 100
   expect outcomes.count(each => each is :fitted(layout) and not layout.dropped.is_empty()) > 100
   expect outcomes.count(each => each is :fitted(layout) and not layout.shortened.is_empty()) > 100
-  expect outcomes.count(each => each is :refused(:not_enough_room(_, _))) > 10
-  expect outcomes.count(each => each is :refused(:slot_does_not_fit(_))) > 10
-  expect outcomes.count(each => each is :refused(:focal_area_does_not_fit(_))) > 10
+  for name in ["a0", "a1", "a2"] {
+    expect outcomes.count(each => each is :fitted(layout) and layout.arrangement == name) > 100
+  }
+
+  reasons = outcomes.filter_map(each => if each is :refused(refusal) {
+    refusal.explanation().reason
+  } else {
+    none
+  })
+
+  for reason in [
+    "no_such_slot", "missing_copy", "missing_letter", "no_arrangement", "margins_too_large",
+    "focal_area_does_not_fit", "slot_does_not_fit", "not_enough_room",
+  ] {
+    expect reasons.count(each => each == reason) > 10
+  }
 }

@@ -1,84 +1,111 @@
 // A slow, plain answer to "could this fit?", which tries every pixel and calls none of the fitting
-// code. It knows one font, whose letters are all half an em wide, and breaks lines only at spaces.
+// code.
 import ./campaign { Campaign }
+import ./font { Font }
 import ./part { Part }
 import ./picture { Picture }
+import ./plain_text
 import ./slot { PictureSlot, TextSlot }
-import ./template { Template }
+import ./template { Arrangement, Template }
 
-// An attempt at a layout, which goes without some slots and may only use some texts' long wordings.
-pub data Attempt {
-  template: Template,
-  campaign: Campaign,
-  without: List<Text>,
-  long_only: List<Text> = [],
+pub data Ad { template: Template, fonts: Map<Text, Font>, campaign: Campaign }
+
+pub fn Ad.has_copy(self, name: Str) -> Bool {
+  @campaign.wordings.has(name) or @campaign.pictures.has(name)
 }
 
-pub fn Attempt.fits(self, part: Part, width: Int, height: Int) -> Bool {
+pub fn Ad.arrangement_for(self, width: Int, height: Int) -> Arrangement? {
+  // An aspect has two decimals, so these are the nearest on each side of the format's.
+  (below, above) = (width * 100 / height, (width * 100).ceil_div(height))
+  for each in @template.arrangements {
+    if width < each.min_width { continue }
+    if each.min_aspect is some(least) and below < least.units { continue }
+    if each.max_aspect is some(most) and above > most.units { continue }
+    return each
+  }
+
+  none
+}
+
+pub fn has_place(part: Part, name: Str) -> Bool {
+  match part {
+    :slot(placeholder) => placeholder.name == name
+    :row(group) | :column(group) => group.parts.any(inner => has_place(inner, name))
+  }
+}
+
+// An attempt at a layout, which goes without some slots and may only use some texts' long wordings.
+// It may be let off some pictures' focal areas.
+pub data Attempt {
+  ad: Ad,
+  arrangement: Arrangement,
+  without: List<Text>,
+  long_only: List<Text> = [],
+  any_crop: List<Text> = [],
+}
+
+// Returns the width and height inside a format's margins.
+pub fn Attempt.room_in(self, width: Int, height: Int) -> (Int, Int) {
+  margins = @arrangement.margins
+  (width - margins.left - margins.right, height - margins.top - margins.bottom)
+}
+
+pub fn Attempt.fits_format(self, width: Int, height: Int) -> Bool {
+  (across, down) = @room_in(width, height)
+  @fits(@arrangement.root, across, down)
+}
+
+fn Attempt.fits(self, part: Part, width: Int, height: Int) -> Bool {
   match part {
     :slot(placeholder) => @slot_fits(placeholder.name, width, height)
     :row(group) | :column(group) => {
       is_row = part is :row(_)
+      across = if is_row { height } else { width }
       var left = (if is_row { width } else { height }) + group.gap
       for inner in group.parts {
         if not @shows(inner) { continue }
-        var length = 1
-        while not @fits(
-          inner,
-          if is_row { length } else { width },
-          if is_row { height } else { length },
-        ) {
-          if length > left { return false }
-          length += 1
-        }
 
+        // Trying all that's left first saves a long search for a part that never fits.
+        if not @fits_along(inner, is_row, left - group.gap, across) { return false }
+        var length = 1
+        while not @fits_along(inner, is_row, length, across) { length += 1 }
         left -= length + group.gap
       }
 
-      left >= 0
+      true
     }
   }
+}
+
+fn Attempt.fits_along(self, part: Part, is_row: Bool, length: Int, across: Int) -> Bool {
+  if is_row { @fits(part, length, across) } else { @fits(part, across, length) }
 }
 
 fn Attempt.shows(self, part: Part) -> Bool {
   match part {
-    :slot(placeholder) => not @without.has(placeholder.name)
+    :slot(placeholder) => @ad.has_copy(placeholder.name) and not @without.has(placeholder.name)
     :row(group) | :column(group) => group.parts.any(inner => @shows(inner))
   }
 }
 
-fn Attempt.slot_fits(self, name: Str, width: Int, height: Int) -> Bool {
-  match @template.slots.first_where(slot => slot.name() == name) else panic("it's declared") {
-    :small_print(slot) =>
-      text_fits(@campaign.wordings[name].long, slot, slot.min_size, width, height)
+pub fn Attempt.slot_fits(self, name: Str, width: Int, height: Int) -> Bool {
+  Ad { template, campaign, .. } = @ad
+  match template.slots.first_where(slot => slot.name() == name) else panic("it's declared") {
+    :small_print(slot) => @text_fits(campaign.wordings[name].long, slot, width, height)
     :text(slot) => {
-      wordings = @campaign.wordings[name]
-      text_fits(wordings.long, slot, slot.min_size, width, height)
+      wordings = campaign.wordings[name]
+      @text_fits(wordings.long, slot, width, height)
         or (not @long_only.has(name)
           and wordings.short is some(short)
-          and text_fits(short, slot, slot.min_size, width, height))
+          and @text_fits(short, slot, width, height))
     }
-    :picture(slot) => picture_fits(@campaign.pictures[name], slot, width, height)
+    :picture(slot) if @any_crop.has(name) => width >= slot.min_width and height >= slot.min_height
+    :picture(slot) => picture_fits(campaign.pictures[name], slot, width, height)
   }
 }
 
-pub fn text_fits(text: Str, slot: TextSlot, size: Int, width: Int, height: Int) -> Bool {
-  letters_per_line = 2 * width / size
-  var lines = 1, used = -1
-  for word in text.words() {
-    if word.size > letters_per_line { return false }
-    if used + 1 + word.size > letters_per_line {
-      lines += 1
-      used = -1
-    }
-
-    used += 1 + word.size
-  }
-
-  width >= slot.min_width
-    and height >= slot.min_height
-    and lines <= slot.max_lines
-    and lines * (size * slot.line_height).ceil_div(100) <= height
+fn Attempt.text_fits(self, wording: Str, slot: TextSlot, width: Int, height: Int) -> Bool {
+  plain_text.set(wording, slot, @ad.fonts[slot.font], slot.min_size, width, height) is not none
 }
 
 // Tries every box. One may be under a pixel wider than the widest crop, and likewise the tallest.

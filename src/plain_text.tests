@@ -1,0 +1,73 @@
+// A slow, plain way to wrap a wording, which goes letter by letter and calls none of the code that
+// measures or breaks text. It has NOTES.md's rules for the letters in `alphabet`.
+import ./font { Font }
+import ./slot { TextSlot }
+
+pub const alphabet: Str = "imé1-/.日本。\u{a0} \n"
+
+// A line's width is in pixels.
+pub data PlainLine { text: Text, width: Int }
+
+pub fn width_of(letter: Char, font: Font) -> Int? {
+  if letter == '\n' { return 0 }
+  Int(try (font.widths.get("{letter}") else font.default_width))
+}
+
+// Returns the wording's lines in a box of this size, or none if it doesn't fit.
+pub fn set(
+  wording: Str,
+  slot: TextSlot,
+  font: Font,
+  size: Int,
+  width: Int,
+  height: Int,
+) -> List<PlainLine>? {
+  if width < slot.min_width or height < slot.min_height { return none }
+  letters = wording.char_list()
+  var lines = List<PlainLine>(), start = 0
+  while start < letters.size {
+    var longest: (Int, PlainLine)? = none
+    for end in start + 1..=letters.size {
+      if not may_end_at(letters, end) { continue }
+      line = line_of(letters[start..end], font, size)
+      if line.width > width { break }
+      longest = (end, line)
+      if letters[end - 1] == '\n' { break }
+    }
+
+    (end, line) = try longest
+    lines.push(line)
+    start = end
+  }
+
+  if lines.size > slot.max_lines or lines.size * line_height(slot, size) > height { return none }
+  lines
+}
+
+pub fn line_height(slot: TextSlot, size: Int) -> Int { (size * slot.line_height + 99) / 100 }
+
+fn line_of(letters: [Char], font: Font, size: Int) -> PlainLine {
+  count = (letters.find_last_where(letter => letter is not ' ' | '\n') else -1) + 1
+  var text = "", units = 0
+  for letter in letters[..count] {
+    text.push_char(letter)
+    units += width_of(letter, font) else panic("the font has every letter")
+  }
+
+  PlainLine { text, width: (units * size).ceil_div(font.units_per_em) }
+}
+
+fn may_end_at(letters: [Char], at: Int) -> Bool {
+  if at == letters.size { return true }
+  match (letters[at - 1], letters[at]) {
+    ('\n', _) => true
+    (_, ' ' | '\n' | '.' | '。') => false
+    (' ', _) => true
+    ('\u{a0}', _) | (_, '\u{a0}') | ('1', _) => false
+    ('-' | '/', after) => at >= 2 and is_letter(letters[at - 2]) and is_letter(after)
+    ('日' | '本', _) | (_, '日' | '本') => true
+    else => false
+  }
+}
+
+fn is_letter(char: Char) -> Bool { char is 'i' | 'm' | 'é' | '日' | '本' }
