@@ -320,17 +320,82 @@ test "no sequence of requests breaks a rule" (seed: request_search.Seed) with sc
   request_search.run(with_server, seed, set_up_customer)
 }
 
-test "nobody else can tell that Ann has a font" with scenarios {
+// These are small, since an outsider's writes are made up from each field in the scene.
+const one_slot = `{"slots":[{"type":"text","name":"a","font":"sans","min_size":8,"max_size":9}],"arrangements":[{"name":"a","root":{"type":"slot","name":"a"}}]}`
+const one_word = `{"template":"plain","formats":[{"name":"a","width":90,"height":90}],"wordings":{"a":{"long":"Sale"}}}`
+
+const small_documents = [
+  ("fonts/sans", sans),
+  ("templates/plain", one_slot),
+  ("campaigns/sale", one_word),
+]
+
+// Bo has documents of the same names, so he might notice Ann's in what he may save or delete.
+test "nobody else can tell that Ann has a font, a template or a campaign" with scenarios {
+  set_time_limit(5m)
+  secret = each(0..3)
   two_worlds.run(with_server, worlds => {
     (ann, studio) = sign_up("ann")
     (bo, his_studio) = sign_up("bo")
-    expect bo.put("{his_studio}/fonts/sans", sans).status() == 201
-    expect bo.put("{studio}/campaigns/summer", summer).status() == 404
+    for (path, body) in small_documents[..secret] {
+      expect ann.put("{studio}/{path}", body).status() == 201
+    }
+
+    for (path, body) in small_documents {
+      expect bo.put("{his_studio}/{path}", body).status() == 201
+    }
+
+    (path, body) = small_documents[secret]
     _ = worlds.secretly(
       owner: ann,
       outsiders: [bo, anonymous()],
-      () => ann.put("{studio}/fonts/sans", sans),
+      () => ann.put("{studio}/{path}", body),
     )
+
+    for (each_path, each_body) in small_documents { _ = bo.put("{studio}/{each_path}", each_body) }
+    for _, (each_path, _) in reverse small_documents { _ = bo.delete("{his_studio}/{each_path}") }
+    _ = bo.put("{his_studio}/campaigns/sale", one_word)
+    _ = bo.put("{his_studio}/templates/plain", one_slot)
+  })
+}
+
+// Cyril works for Bo either way.
+test "nobody else can tell who works for Ann" with scenarios {
+  set_time_limit(5m)
+  two_worlds.run(with_server, worlds => {
+    (ann, studio) = sign_up("ann")
+    (bo, his_studio) = sign_up("bo")
+    (_, seat) = hire(bo, his_studio, "cyril", "copywriter")
+    _ = worlds.secretly(
+      owner: ann,
+      outsiders: [bo, anonymous()],
+      () => ann.put(seat.replace(his_studio, studio), `{"role":"art_director"}`),
+    )
+
+    _ = bo.delete(seat.replace(his_studio, studio))
+    for (path, body) in small_documents { _ = bo.put("{studio}/{path}", body) }
+  })
+}
+
+test "someone who has been removed can't tell what happens next" with scenarios {
+  set_time_limit(5m)
+  two_worlds.run(with_server, worlds => {
+    (ann, studio) = sign_up("ann")
+    (di, seat) = hire(ann, studio, "dinah", "art_director")
+    for (path, body) in small_documents { expect di.put("{studio}/{path}", body).status() == 201 }
+    path = "{studio}/campaigns/sale"
+    seen = di.get(path).header("etag")
+    expect ann.delete(seat).status() == 204
+    _ = worlds.secretly(
+      owner: ann,
+      outsiders: [di],
+      () => ann.put(path, one_word.replace("Sale", "Sold")),
+    )
+
+    _ = di.with_header("if-none-match", seen).get(path)
+    _ = di.with_header("if-match", seen).put(path, one_word)
+    _ = di.with_header("if-match", seen).delete(path)
+    _ = di.delete("{studio}/fonts/sans")
   })
 }
 
