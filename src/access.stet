@@ -12,6 +12,11 @@ pub check Viewer { reader: Reader }
 // Someone else's studio gets 404, as if it didn't exist.
 pub fn viewer_for(state: State, caller: http.SignedIn<Text>, studio: Str) -> Viewer {
   claim if succeeds { state.role_in(result.reader.owner, caller.id) is not none }
+  claim if state.role_in(studio, caller.id) is none {
+    fails error.Error(e) and identical(e, error.not_found())
+  } else {
+    succeeds and result.reader.owner == studio
+  }
 
   _ = error.found(state.role_in(studio, caller.id))
   Viewer { reader: private_rows.read_as(studio) }
@@ -30,6 +35,10 @@ table may(role: Role, action: Action) -> Bool {
 pub fn writer_for(state: State, tx: Tx, studio: Str, action: Action) -> Viewer {
   claim if succeeds {
     state.role_in(result.reader.owner, tx.user_id) is some(role) and may(role, action)
+  }
+
+  claim if state.role_in(studio, tx.user_id) is none {
+    fails error.Error(e) and identical(e, error.not_found())
   }
 
   role = error.found(state.role_in(studio, tx.user_id))

@@ -148,7 +148,7 @@ fn list<T: Document>(viewer: Viewer, shelf: Shelf<T>) -> Listing {
   Listing { names: shelf.all().under(viewer.studio()).keys().map(((_, name)) => name) }
 }
 
-fn show<T: Document + Json>(viewer: Viewer, shelf: Shelf<T>, name: Str) -> Response {
+pub fn show<T: Document + Json>(viewer: Viewer, shelf: Shelf<T>, name: Str) -> Response {
   reply(200, error.found(viewer.find(shelf, name)))
 }
 

@@ -14,6 +14,7 @@ import ./access
 import ./accounts
 import ./documents
 import ./people
+import ./privacy
 import ./report
 import ./state { database }
 

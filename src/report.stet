@@ -4,14 +4,14 @@ import error
 import json { Json }
 import server/http { Request, SignedIn }
 import server/verbs { Verbs }
-import ./access
+import ./access { Viewer }
 import ./campaign { Campaign, Format }
 import ./fit { Outcome }
 import ./font { Font }
 import ./layout { Layout }
 import ./names { Name }
 import ./refusal { Explanation }
-import ./state { database }
+import ./state { State, database }
 import ./template { Template }
 
 pub fn add_routes(edit router: http.Router<Text>) {
@@ -30,19 +30,21 @@ data Entry {
 }
 
 fn show_layouts(caller: SignedIn<Text>, request: Request, studio: Str, name: Name) -> Report {
-  (template, fonts, campaign) = database.read(request, state => {
-    viewer = access.viewer_for(state, caller, studio)
-    campaign = error.found(viewer.find(state.campaigns, name))
-    template = viewer.find(state.templates, campaign.template)
-      else panic("a template that's in use can't be deleted")
-    fonts = Map.of(template.font_names().keys(), font => {
-      (font, viewer.find(state.fonts, font) else panic("a font that's in use can't be deleted"))
-    })
-
-    (template, fonts, campaign)
-  })
-
+  (template, fonts, campaign) =
+    database.read(request, state => sources(access.viewer_for(state, caller, studio), state, name))
   request.compute(() => report_on(template, fonts, campaign))
+}
+
+// Returns all that a campaign's layouts are made from.
+pub fn sources(viewer: Viewer, state: State, name: Str) -> (Template, Map<Text, Font>, Campaign) {
+  campaign = error.found(viewer.find(state.campaigns, name))
+  template = viewer.find(state.templates, campaign.template)
+    else panic("a template that's in use can't be deleted")
+  fonts = Map.of_pairs(template.font_names().keys().map(font => {
+    (font, viewer.find(state.fonts, font) else panic("a font that's in use can't be deleted"))
+  }))
+
+  (template, fonts, campaign)
 }
 
 fn report_on(template: Template, fonts: Map<Text, Font>, campaign: Campaign) -> Report {
