@@ -8,8 +8,10 @@ import ./access { Viewer }
 import ./campaign { Campaign, Format }
 import ./fit { Outcome }
 import ./font { Font }
+import ./geometry { Extent }
 import ./layout { Layout }
 import ./names { Name }
+import ./promises
 import ./refusal { Explanation }
 import ./state { State, database }
 import ./template { Template }
@@ -47,9 +49,40 @@ pub fn sources(viewer: Viewer, state: State, name: Str) -> (Template, Map<Text, 
   (template, fonts, campaign)
 }
 
+// The entry has the format's name and size, and a layout or a reason, but not both.
+spec fn answers_for(format: Format, entry: Entry) -> Bool {
+  entry.name == format.name
+    and entry.width == format.width
+    and entry.height == format.height
+    and (entry.layout is none) != (entry.refusal is none)
+}
+
+spec fn keeps_promises(
+  template: Template,
+  fonts: Map<Text, Font>,
+  campaign: Campaign,
+  entry: Entry,
+) -> Bool {
+  size = Extent { width: entry.width, height: entry.height }
+  entry.layout is not some(layout)
+    or promises.keeps_promises(template, fonts, campaign, size, layout)
+}
+
 fn report_on(template: Template, fonts: Map<Text, Font>, campaign: Campaign) -> Report {
+  claim result.formats.size == campaign.formats.size
+  claim every at, entry in result.formats {
+    answers_for(campaign.formats[at], entry) and keeps_promises(template, fonts, campaign, entry)
+  }
+
+  claim result.all_fit == every entry in result.formats { entry.refusal is none }
+
   var formats = List<Entry>()
   for at, outcome in take fit.lay_out(template, fonts, campaign) {
+    invariant formats.size == at
+    invariant every i, entry in formats {
+      answers_for(campaign.formats[i], entry) and keeps_promises(template, fonts, campaign, entry)
+    }
+
     Format { name, width, height } = campaign.formats[at]
     formats.push(match take outcome {
       :fitted(layout) => Entry { name, width, height, layout }
