@@ -41,6 +41,15 @@ pub fn writer_for(state: State, tx: Tx, studio: Str, action: Action) -> Viewer {
     fails error.Error(e) and identical(e, error.not_found())
   }
 
+  // Whoever may is let in, and a copywriter only ever edits copy.
+  claim if state.role_in(studio, tx.user_id) is some(role) and may(role, action) {
+    succeeds and result.reader.owner == studio
+  }
+
+  claim if succeeds and state.role_in(studio, tx.user_id) is some(:copywriter) {
+    action is :edit_copy
+  }
+
   role = error.found(state.role_in(studio, tx.user_id))
   if not may(role, action) { fail error.forbidden(code: "not_allowed") }
   Viewer { reader: private_rows.read_as(studio) }

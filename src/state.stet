@@ -85,12 +85,13 @@ pub State is saved_state.Stored {
     // A new table won't compile until it's listed here.
     State { seats, fonts, templates, campaigns } = after
 
-    tx.guard_rule(
+    kept_seats = tx.keeps_rule(
       "only its owner changes who works in a studio, though anyone may leave",
       seats.all_changes(before.seats, ((studio, member), _, seat) => {
         studio == tx.user_id or (member == tx.user_id and seat is none)
       }),
     )
+    proved require kept_seats
 
     tx.guard_rule(
       "only an art director changes fonts and templates",
