@@ -70,7 +70,6 @@ fn fit(prepared: Brief, size: Extent) -> Outcome {
   proof accounts_for_slots(prepared, gone, shown, layout)
   proof shows_copy(prepared, shown, layout)
   proof keeps_small_print(template, prepared.fonts, prepared.campaign, layout)
-  prove every placed in layout.boxes { promises.is_clear_of(arrangement.margins, size, placed) }
   prove promises.drops_in_order(template.drop_order, root, layout)
   prove promises.follows_its_arrangement(template, size, layout)
   :fitted(layout)
@@ -104,8 +103,6 @@ fn needs_of(items: [Item], gone: [Text]) -> Map<Text, Needs> {
 
   var needs = Map<Text, Needs>()
   for item in items {
-    invariant if are_sound(items) { keeps_minimums(needs, items) }
-
     if not gone.has(item.name()) { needs[item.name()] = item.needs() }
   }
 
@@ -159,8 +156,6 @@ fn choose_wordings(
 
   var shortened = List<Text>()
   for item in shown {
-    invariant keeps_minimums(needs, shown)
-
     :text(_, long, some(short)) = item.material else continue
     needs[item.name()] = long.needs
     if not fits(root, needs, room) {

@@ -44,7 +44,6 @@ pub proof fn spans_add_up(font: Font, first: [u8], second: [u8]) {
   claim font.span(first + second) == font.span(first) + font.span(second)
   claim font.has_letters(first + second) == (font.has_letters(first) and font.has_letters(second))
 
-  utf8_chars_join(first, second)
   sum_join(utf8_chars(first), utf8_chars(second), code => font.advance(code) else 0)
 }
 

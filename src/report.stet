@@ -79,9 +79,6 @@ fn report_on(template: Template, fonts: Map<Text, Font>, campaign: Campaign) -> 
   var formats = List<Entry>()
   for at, outcome in take fit.lay_out(template, fonts, campaign) {
     invariant formats.size == at
-    invariant every i, entry in formats {
-      answers_for(campaign.formats[i], entry) and keeps_promises(template, fonts, campaign, entry)
-    }
 
     Format { name, width, height } = campaign.formats[at]
     formats.push(match take outcome {

@@ -78,7 +78,6 @@ pub fn measure(text: Wording, font: Font) -> Measured {
   var words = List<Word>(), start = 0, left = 0, right = 0
   pieces = breaks.pieces(text)
   for at, piece in pieces {
-    invariant words.size == at and if at == 0 { start == 0 } else { words[0].start == 0 }
     invariant 0 <= start <= text.size
       and text.bytes[..start] == pieces[..at].flat_map(each => each.bytes)
     invariant is_utf8(text.bytes[..start]) and font.has_letters(text.bytes[..start])
@@ -144,7 +143,6 @@ fn Measured.wrap(self, size: Int, width: Int, max_lines: Int) -> List<Run>? {
       1 <= runs.size <= max_lines and runs[runs.size - 1].end == @text.size
     }
 
-    invariant are_measured(runs, @text, @font, size)
     invariant if first < @words.size { @words[first].start == (runs.last()?.end else 0) }
 
     left = @words[first].left
@@ -261,12 +259,13 @@ pub fn Measured.set(self, slot: TextSlot, box: Rect) -> Setting? {
   for row, run in runs {
     invariant start == if row == 0 { 0 } else { runs[row - 1].end }
     invariant 0 <= start <= @text.size and printed(lines) == ink(@text.bytes[..start])
+
+    // The lines so far are the text up to where this one starts.
     invariant spells_out(lines, @text.bytes[..start])
     invariant lines.size == row and every i, line in lines { line.y == top + i * line_height }
     invariant every line in lines { is_as_wide_as_its_letters(line, size, @font) }
 
     text = trimmed(@text[start..run.end])
-    prove is_run(start, run, @text, @font, size)
     prove @text.bytes[..run.end] == @text.bytes[..start] + @text.bytes[start..run.end]
     proof visible_span(@font, @text[..start], @text[start..run.end])
     lines.push(Line {

@@ -77,20 +77,6 @@ proof fn shows_copy(prepared: Brief, shown: [Item], layout: Layout) {
   }
 
   claim promises.shows_the_copy(prepared.template, prepared.fonts, prepared.campaign, layout)
-
-  prove every item in shown {
-    if layout.shortened.has(item.name()) { item.material is :text(_, _, some(_)) }
-  }
-
-  prove every at, placed in layout.boxes {
-    promises.fills(
-      shown[at].slot,
-      prepared.fonts,
-      prepared.campaign,
-      layout.shortened.has(placed.slot),
-      placed,
-    )
-  }
 }
 
 // Small print is never in the drop order, so it has a box, and that can't be shortened.

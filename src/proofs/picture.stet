@@ -55,13 +55,10 @@ proof fn a_near_crop_suits(
     or suits(picture.crops_near(shape).1, least, room)
 
   (more, less) = picture.crops_near(shape)
-  prove is_full_crop(picture, more) and is_full_crop(picture, less)
   a_near_crop_is_between(picture, crop, shape)
-  if is_between(crop, more, shape) {
-    between_suits(crop, more, least, shape, room)
-  } else {
-    between_suits(crop, less, least, shape, room)
-  }
+
+  // Whichever of the two is between them suits as well.
+  between_suits(crop, if is_between(crop, more, shape) { more } else { less }, least, shape, room)
 }
 
 spec fn is_no_wider(a: Extent, b: Extent) -> Bool { a.width * b.height <= b.width * a.height }
@@ -71,6 +68,8 @@ spec fn is_between(a: Extent, middle: Extent, b: Extent) -> Bool {
     or (is_no_wider(b, middle) and is_no_wider(middle, a))
 }
 
+// A shape that's wider than the picture's gets crops of its whole width, and otherwise of its whole
+// height. So only the other side has to be compared.
 proof fn a_near_crop_is_between(picture: Picture, crop: Extent, shape: Extent) {
   require 1 <= shape.width <= max_side and 1 <= shape.height <= max_side
   require is_full_crop(picture, crop)
@@ -85,16 +84,13 @@ proof fn a_near_crop_is_between(picture: Picture, crop: Extent, shape: Extent) {
       prove is_no_wider(crop, more) and is_no_wider(more, shape)
     } else {
       prove crop.width == picture.width and crop.height <= less.height
-      prove is_no_wider(shape, less) and is_no_wider(less, crop)
     }
   } else {
     prove more.height == picture.height and less.height == picture.height
     if is_no_wider(shape, crop) {
       prove more.width <= crop.width
-      prove is_no_wider(more, crop) and is_no_wider(shape, more)
     } else {
       prove crop.height == picture.height and crop.width <= less.width
-      prove is_no_wider(less, shape) and is_no_wider(crop, less)
     }
   }
 }

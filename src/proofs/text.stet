@@ -11,17 +11,9 @@ proof fn visible_span(font: Font, before: [u8], piece: [u8]) {
     font.span(visible(before + piece)) == font.span(before) + font.span(visible(piece))
   }
 
-  visible_of_two(before, piece)
   visible_is_a_prefix(before)
   spans_add_up(font, before, visible(piece))
   spans_add_up(font, visible(before), before[visible(before).size..])
-}
-
-proof fn visible_of_two(before: [u8], piece: [u8]) {
-  claim visible(before + piece)
-    == if visible(piece).size == 0 { visible(before) } else { before + visible(piece) }
-
-  if piece.size > 0 { visible_of_two(before, piece[..piece.size - 1]) }
 }
 
 proof fn visible_is_a_prefix(text: [u8]) {
