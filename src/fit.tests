@@ -172,6 +172,17 @@ test "a format is refused if a required picture would lose some of its focal are
   expect outcome(110, 10, needs_photo, very_wide).slots() == ["headline", "photo", "terms"]
 }
 
+test "a refusal doesn't ask for a size that would be refused too" {
+  // It would fit at 44 by 54, but the only arrangement is for formats that are no higher than wide.
+  tall = strip.replace(`"type": "row"`, `"type": "column", "gap": 20`)
+  expect outcome(38, 50, tall) == :refused(:no_arrangement)
+  expect outcome(38, 30, tall) == :refused(:not_enough_room(none, none))
+
+  // It would fit at 20,076 pixels, which is wider than any format.
+  wide = strip.replace(`"type": "row"`, `"type": "row", "gap": 20000`)
+  expect outcome(100, 10, wide) == :refused(:not_enough_room(none, none))
+}
+
 // ## Against a plain model
 
 // Checks each format of a random ad, and returns their outcomes.
