@@ -1,4 +1,5 @@
 import json
+import ./campaign { Format }
 import ./plain_fit { Ad, Attempt, has_place }
 import ./plain_text { PlainLine }
 import ./random_ad { random_ad }
@@ -257,13 +258,21 @@ fn check_refusal(bare: Attempt, size: Extent, refusal: Refusal) {
       expect not bare.without.has(slot) and not bare.slot_fits(slot, across, down)
     :not_enough_room(wider, higher) => {
       // No ad here needs as much as 500 pixels.
-      expect bare.fits_format(wider else 500, height) == (wider is not none)
-      expect bare.fits_format(width, higher else 500) == (higher is not none)
-      if wider is some(enough) { expect not bare.fits_format(enough - 1, height) }
-      if higher is some(enough) { expect not bare.fits_format(width, enough - 1) }
+      least_width = 500.partition_point(each => not bare.fits_format(each, height))
+      least_height = 500.partition_point(each => not bare.fits_format(width, each))
+      can_widen = least_width < 500 and gets_layout(bare.ad, least_width, height)
+      can_heighten = least_height < 500 and gets_layout(bare.ad, width, least_height)
+      expect wider == if can_widen { least_width } else { none }
+      expect higher == if can_heighten { least_height } else { none }
     }
     else => panic("the copy is sound, and an arrangement suits the format")
   }
+}
+
+// Follows a refusal's advice as its reader would, by asking for a format of that size.
+fn gets_layout(ad: Ad, width: Int, height: Int) -> Bool {
+  resized = Campaign { ..ad.campaign, formats: [Format { name: "resized", width, height }] }
+  lay_out(ad.template, ad.fonts, resized)[0] is :fitted(_)
 }
 
 fn check_what_was_given_up(bare: Attempt, size: Extent, layout: Layout) {

@@ -1,5 +1,6 @@
 // Why a format has no layout.
 import json { Json }
+import ./geometry { Side }
 
 pub type Refusal =
   // These come from the copy, so every format gets them.
@@ -12,7 +13,7 @@ pub type Refusal =
   | focal_area_does_not_fit(slot: Text)
   | slot_does_not_fit(slot: Text)
   // The width that would do at the format's height, and the height that would do at its width.
-  | not_enough_room(width: Int?, height: Int?)
+  | not_enough_room(width: Side?, height: Side?)
 
 // A refusal as it's sent. `reason` is for programs, and `message` is for people.
 pub data Explanation {
