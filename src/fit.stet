@@ -4,7 +4,7 @@ part proofs/fit
 import ./brief { Brief, Item, have_distinct_names }
 import ./campaign { Campaign }
 import ./font { Font }
-import ./geometry { Extent, Rect, is_inside }
+import ./geometry { Extent, Rect, is_inside, max_side }
 import ./layout { Layout, Placement }
 import ./needs { Needs }
 import ./part { Part, Plan }
@@ -58,7 +58,7 @@ fn fit(prepared: Brief, size: Extent) -> Outcome {
   gone = left_out(template, root, drop_count)
   shown = items.filter(item => not gone.has(item.name()))
   var needs = needs_of(items, gone)
-  if not fits(root, needs, room) { return :refused(explain(root, shown, size, room)) }
+  if not fits(root, needs, room) { return :refused(explain(template, root, shown, size, room)) }
 
   proof filtering_keeps_facts(prepared, gone, shown)
   prove keeps_minimums(needs, shown)
@@ -118,7 +118,13 @@ fn fits(root: Part, needs: Map<Text, Needs>, room: Extent) -> Bool {
 }
 
 // Says why the required items don't fit in `room`, which is a format of this size less its margins.
-fn explain(root: Part, required: [Item], size: Extent, room: Extent) -> Refusal {
+fn explain(
+  template: Template,
+  root: Part,
+  required: [Item],
+  size: Extent,
+  room: Extent,
+) -> Refusal {
   for item in required {
     if item.material is not :picture(_, _) { continue }
     var with_any_crop = needs_of(required, [])
@@ -131,10 +137,28 @@ fn explain(root: Part, required: [Item], size: Extent, room: Extent) -> Refusal 
   }
 
   needs = plan_for(root, needs_of(required, [])).needs
+  wider = needs.least_along(:horizontal, room).map(width => size.width + width - room.width)
+  higher = needs.least_along(:vertical, room).map(height => size.height + height - room.height)
   :not_enough_room(
-    needs.least_along(:horizontal, room).map(width => size.width + width - room.width),
-    needs.least_along(:vertical, room).map(height => size.height + height - room.height),
+    if wider is some(width) and would_fit(template, required, Extent { ..size, width }) {
+      width
+    } else {
+      none
+    },
+    if higher is some(height) and would_fit(template, required, Extent { ..size, height }) {
+      height
+    } else {
+      none
+    },
   )
+}
+
+// Whether a format of this size can be asked for, and gets a layout in whichever arrangement suits
+// it.
+fn would_fit(template: Template, required: [Item], size: Extent) -> Bool {
+  if size.width > max_side or size.height > max_side { return false }
+  arrangement = template.arrangement_for(size) else return false
+  fits(arrangement.root, needs_of(required, []), arrangement.margins.area_in(size).extent())
 }
 
 // Settles each text on one wording, in the order of the template's slots. It's the long one if the

@@ -12,7 +12,7 @@ pub type Refusal =
   | margins_too_large
   | focal_area_does_not_fit(slot: Text)
   | slot_does_not_fit(slot: Text)
-  // The width that would do at the format's height, and the height that would do at its width.
+  // A width that gets a layout at the format's height, and a height that gets one at its width.
   | not_enough_room(width: Side?, height: Side?)
 
 // A refusal as it's sent. `reason` is for programs, and `message` is for people.
