@@ -173,6 +173,28 @@ test "a format is refused if a required picture would lose some of its focal are
   expect outcome(110, 10, needs_photo, very_wide).slots() == ["headline", "photo", "terms"]
 }
 
+const two_logos = `
+  {"slots": [
+    {"type": "picture", "name": "ours", "min_width": 20, "min_height": 20},
+    {"type": "picture", "name": "theirs", "min_width": 20, "min_height": 20}
+  ],
+  "arrangements": [{"name": "stack", "margins": {"top": 4, "left": 6}, "root": {"type": "column",
+    "parts": [{"type": "slot", "name": "ours"}, {"type": "slot", "name": "theirs"}]}}]}
+  `
+
+const partners = `
+  {"template": "two_logos", "formats": [{"name": "a", "width": WIDTH, "height": HEIGHT}],
+  "pictures": {"ours": {"width": 1000, "height": 100}, "theirs": {"width": 1000, "height": 100}}}
+  `
+
+test "focal areas get the blame when two pictures would both have to be cut" {
+  expect outcome(200, 40, two_logos, partners).slots() == ["ours", "theirs"]
+  expect outcome(199, 40, two_logos, partners) == :refused(:focal_area_does_not_fit("theirs"))
+
+  // Each would fit alone at its minimum size, but cutting them both isn't enough.
+  expect outcome(199, 39, two_logos, partners) == :refused(:not_enough_room(none, none))
+}
+
 test "a refusal doesn't ask for a size that would be refused too" {
   // It would fit at 44 by 54, but the only arrangement is for formats that are no higher than wide.
   tall = strip.replace(`"type": "row"`, `"type": "column", "gap": 20`)
