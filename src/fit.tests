@@ -272,12 +272,21 @@ fn check_refusal(bare: Attempt, size: Extent, refusal: Refusal) {
   (across, down) = bare.room_in(width, height)
   expect not bare.fits_format(width, height)
   expect (refusal is :margins_too_large) == (across <= 0 or down <= 0)
+
+  // Focal areas are blamed just when they're all that stands in the way.
+  names = bare.ad.template.slots.map(slot => Text(slot.name()))
+  any_crops = Attempt { ..bare, any_crop: names }
+  expect (refusal is :focal_area_does_not_fit(_)) == any_crops.fits_format(width, height)
   match refusal {
     :margins_too_large => {}
-    :focal_area_does_not_fit(slot) =>
-      expect Attempt { ..bare, any_crop: [slot] }.fits_format(width, height)
+    :focal_area_does_not_fit(slot) => {
+      // Cutting the pictures before it isn't enough, and cutting it too is.
+      at = names.find(slot) else panic("it's declared")
+      expect not Attempt { ..bare, any_crop: names[..at] }.fits_format(width, height)
+      expect Attempt { ..bare, any_crop: names[..at + 1] }.fits_format(width, height)
+    }
     :slot_does_not_fit(slot) =>
-      expect not bare.without.has(slot) and not bare.slot_fits(slot, across, down)
+      expect not bare.without.has(slot) and not any_crops.slot_fits(slot, across, down)
     :not_enough_room(wider, higher) => {
       // No ad here needs as much as 500 pixels.
       least_width = 500.partition_point(each => not bare.fits_format(each, height))
