@@ -125,14 +125,14 @@ fn explain(
   size: Extent,
   room: Extent,
 ) -> Refusal {
+  var with_any_crop = needs_of(required, [])
   for item in required {
     if item.material is not :picture(_, _) { continue }
-    var with_any_crop = needs_of(required, [])
     with_any_crop[item.name()] = Needs.any_of([item.slot.minimum()])
     if fits(root, with_any_crop, room) { return :focal_area_does_not_fit(item.name()) }
   }
 
-  if required.first_where(item => not item.needs().fits_in(room)) is some(item) {
+  if required.first_where(item => not with_any_crop[item.name()].fits_in(room)) is some(item) {
     return :slot_does_not_fit(item.name())
   }
 

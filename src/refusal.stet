@@ -55,7 +55,7 @@ pub fn Refusal.explanation(self) -> Explanation {
     }
     :focal_area_does_not_fit(slot) => Explanation {
       reason: "focal_area_does_not_fit",
-      message: "No box for {slot} that fits here has a crop that holds its focal area.",
+      message: "The required slots only fit by cutting into a focal area, such as that of {slot}.",
       slot,
     }
     :slot_does_not_fit(slot) => Explanation {
