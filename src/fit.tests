@@ -195,6 +195,24 @@ test "focal areas get the blame when two pictures would both have to be cut" {
   expect outcome(199, 39, two_logos, partners) == :refused(:not_enough_room(none, none))
 }
 
+const full_bleed = `
+  {"slots": [{"type": "picture", "name": "photo", "min_width": 9933, "min_height": 14043}],
+  "arrangements": [{"name": "a0", "margins": {"top": 4, "left": 6},
+    "root": {"type": "slot", "name": "photo"}}]}
+  `
+
+const beach = `
+  {"template": "full_bleed", "formats": [{"name": "a", "width": WIDTH, "height": HEIGHT}],
+  "pictures": {"photo": {"width": 6000, "height": 4000,
+    "focus": {"x": 2500, "y": 1500, "width": 1000, "height": 1000}}}}
+  `
+
+test "an enlarged photo can fill a poster, though no crop of its whole height has that shape" {
+  :fitted(layout) = outcome(9933, 14043, full_bleed, beach) else panic("it fits")
+  expect layout.boxes[0].box == Rect { x: 6, y: 4, width: 9933, height: 14043 }
+  expect layout.boxes[0].crop == Rect { x: 1586, y: 1, width: 2828, height: 3998 }
+}
+
 test "a refusal doesn't ask for a size that would be refused too" {
   // It would fit at 44 by 54, but the only arrangement is for formats that are no higher than wide.
   tall = strip.replace(`"type": "row"`, `"type": "column", "gap": 20`)
