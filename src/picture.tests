@@ -1,3 +1,7 @@
+import random
+import ./plain_fit
+import ./slot { PictureSlot }
+
 const portrait = Picture {
   width: 1200,
   height: 800,
@@ -79,4 +83,20 @@ test "a picture that isn't enlarged fills any room whose shape can hold its foca
   if focus.width * height > width * picture.height { return }
   if focus.height * width > height * picture.width { return }
   expect picture.in_room(width, height).box == extent(width, height)
+}
+
+// Random ads seldom enlarge a picture into a room that's so near its minimum size.
+test "an enlarged picture gets a box just if the model finds one" (seed: u64) {
+  var rng = random.new(seed)
+  (width, height) = (1 + rng.below(12), 1 + rng.below(12))
+  focus = Focus { x: 0, y: 0, width: 1 + rng.below(width), height: 1 + rng.below(height) }
+  picture = Picture { width, height, focus }
+  slot = PictureSlot { name: "photo", min_width: 1 + rng.below(90), min_height: 1 + rng.below(90) }
+  minimum = extent(slot.min_width, slot.min_height)
+  for across in minimum.width..minimum.width + 4 {
+    for down in minimum.height..minimum.height + 4 {
+      expect (picture.frame(minimum, extent(across, down)) is not none)
+        == plain_fit.picture_fits(picture, slot, across, down)
+    }
+  }
 }

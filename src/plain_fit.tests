@@ -108,8 +108,9 @@ fn Attempt.text_fits(self, wording: Str, slot: TextSlot, width: Int, height: Int
   plain_text.set(wording, slot, @ad.fonts[slot.font], slot.min_size, width, height) is not none
 }
 
-// Tries every box. One may be under a pixel wider than the widest crop, and likewise the tallest.
-fn picture_fits(picture: Picture, slot: PictureSlot, width: Int, height: Int) -> Bool {
+// Tries every box with every crop. A box may be under a pixel wider than the widest crop, and
+// likewise the tallest.
+pub fn picture_fits(picture: Picture, slot: PictureSlot, width: Int, height: Int) -> Bool {
   focus_width = picture.focus?.width else picture.width
   focus_height = picture.focus?.height else picture.height
   for w in slot.min_width..=width {
@@ -117,13 +118,10 @@ fn picture_fits(picture: Picture, slot: PictureSlot, width: Int, height: Int) ->
       if (w - 1) * focus_height >= h * picture.width { continue }
       if (h - 1) * focus_width >= w * picture.height { continue }
 
-      // A crop has the picture's whole height or its whole width.
-      for across in focus_width..=picture.width {
-        if covers_closely(across, picture.height, w, h) { return true }
-      }
-
-      for down in focus_height..=picture.height {
-        if covers_closely(picture.width, down, w, h) { return true }
+      for down in reverse focus_height..=picture.height {
+        for across in focus_width..=picture.width {
+          if covers_closely(across, down, w, h) { return true }
+        }
       }
     }
   }

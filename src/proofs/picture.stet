@@ -1,6 +1,24 @@
 // Why trying two crops is enough, and why `least_rooms` and `frame` agree.
 part of picture
 
+// If any crop that holds the focal area covers any box that the slot and the room allow, the picture
+// isn't refused. The box may be under a pixel wider than the widest crop, and likewise the tallest.
+pub proof fn no_crop_is_overlooked(
+  picture: Picture,
+  minimum: Extent,
+  room: Extent,
+  box: Extent,
+  crop: Rect,
+) {
+  require 1 <= minimum.width <= box.width <= room.width <= max_side
+  require 1 <= minimum.height <= box.height <= room.height <= max_side
+  require is_inside(picture.focal_area(), crop) and is_inside(crop, picture.whole())
+  require covers_closely(crop.extent(), box)
+  require (box.width - 1) * picture.focal_area().height < box.height * picture.width
+  require (box.height - 1) * picture.focal_area().width < box.width * picture.height
+  claim picture.frame(minimum, room) is not none
+}
+
 // So a picture is refused only where `frame` has no box for it, and never given a cell without one.
 pub proof fn least_rooms_are_exact(picture: Picture, minimum: Extent, room: Extent) {
   require [minimum.width, minimum.height, room.width, room.height].all(
