@@ -26,7 +26,7 @@
 - A slot that an arrangement leaves out is listed in `dropped`, wherever it is in the order. An optional slot with no copy is just absent.
 - If a format doesn't fit the first arrangement that suits it, no other is tried.
 - If every part of a row or a column has weight 0, the spare room is left at its end.
-- A picture's box that's smaller than its share is centered there. A crop has its picture's whole width or whole height. A picture may be scaled up past its own resolution, and its box then gives way to the shape of a crop in whole pixels.
+- A picture's box that's smaller than its share is centered there. A picture may be scaled up past its own resolution, and its box then gives way to the shape of a crop in whole pixels. A crop has its picture's whole width or whole height, unless only a smaller one lets the box keep the slot's minimum size. It's then the highest that does.
 - A campaign can be saved with copy that's missing or doesn't match its template. Every format is then refused, and so it is if any wording that could be used has a letter with no width.
 - Layouts aren't stored. They change as soon as the campaign, its template or a font does.
 - A template's fonts and a campaign's template have to exist when it's saved (422), and can't be deleted while it uses them (409).

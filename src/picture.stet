@@ -42,17 +42,30 @@ fn barely_overhangs(crop: Extent, box: Extent) -> Bool {
 // The size of a picture's box, and the part of the picture that it shows.
 pub data Framing { box: Extent, crop: Rect }
 
-// Returns the largest box in `room` that can show the focal area, if it's as large as `minimum`.
+spec fn is_framed(picture: Picture, minimum: Extent, room: Extent, framing: Framing) -> Bool {
+  Framing { box, crop } = framing
+  minimum.fits_in(box)
+    and box.fits_in(room)
+    and is_inside(picture.focal_area(), crop)
+    and is_inside(crop, picture.whole())
+    and covers_closely(crop.extent(), box)
+}
+
+// Returns a box in `room` that's as large as `minimum`, and a crop for it that holds the focal
+// area.
 pub fn Picture.frame(self, minimum: Extent, room: Extent) -> Framing? {
   require minimum.width >= 1 and minimum.height >= 1
   require 1 <= room.width <= max_side and 1 <= room.height <= max_side
-  claim if result is some(Framing { box, crop }) {
-    minimum.fits_in(box)
-      and box.fits_in(room)
-      and is_inside(@focal_area(), crop)
-      and is_inside(crop, @whole())
-      and covers_closely(crop.extent(), box)
-  }
+  claim if result is some(framing) { is_framed(self, minimum, room, framing) }
+
+  @frame_full_crop(minimum, room) else @frame_closer_crop(minimum, room)
+}
+
+// Finds the largest box for a crop that has the picture's whole width or its whole height.
+fn Picture.frame_full_crop(self, minimum: Extent, room: Extent) -> Framing? {
+  require minimum.width >= 1 and minimum.height >= 1
+  require 1 <= room.width <= max_side and 1 <= room.height <= max_side
+  claim if result is some(framing) { is_framed(self, minimum, room, framing) }
 
   (more, less) = @crops_near(room)
   (first, second) = (@box_for(more, room), @box_for(less, room))
@@ -69,14 +82,54 @@ pub fn Picture.frame(self, minimum: Extent, room: Extent) -> Framing? {
   Framing { box, crop: @around_focus(if barely_overhangs(wider, box) { wider } else { closer }) }
 }
 
-// Returns the least rooms in which `frame` finds a box. They only differ if the picture is
-// enlarged.
-pub fn Picture.least_rooms(self, minimum: Extent) -> [Extent; 2] {
+// Once a picture is enlarged, the shapes of those crops are several pixels apart, and may all miss
+// a room that's little more than `minimum`. A smaller crop may have a shape in between.
+fn Picture.frame_closer_crop(self, minimum: Extent, room: Extent) -> Framing? {
+  require minimum.width >= 1 and minimum.height >= 1
+  require 1 <= room.width <= max_side and 1 <= room.height <= max_side
+  claim if result is some(framing) { is_framed(self, minimum, room, framing) }
+
+  crops = @crops_to_try(@least_for_focus(minimum))
+  crop = try crops.first_where(each => minimum.fits_in(@box_for(each, room)))
+  proof box_suits_its_crop(self, crop, room)
+  Framing { box: @box_for(crop, room), crop: @around_focus(crop) }
+}
+
+// `frame` finds a box in just the rooms that are as large as one of these.
+pub fn Picture.least_rooms(self, minimum: Extent) -> List<Extent> {
   require minimum.width >= 1 and minimum.height >= 1
 
   least = @least_for_focus(minimum)
-  (more, less) = @crops_near(least)
-  [grown_for(more, least), grown_for(less, least)]
+  @crops_to_try(least).map(crop => grown_for(crop, least))
+}
+
+// Returns the two crops of each height that come closest to this box's shape, largest first. It
+// stops at one that covers the box, which is one of the first few unless the picture is enlarged.
+fn Picture.crops_to_try(self, box: Extent) -> List<Extent> {
+  require box.width >= 1 and box.height >= 1
+  claim every crop in result { is_crop(self, crop) }
+  claim result.any(crop => barely_overhangs(crop, box))
+    or every height in @focal_area().height..@crops_near(box).0.height + 1 {
+      result.has(@crops_of_height(height, box).0) and result.has(@crops_of_height(height, box).1)
+    }
+
+  var crops = List<Extent>()
+  for height in reverse @focal_area().height..@crops_near(box).0.height + 1 {
+    (wider, narrower) = @crops_of_height(height, box)
+    crops.push(wider)
+    crops.push(narrower)
+    if barely_overhangs(wider, box) or barely_overhangs(narrower, box) { break }
+  }
+
+  crops
+}
+
+fn Picture.crops_of_height(self, height: Int, shape: Extent) -> (Extent, Extent) {
+  (across, least) = (height * shape.width, @focal_area().width)
+  (
+    Extent { width: across.ceil_div(shape.height).clamp(least, @width), height },
+    Extent { width: (across / shape.height).clamp(least, @width), height },
+  )
 }
 
 // The least that `box_for` can start from, and still have `minimum` once it has trimmed the box.

@@ -1,4 +1,5 @@
 import random
+import ./needs { Needs }
 import ./plain_fit
 import ./slot { PictureSlot }
 
@@ -44,7 +45,8 @@ test "an enlarged picture's box takes the shape of a crop in whole pixels" {
   icon = Picture { width: 10, height: 10, focus: Focus { x: 0, y: 0, width: 10, height: 7 } }
   expect icon.in_room(1000, 730).box == extent(1000, 700)
   expect icon.in_room(1000, 790).box == extent(988, 790)
-  expect icon.least_rooms(extent(1000, 730)) == [extent(1000, 800), extent(1042, 730)]
+  expect Needs.any_of(icon.least_rooms(extent(1000, 730))).rooms
+    == [extent(1000, 800), extent(1042, 730)]
 }
 
 test "a focus that leaves the picture is refused" {

@@ -1,8 +1,9 @@
-// Why trying two crops is enough, and why `least_rooms` and `frame` agree.
+// Why the crops that are tried are enough, and why `least_rooms` and `frame` agree.
 part of picture
 
-// If any crop that holds the focal area covers any box that the slot and the room allow, the picture
-// isn't refused. The box may be under a pixel wider than the widest crop, and likewise the tallest.
+// If any crop that holds the focal area covers any box that the slot and the room allow, the
+// picture isn't refused. The box may be under a pixel wider than the widest crop, and likewise the
+// tallest.
 pub proof fn no_crop_is_overlooked(
   picture: Picture,
   minimum: Extent,
@@ -17,6 +18,13 @@ pub proof fn no_crop_is_overlooked(
   require (box.width - 1) * picture.focal_area().height < box.height * picture.width
   require (box.height - 1) * picture.focal_area().width < box.width * picture.height
   claim picture.frame(minimum, room) is not none
+
+  least = picture.least_for_focus(minimum)
+  prove least.fits_in(box)
+  prove suits(crop.extent(), box, box)
+  prove suits(crop.extent(), least, room)
+  a_tried_crop_suits(picture, crop.extent(), least, room)
+  closer_crop_is_found(picture, minimum, room)
 }
 
 // So a picture is refused only where `frame` has no box for it, and never given a cell without one.
@@ -28,26 +36,81 @@ pub proof fn least_rooms_are_exact(picture: Picture, minimum: Extent, room: Exte
     == (picture.frame(minimum, room) is not none)
 
   least = picture.least_for_focus(minimum)
-  (a, b) = picture.crops_near(least)
-  (c, d) = picture.crops_near(room)
-  prove is_full_crop(picture, a) and is_full_crop(picture, b)
-  prove is_full_crop(picture, c) and is_full_crop(picture, d)
-  grown_fits_if_it_suits(a, least, room)
-  grown_fits_if_it_suits(b, least, room)
-  box_will_do_if_it_suits(picture, c, minimum, room)
-  box_will_do_if_it_suits(picture, d, minimum, room)
-  if suits(a, least, room) { a_near_crop_suits(picture, a, least, room, room) }
-  if suits(b, least, room) { a_near_crop_suits(picture, b, least, room, room) }
-  if suits(c, least, room) { a_near_crop_suits(picture, c, least, least, room) }
-  if suits(d, least, room) { a_near_crop_suits(picture, d, least, least, room) }
+  closer_crop_is_found(picture, minimum, room)
+  prove every crop in picture.crops_to_try(least) {
+    grown_for(crop, least).fits_in(room) == suits(crop, least, room)
+  } by {
+    grown_fits_if_it_suits(crop, least, room)
+  }
+
+  (more, less) = picture.crops_near(room)
+  prove is_full_crop(picture, more) and is_full_crop(picture, less)
+  box_will_do_if_it_suits(picture, more, minimum, room)
+  box_will_do_if_it_suits(picture, less, minimum, room)
+  if suits(more, least, room) { a_tried_crop_suits(picture, more, least, room) }
+  if suits(less, least, room) { a_tried_crop_suits(picture, less, least, room) }
 }
 
-// A crop that holds the focal area, and has the picture's whole width or its whole height.
-spec fn is_full_crop(picture: Picture, crop: Extent) -> Bool {
+proof fn closer_crop_is_found(picture: Picture, minimum: Extent, room: Extent) {
+  require [minimum.width, minimum.height, room.width, room.height].all(
+    side => 1 <= side <= max_side
+  )
+
+  spec least = picture.least_for_focus(minimum)
+  claim (picture.frame_closer_crop(minimum, room) is not none)
+    == picture.crops_to_try(least).any(crop => suits(crop, least, room))
+
+  prove every crop in picture.crops_to_try(least) {
+    minimum.fits_in(picture.box_for(crop, room)) == suits(crop, least, room)
+  } by {
+    box_will_do_if_it_suits(picture, crop, minimum, room)
+  }
+}
+
+// If any crop suits, then so does one of the two of its height that are nearest to `least`'s shape.
+proof fn a_tried_crop_suits(picture: Picture, crop: Extent, least: Extent, room: Extent) {
+  require 1 <= least.width <= room.width <= max_side
+    and 1 <= least.height <= room.height <= max_side
+  require is_crop(picture, crop) and suits(crop, least, room)
+  claim picture.crops_to_try(least).any(each => suits(each, least, room))
+
+  // A crop that's higher than any that's tried is further from that shape than the first is.
+  tallest = picture.crops_near(least).0
+  prove is_crop(picture, tallest)
+  start = if crop.height > tallest.height { tallest } else { crop }
+  if crop.height > tallest.height {
+    prove tallest.width == picture.width and is_no_wider(tallest, least)
+    prove is_no_wider(crop, tallest)
+    between_suits(crop, tallest, least, least, room)
+  }
+
+  a_crop_of_its_height_suits(picture, start, least, room)
+  prove every each in picture.crops_to_try(least) {
+    if barely_overhangs(each, least) { suits(each, least, room) }
+  }
+}
+
+proof fn a_crop_of_its_height_suits(picture: Picture, crop: Extent, least: Extent, room: Extent) {
+  require 1 <= least.width <= room.width <= max_side
+    and 1 <= least.height <= room.height <= max_side
+  require is_crop(picture, crop) and suits(crop, least, room)
+  claim suits(picture.crops_of_height(crop.height, least).0, least, room)
+    or suits(picture.crops_of_height(crop.height, least).1, least, room)
+
+  (wider, narrower) = picture.crops_of_height(crop.height, least)
+  near = if is_no_wider(crop, least) { narrower } else { wider }
+  prove is_between(crop, near, least)
+  between_suits(crop, near, least, least, room)
+}
+
+// The size of a crop that holds the focal area.
+spec fn is_crop(picture: Picture, crop: Extent) -> Bool {
   focus = picture.focal_area()
-  focus.width <= crop.width <= picture.width
-    and focus.height <= crop.height <= picture.height
-    and (crop.width == picture.width or crop.height == picture.height)
+  focus.width <= crop.width <= picture.width and focus.height <= crop.height <= picture.height
+}
+
+spec fn is_full_crop(picture: Picture, crop: Extent) -> Bool {
+  is_crop(picture, crop) and (crop.width == picture.width or crop.height == picture.height)
 }
 
 // The crop barely overhangs some box that's between `least` and `room`.
@@ -57,8 +120,8 @@ spec fn suits(crop: Extent, least: Extent, room: Extent) -> Bool {
     and crop.height * least.width < (room.height + 1) * crop.width
 }
 
-// This is why two crops are enough to try. The shapes that suit have no gaps between them, so if
-// any crop's does, so does that of the nearest on the same side of `shape`.
+// This is why two full crops are enough to try. The shapes that suit have no gaps between them, so
+// if any crop's does, so does that of the nearest on the same side of `shape`.
 proof fn a_near_crop_suits(
   picture: Picture,
   crop: Extent,
@@ -115,7 +178,7 @@ proof fn a_near_crop_is_between(picture: Picture, crop: Extent, shape: Extent) {
 
 proof fn box_suits_its_crop(picture: Picture, crop: Extent, room: Extent) {
   require 1 <= room.width <= max_side and 1 <= room.height <= max_side
-  require is_full_crop(picture, crop)
+  require is_crop(picture, crop)
   claim suits(crop, picture.box_for(crop, room), picture.box_for(crop, room))
 
   (most, box, focus) = (shrunk_for(crop, room), picture.box_for(crop, room), picture.focal_area())
@@ -149,7 +212,7 @@ proof fn box_will_do_if_it_suits(picture: Picture, crop: Extent, minimum: Extent
   require [minimum.width, minimum.height, room.width, room.height].all(
     side => 1 <= side <= max_side
   )
-  require is_full_crop(picture, crop)
+  require is_crop(picture, crop)
   claim minimum.fits_in(picture.box_for(crop, room))
     == suits(crop, picture.least_for_focus(minimum), room)
 
