@@ -18,6 +18,10 @@ test "Chinese and Japanese break between characters, apart from punctuation and 
   expect marked("「日本」は500円。セール") == "「日|本」|は|500円。|セー|ル"
 }
 
+test "a Japanese price isn't split at its ten thousands" {
+  expect marked("価格は1万5000円です") == "価|格|は|1万5000円|で|す"
+}
+
 test "a letter keeps its marks" { expect marked("か\u{3099}き") == "か\u{3099}|き" }
 
 test "the pieces add up to the text" (text: Text) { expect pieces(text).join("") == text }
