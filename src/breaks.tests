@@ -22,6 +22,16 @@ test "a Japanese price isn't split at its ten thousands" {
   expect marked("価格は1万5000円です") == "価|格|は|1万5000円|で|す"
 }
 
+test "a price stays whole, whichever numerals it's written in" {
+  numerals = "05５〇零一二两兩三四五六七八九十百千万萬億亿兆".char_list()
+  for first in numerals {
+    for second in numerals {
+      price = "{first}{second}円"
+      expect marked("は{price}で") == "は|{price}|で"
+    }
+  }
+}
+
 test "a letter keeps its marks" { expect marked("か\u{3099}き") == "か\u{3099}|き" }
 
 test "the pieces add up to the text" (text: Text) { expect pieces(text).join("") == text }
