@@ -20,7 +20,7 @@
 - A request's body is at most 64 KiB. A studio has at most 100 fonts, 200 templates, 1,000 campaigns and 100 people besides its owner, and gets 409 past that.
 - A template has at most 32 slots and 16 arrangements, nested 8 deep, and at least one required slot. A campaign has at most 50 formats, of up to 20,000 pixels a side. A picture is at most 100,000 pixels a side.
 - A wording has at most 5,000 characters, and is set in at most 200 lines of at most 5,000-pixel type. It can't have a soft hyphen, or a control character other than a line feed.
-- A line breaks at each line feed. It may break after a space, after a hyphen, dash or slash between letters, and next to a Chinese or Japanese character, but not before closing punctuation, within 500円, or at a no-break space. Words are never hyphenated or cut, so Thai needs zero-width spaces. A width is the sum of its code points' widths, with no kerning, ligatures or normalization.
+- A line breaks at each line feed. It may break after a space, after a hyphen, dash or slash between letters, and next to a Chinese or Japanese character, but not before closing punctuation, within a number and its unit such as 1万5000円, or at a no-break space. Words are never hyphenated or cut, so Thai needs zero-width spaces. A width is the sum of its code points' widths, with no kerning, ligatures or normalization.
 - A `short` wording for small print is saved, and never used.
 - Dropping goes strictly from the front of the order. A slot stays dropped even if a later drop would have made room for it.
 - A slot that an arrangement leaves out is listed in `dropped`, wherever it is in the order. An optional slot with no copy is just absent.

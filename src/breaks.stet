@@ -38,8 +38,8 @@ fn may_break(earlier: Char, before: Char, after: Char) -> Bool {
     return unicode.is_letter(earlier) and unicode.is_letter(after)
   }
 
-  // Chinese and Japanese have no spaces, but a number keeps its unit, as in 500円.
-  (is_spaceless(before) or is_spaceless(after)) and not unicode.is_digit(before)
+  // Chinese and Japanese have no spaces, but a number stays whole with its unit, as in 1万5000円.
+  (is_spaceless(before) or is_spaceless(after)) and not is_numeral(before)
 }
 
 fn cannot_start_line(char: Char) -> Bool {
@@ -54,5 +54,9 @@ fn cannot_end_line(char: Char) -> Bool {
 
 // The no-break spaces, and the word joiner.
 fn is_glue(char: Char) -> Bool { char is '\u{a0}' | '\u{2007}' | '\u{202f}' | '\u{2060}' }
+
+fn is_numeral(char: Char) -> Bool {
+  unicode.is_digit(char) or "〇零一二两兩三四五六七八九十百千万萬億亿兆".chars.has(char)
+}
 
 fn is_spaceless(char: Char) -> Bool { unicode.script(char) is :han | :hiragana | :katakana }
