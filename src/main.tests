@@ -68,6 +68,26 @@ test "a template is saved once its fonts are, and survives a crash" with scenari
   })
 }
 
+test "a large template can be read, edited and saved again" with scenarios {
+  with_server(() => {
+    (ann, studio) = sign_up("ann")
+    names = List.filled_by(32, at => "{at}".pad_start(64, 'a'))
+    slot = `{"type":"picture","name":"NAME","min_width":1,"min_height":1}`
+    place = `{"type":"slot","name":"NAME"}`
+    slots = names.map(name => slot.replace("NAME", name)).join(",")
+    rows = names.chunks(2).map(pair => {
+      `{"type":"row","parts":[` + pair.map(name => place.replace("NAME", name)).join(",") + "]}"
+    })
+
+    root = `{"type":"column","parts":[` + rows.join(",") + "]}"
+    arrangements = List.filled_by(16, at => `{"name":"` + "a{at}" + `","root":` + root + "}")
+    sent = `{"slots":[` + slots + `],"arrangements":[` + arrangements.join(",") + "]}"
+    path = "{studio}/templates/large"
+    expect ann.put(path, sent).status() == 201
+    expect ann.put(path, ann.get(path).body.replace("a15", "last")).status() == 200
+  })
+}
+
 test "a font can't be deleted while a template uses it" with scenarios {
   with_server(() => {
     (ann, studio) = sign_up("ann")
