@@ -45,6 +45,30 @@ def deepest_template(names, outer, inner):
     return {"slots": slots, "arrangements": [arrangement], "drop_order": names[:-1]}
 
 
+def longest_template(font):
+    """Every count, name and number is at its limit, and each slot has seven columns to itself."""
+    names = [f"{i:064}" for i in range(32)]
+    slots = [
+        {"type": "small_print" if name == names[0] else "text", "name": name, "font": font,
+         "min_size": 5000, "max_size": 5000, "align": "center",
+         "min_width": 20_000, "min_height": 20_000}
+        for name in names
+    ]
+
+    def column(parts):
+        return {"type": "column", "parts": parts, "gap": 20_000, "weight": 1000}
+
+    parts = [{"type": "slot", "name": name, "weight": 1000} for name in names]
+    for _ in range(7):
+        parts = [column([part]) for part in parts]
+    arrangements = [
+        {"name": name, "min_aspect": 19_999.99, "max_aspect": 19_999.99, "min_width": 20_000,
+         "margins": dict.fromkeys(["top", "right", "bottom", "left"], 20_000), "root": column(parts)}
+        for name in names[:16]
+    ]
+    return {"slots": slots, "arrangements": arrangements, "drop_order": names[1:]}
+
+
 def largest_campaign(template, names):
     """As many words as a request can hold, with a place to break after every letter."""
     def wording():
@@ -90,6 +114,12 @@ try:
     fonts = {name: largest_font() for name in names}
     for name, font in fonts.items():
         call("PUT", f"{studio}/fonts/{name}", font, token)
+
+    # No template is too large to save, either as it's written or as it comes back.
+    call("PUT", f"{studio}/fonts/{'f' * 64}", largest_font(), token)
+    longest = f"{studio}/templates/longest"
+    call("PUT", longest, longest_template("f" * 64), token)
+    call("PUT", longest, call("GET", longest, token=token), token)
 
     reports = {}
     for outer, inner, used in [("row", "column", 32), ("column", "row", 32), ("row", "row", 6)]:
