@@ -84,7 +84,7 @@ test "a large template can be read, edited and saved again" with scenarios {
     sent = `{"slots":[` + slots + `],"arrangements":[` + arrangements.join(",") + "]}"
     path = "{studio}/templates/large"
     expect ann.put(path, sent).status() == 201
-    expect ann.put(path, ann.get(path).body.replace("a15", "last")).status() == 200
+    expect ann.put(path, ann.get(path).body.replace(`"a15"`, `"last"`)).status() == 200
   })
 }
 
