@@ -154,6 +154,20 @@ test "a campaign that makes no sense is refused, and the reply says where" with 
   })
 }
 
+test "a campaign can't have more copy than any template has slots for" with scenarios {
+  with_server(() => {
+    (ann, studio) = sign_up("ann")
+    add_examples(ann, studio)
+
+    // The example has three wordings and two pictures.
+    for (more, status) in [(27, 200), (28, 422)] {
+      wordings = List.filled_by(more, at => `"w` + "{at}" + `": {"long": "a"},`).join("")
+      campaign = summer.replace(`"headline":`, wordings + `"headline":`)
+      expect ann.put("{studio}/campaigns/summer", campaign).status() == status
+    }
+  })
+}
+
 test "each format gets a layout or a reason" with scenarios {
   with_server(() => {
     (ann, studio) = sign_up("ann")
