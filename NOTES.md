@@ -18,7 +18,7 @@
 ## Other rules
 - A name has 1 to 64 lower-case letters, digits, hyphens and underscores.
 - A request's body is at most 64 KiB, or 320 KiB for a template, which is enough for any that's read and sent back. A studio has at most 100 fonts, 200 templates, 1,000 campaigns and 100 people besides its owner, and gets 409 past that.
-- A template has at most 32 slots and 16 arrangements, nested 8 deep, and at least one required slot. A campaign has at most 50 formats, of up to 20,000 pixels a side. A picture is at most 100,000 pixels a side.
+- A template has at most 32 slots and 16 arrangements, nested 8 deep, and at least one required slot. A campaign has copy for at most 32 slots (422), and at most 50 formats, of up to 20,000 pixels a side. A picture is at most 100,000 pixels a side.
 - A wording has at most 5,000 characters, and is set in at most 200 lines of at most 5,000-pixel type. It can't have a soft hyphen, or a control character other than a line feed.
 - A line breaks at each line feed. It may break after a space, after a hyphen, dash or slash between letters, and next to a Chinese or Japanese character, but not before closing punctuation, within a number and its unit such as 1万5000円, or at a no-break space. Words are never hyphenated or cut, so Thai needs zero-width spaces. A width is the sum of its code points' widths, with no kerning, ligatures or normalization.
 - A `short` wording for small print is saved, and never used.

@@ -10,7 +10,7 @@ import ./campaign { Campaign }
 import ./font { Font }
 import ./names { Name }
 import ./state { Document, Shelf, database }
-import ./template { Template }
+import ./template { Template, max_slots }
 
 pub fn add_routes(edit router: http.Router<Text>) {
   router.read("GET /studios/:studio/fonts", list_fonts)
@@ -131,6 +131,11 @@ fn save_campaign(
     viewer = access.writer_for(state, tx, studio, :edit_copy)
     if not state.templates.has(viewer.key(campaign.template)) {
       fail error.new(422, "The studio has no template of that name.", code: "no_such_template")
+    }
+
+    // This isn't in Campaign's type, since campaigns that are already saved may have more.
+    if campaign.wordings.size + campaign.pictures.size > max_slots {
+      fail error.new(422, "No template has slots for so much copy.", code: "too_much_copy")
     }
 
     save(request, viewer, edit state.campaigns, name, campaign)

@@ -6,13 +6,15 @@ import ./names { Name, are_distinct }
 import ./part { Part }
 import ./slot { Slot }
 
+pub const max_slots = 32
+
 // A slot is optional if it's in `drop_order`, where the first is the first to go.
 pub data Template {
   slots: List<Slot>,
   arrangements: List<Arrangement>,
   drop_order: List<Name> = [],
 }
-  where 1 <= slots.size <= 32, "a template must have 1 to 32 slots",
+  where 1 <= slots.size <= max_slots, "a template must have 1 to 32 slots",
     1 <= arrangements.size <= 16, "a template must have 1 to 16 arrangements",
     every j in 0..slots.size {
       every i in 0..j { slots[i].name() != slots[j].name() }
