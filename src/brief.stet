@@ -4,6 +4,7 @@ import ./campaign { Campaign }
 import ./font { Font, MissingLetter }
 import ./needs { Needs }
 import ./picture { Picture }
+import ./promises { has_slots_for_all_copy }
 import ./refusal { Refusal }
 import ./slot { Slot, TextSlot }
 import ./template { Template }
@@ -81,6 +82,7 @@ pub type Brief {
   pub readonly items: List<Item>,
 }
   claim have_distinct_names(@items)
+  claim has_slots_for_all_copy(@template, @campaign)
   claim every item in @items { @template.slots.has(item.slot) }
   claim every item in @items {
     is_from(@campaign, @fonts, item) and asks_for_its_minimum(item)

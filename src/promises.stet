@@ -21,6 +21,7 @@ pub spec fn keeps_promises(
   follows_its_arrangement(template, size, layout)
     and has_no_overlap(layout.boxes)
     and has_small_print(template, campaign, layout.boxes)
+    and has_slots_for_all_copy(template, campaign)
     and accounts_for_every_slot(template, campaign, layout)
     and shows_the_copy(template, fonts, campaign, layout)
 }
@@ -71,6 +72,16 @@ pub spec fn has_no_overlap(boxes: [Placement]) -> Bool {
 }
 
 // ## Which slots are shown
+
+// The rules below go by the template's slots, so they'd miss small print whose slot was renamed.
+pub spec fn has_slots_for_all_copy(template: Template, campaign: Campaign) -> Bool {
+  (every name, _ in campaign.wordings {
+    any slot in template.slots { slot.name() == name }
+  })
+    and every name, _ in campaign.pictures {
+      any slot in template.slots { slot.name() == name }
+    }
+}
 
 // Each required slot has a box, and none has two. `dropped` has just the slots that have copy and
 // no box.
