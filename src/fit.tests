@@ -247,6 +247,7 @@ fn compare_with_model(ad: Ad) -> List<Outcome> {
         expect layout.arrangement == arrangement.name
         check_what_was_given_up(bare, format.extent(), layout)
         check_boxes(ad, layout)
+        _ = check_order(arrangement.root, layout)
       }
       :refused(refusal) => check_refusal(bare, format.extent(), refusal)
     }
@@ -365,6 +366,32 @@ fn check_boxes(ad: Ad, layout: Layout) {
     }
 
     expect text == largest_setting(wording, style, ad.fonts[style.font], box)
+  }
+}
+
+// Each part of a row is to the right of those before it, and each part of a column is below them,
+// by at least the gap. Returns the part's boxes.
+fn check_order(part: Part, layout: Layout) -> List<Rect> {
+  match part {
+    :slot(placeholder) =>
+      layout.boxes.filter(placed => placed.slot == placeholder.name).map(placed => placed.box)
+    :row(group) | :column(group) => {
+      var earlier = List<Rect>()
+      for inner in group.parts {
+        boxes = check_order(inner, layout)
+        for box in boxes {
+          expect earlier.all(other => if part is :row(_) {
+            other.x + other.width + group.gap <= box.x
+          } else {
+            other.y + other.height + group.gap <= box.y
+          })
+        }
+
+        earlier.append(boxes)
+      }
+
+      earlier
+    }
   }
 }
 
