@@ -5,13 +5,17 @@
 - **Which comes first, shortening or dropping?** The spec doesn't say. Short wordings are tried before anything is dropped.
 - **Must a picture fill the room that it's given?** Here it needn't. If no crop of that shape holds the focal area, the picture's box is made narrower or lower, down to the slot's minimum size. Only past that does it not fit.
 - **May rounding cost a picture part of a pixel?** A crop holds the whole focal area, but it and its box are in whole pixels, so their shapes seldom agree exactly. A 1001 by 500 logo has no smaller box of just its shape. Here, less than one of the format's pixels may stick out when a crop is scaled to cover its box.
+- **Should an optional picture whose focal area doesn't fit refuse the format?** Here it's dropped, along with every slot before it in the drop order, and the format counts as fitting.
+- **Should a format that doesn't fit its arrangement try the next?** Here it doesn't, so a larger format can be refused where a smaller one fits. With the example, 192 by 83 is refused as a tile, though it has room for the banner.
+- **Should anyone be able to sign up?** Here they can. One studio can take about 210 MB of memory, and replies that are kept for one member's idempotency keys can take up to half of it for a day. Nothing limits how often layouts are asked for. The alternative is sign-up by invitation, or a budget for each account.
+- **Should someone have to accept a seat?** Here an owner who knows a member's id can add them, and then sees their name. People who work together see each other's ids, and a studio's id is its owner's.
 
 ## Rules that must always hold
 1. Every box is at whole pixels, inside the margins, and clear of every other box.
 2. Small print is never dropped, shortened or set below its minimum size.
 3. A crop never cuts into my picture's focal area, and never reaches outside the picture. Scaling it to cover its box cuts off less than a pixel.
 4. Text never spills out of its box, and no slot is smaller than its minimums.
-5. Every size that I ask for gets a layout or a reason, and nothing is refused, dropped or shortened that could have fitted. Parts are dropped only in the order that I gave.
+5. Every size that I ask for gets a layout or a reason, and if the copy is sound, nothing is refused, dropped or shortened that could have fitted its arrangement. Parts are dropped only in the order that I gave. A refusal's reason is true, and a size that it suggests gets a layout.
 6. Nobody outside my studio sees or changes its work, and only an art director changes a template.
 7. What the service says it has saved stays saved.
 
@@ -20,7 +24,7 @@
 - A request's body is at most 64 KiB, or 320 KiB for a template, which is enough for any that's read and sent back. A studio has at most 100 fonts, 200 templates, 1,000 campaigns and 100 people besides its owner, and gets 409 past that.
 - A template has at most 32 slots and 16 arrangements, nested 8 deep, and at least one required slot. A campaign has copy for at most 32 slots (422), and at most 50 formats, of up to 20,000 pixels a side. A picture is at most 100,000 pixels a side.
 - A wording has at most 5,000 characters, and is set in at most 200 lines of at most 5,000-pixel type. It can't have a soft hyphen, or a control character other than a line feed.
-- A line breaks at each line feed. It may break after a space, after a hyphen, dash or slash between letters, and next to a Chinese or Japanese character, but not before closing punctuation, within a number and its unit such as 1万5000円, or at a no-break space. Words are never hyphenated or cut, so Thai needs zero-width spaces. A width is the sum of its code points' widths, with no kerning, ligatures or normalization.
+- A line breaks at each line feed. It may break after a space, after a hyphen, dash or slash between letters, and next to a Chinese or Japanese character, but not before closing punctuation, within a number and its unit such as 1万5000円, or at a no-break space. Words are never hyphenated or cut, so Thai needs zero-width spaces. A width is the sum of its code points' widths, with no kerning, ligatures or normalization. So a zero-width space or an accent that the font doesn't list gets `default_width`, as any letter does.
 - A `short` wording for small print is saved, and never used.
 - Dropping goes strictly from the front of the order. A slot stays dropped even if a later drop would have made room for it.
 - A slot that an arrangement leaves out is listed in `dropped`, wherever it is in the order. An optional slot with no copy is just absent.

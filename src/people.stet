@@ -47,7 +47,7 @@ data NewSeat is Json { role: Role }
   where role is not :owner, "role must be art_director or copywriter"
 
 // Adds someone, or changes their role. This takes their id and not their name, so that a stranger
-// can't look them up or add them: they have to have shared it.
+// can't look them up or add them. Anyone who has worked with them knows it.
 fn add_person(
   caller: SignedIn<Text>,
   request: Request,
