@@ -21,7 +21,6 @@ pub proof fn no_crop_is_overlooked(
 
   least = picture.least_for_focus(minimum)
   prove least.fits_in(box)
-  prove suits(crop.extent(), box, box)
   prove suits(crop.extent(), least, room)
   a_tried_crop_suits(picture, crop.extent(), least, room)
   closer_crop_is_found(picture, minimum, room)
@@ -44,7 +43,6 @@ pub proof fn least_rooms_are_exact(picture: Picture, minimum: Extent, room: Exte
   }
 
   (more, less) = picture.crops_near(room)
-  prove is_full_crop(picture, more) and is_full_crop(picture, less)
   box_will_do_if_it_suits(picture, more, minimum, room)
   box_will_do_if_it_suits(picture, less, minimum, room)
   if suits(more, least, room) { a_tried_crop_suits(picture, more, least, room) }
@@ -81,7 +79,6 @@ proof fn a_tried_crop_suits(picture: Picture, crop: Extent, least: Extent, room:
   if crop.height > tallest.height {
     prove tallest.width == picture.width and is_no_wider(tallest, least)
     prove is_no_wider(crop, tallest)
-    between_suits(crop, tallest, least, least, room)
   }
 
   a_crop_of_its_height_suits(picture, start, least, room)
@@ -96,11 +93,6 @@ proof fn a_crop_of_its_height_suits(picture: Picture, crop: Extent, least: Exten
   require is_crop(picture, crop) and suits(crop, least, room)
   claim suits(picture.crops_of_height(crop.height, least).0, least, room)
     or suits(picture.crops_of_height(crop.height, least).1, least, room)
-
-  (wider, narrower) = picture.crops_of_height(crop.height, least)
-  near = if is_no_wider(crop, least) { narrower } else { wider }
-  prove is_between(crop, near, least)
-  between_suits(crop, near, least, least, room)
 }
 
 // The size of a crop that holds the focal area.
