@@ -104,7 +104,7 @@ pub fn Picture.least_rooms(self, minimum: Extent) -> List<Extent> {
 }
 
 // Returns the two crops of each height that come closest to this box's shape, largest first. It
-// stops at one that covers the box, which is one of the first few unless the picture is enlarged.
+// stops at one that covers the box, since no other could need less room.
 fn Picture.crops_to_try(self, box: Extent) -> List<Extent> {
   require box.width >= 1 and box.height >= 1
   claim every crop in result { is_crop(self, crop) }
