@@ -1,23 +1,17 @@
 # Notes
 
 ## Open questions
-- **Is there small print that isn't required?** The spec speaks of "required small print". Here every `small_print` slot is required. Print that may go is a `text` slot in the drop order.
-- **Which comes first, shortening or dropping?** The spec doesn't say. Short wordings are tried before anything is dropped.
-- **Must a picture fill the room that it's given?** Here it needn't. If no crop of that shape holds the focal area, the picture's box is made narrower or lower, down to the slot's minimum size. Only past that does it not fit.
-- **May rounding cost a picture part of a pixel?** A crop holds the whole focal area, but it and its box are in whole pixels, so their shapes seldom agree exactly. A 1001 by 500 logo has no smaller box of just its shape. Here, less than one of the format's pixels may stick out when a crop is scaled to cover its box.
-- **Should an optional picture whose focal area doesn't fit refuse the format?** Here it's dropped, along with every slot before it in the drop order, and the format counts as fitting.
-- **Should a format that doesn't fit its arrangement try the next?** Here it doesn't, so a larger format can be refused where a smaller one fits. With the example, 192 by 83 is refused as a tile, though it has room for the banner.
-- **Should anyone be able to sign up?** Here they can. One studio can take about 210 MB of memory, and replies that are kept for one member's idempotency keys can take up to half of it for a day. Nothing limits how often layouts are asked for. The alternative is sign-up by invitation, or a budget for each account.
-- **Should someone have to accept a seat?** Here an owner who knows a member's id can add them, and then sees their name. People who work together see each other's ids, and a studio's id is its owner's.
+There are none.
 
 ## Rules that must always hold
 1. Every box is at whole pixels, inside the margins, and clear of every other box.
-2. Small print is never dropped, shortened or set below its minimum size.
+2. Small print is never dropped, shortened or set below its minimum size, even to keep a hierarchy.
 3. A crop never cuts into my picture's focal area, and never reaches outside the picture. Scaling it to cover its box cuts off less than a pixel.
-4. Text never spills out of its box, and no slot is smaller than its minimums.
-5. Every size that I ask for gets a layout or a reason, and if the copy is sound, nothing is refused, dropped or shortened that could have fitted its arrangement. Parts are dropped only in the order that I gave. A refusal's reason is true, and a size that it suggests gets a layout.
+4. Text never spills out of its box, and no slot is smaller than its minimums. Keeping a hierarchy never sets a text below its minimum size.
+5. Every size that I ask for gets a layout or a reason, and if the copy is sound, nothing is refused, dropped or shortened that could have fitted its arrangement with the hierarchy kept. Parts are dropped only in the order that I gave. A refusal's reason is true, and a size that it suggests gets a layout.
 6. Nobody outside my studio sees or changes its work, and only an art director changes a template.
 7. What the service says it has saved stays saved.
+8. In every layout, the texts on a level of the hierarchy are one size, and never larger than their share of the levels above.
 
 ## Other rules
 - A name has 1 to 64 lower-case letters, digits, hyphens and underscores.
@@ -25,14 +19,22 @@
 - A template has at most 32 slots and 16 arrangements, nested 8 deep, and at least one required slot. A campaign has copy for at most 32 slots (422), and at most 50 formats, of up to 20,000 pixels a side. A picture is at most 100,000 pixels a side.
 - A wording has at most 5,000 characters, and is set in at most 200 lines of at most 5,000-pixel type. It can't have a soft hyphen, or a control character other than a line feed.
 - A line breaks at each line feed. It may break after a space, after a hyphen, dash or slash between letters, and next to a Chinese or Japanese character, but not before closing punctuation, within a number and its unit such as 1万5000円, or at a no-break space. Words are never hyphenated or cut, so Thai needs zero-width spaces. A width is the sum of its code points' widths, with no kerning, ligatures or normalization. So a zero-width space or an accent that the font doesn't list gets `default_width`, as any letter does.
-- A `short` wording for small print is saved, and never used.
+- All small print is required. Print that may go is a `text` slot in the drop order. A `short` wording for small print is saved, and never used.
+- Shortening comes before dropping.
 - Dropping goes strictly from the front of the order. A slot stays dropped even if a later drop would have made room for it.
 - A slot that an arrangement leaves out is listed in `dropped`, wherever it is in the order. An optional slot with no copy is just absent.
-- If a format doesn't fit the first arrangement that suits it, no other is tried.
+- An optional picture whose focal area doesn't fit is dropped, along with every slot before it in the drop order, and the format counts as fitting.
+- If a format doesn't fit the first arrangement that suits it, no other is tried, so a larger format can be refused where a smaller one fits.
+- A hierarchy raises each shown text's minimum to the least size that lets it hold. Dropping, shortening, sharing out room, suggested sizes and blaming a focal area all go by those raised minimums. `slot_does_not_fit` goes by a slot's own.
+- A format that would fit without its hierarchy is refused as `hierarchy_does_not_fit`, ahead of any other reason.
+- Every hierarchy in a template has to be possible with all the slots that it names shown (400). That includes slots that its arrangement leaves out, and a template's hierarchy that every arrangement replaces.
 - If every part of a row or a column has weight 0, the spare room is left at its end.
+- A picture needn't fill its share. If no crop of that shape holds the focal area, its box is made narrower or lower, down to the slot's minimum size. Rounding to whole pixels may cost it less than one of the format's pixels.
 - A picture's box that's smaller than its share is centered there. A picture may be scaled up past its own resolution, and its box then gives way to the shape of a crop in whole pixels. A crop has its picture's whole width or whole height, unless only a smaller one lets the box keep the slot's minimum size. It's then the highest that does.
 - A campaign can be saved with copy that's missing or doesn't match its template. Every format is then refused, and so it is if any wording that could be used has a letter with no width.
 - Layouts aren't stored. They change as soon as the campaign, its template or a font does.
 - A template's fonts and a campaign's template have to exist when it's saved (422), and can't be deleted while it uses them (409).
 - Without `If-Match`, the last save wins.
-- Anyone can sign up. A studio that you don't work in gets 404, and an action beyond your role gets 403.
+- Anyone can sign up, and nothing limits how often layouts are asked for, so the service is meant for a trusted network.
+- A seat needs no accepting. An owner who knows a member's id can add them, and then sees their name.
+- A studio that you don't work in gets 404, and an action beyond your role gets 403.
