@@ -8,7 +8,7 @@ import ./promises { has_slots_for_all_copy }
 import ./refusal { Refusal }
 import ./slot { Slot, TextSlot }
 import ./template { Template }
-import ./text { Measured, Wording }
+import ./text { Measured, Shapes, Wording }
 
 // A slot, and the copy that goes in it.
 pub data Item { slot: Slot, material: Material }
@@ -17,8 +17,8 @@ pub type Material =
   | text(style: TextSlot, long: Version, short: Version?)
   | picture(picture: Picture, needs: Needs)
 
-// One wording of a text.
-pub data Version { words: Measured, needs: Needs }
+// One wording of a text. `needs` is for the slot's own minimum type size.
+pub data Version { words: Measured, shapes: Shapes, needs: Needs }
 
 pub fn Item.name(self) -> Str { @slot.name() }
 
@@ -187,5 +187,6 @@ fn version_of(wording: Wording, style: TextSlot, fonts: Map<Text, Font>) -> Vers
     fail Refusal.missing_letter(style.name, letter)
   }
 
-  Version { words, needs: words.needs(style) }
+  shapes = words.shapes(style)
+  Version { words, shapes, needs: shapes.needs(style, style.min_size) }
 }

@@ -169,31 +169,43 @@ fn Measured.wrap_in(self, slot: TextSlot, size: Int, room: Extent) -> List<Run>?
   @wrap(size, room.width, min(slot.max_lines, room.height / slot.leading(size)))
 }
 
-// The room that the wording needs in this slot, at the slot's minimum type size.
-pub fn Measured.needs(self, slot: TextSlot) -> Needs {
-  claim result.asks_for(Extent { width: slot.min_width, height: slot.min_height })
+// The least width, in the font's units, in which a wording takes so many lines.
+data Shape { width: Int, lines: Int }
 
-  var rooms = List<Extent>(), width = Int(slot.min_width), max_lines = Int(slot.max_lines)
+// The ways that a wording can be wrapped. Finding them is slow, and they hold at any type size.
+pub type Shapes { each: List<Shape>, units_per_em: UnitsPerEm }
+
+pub fn Measured.shapes(self, slot: TextSlot) -> Shapes {
+  widest = max_side * @units_per_em / slot.min_size
+  var each = List<Shape>(), width = 0, max_lines = Int(slot.max_lines)
   while max_lines > 0 {
-    invariant width >= slot.min_width
-    invariant every room in rooms {
-      room.width >= slot.min_width and room.height >= slot.min_height
-    }
+    // A wider box never takes more lines, and the next shape is seldom much wider than the last.
+    var reach = 1 + width / max_lines
+    while reach < widest - width and @lines_in(width + reach, max_lines) is none { reach *= 2 }
+    width += min(reach, widest - width)
+      .partition_point(more => @lines_in(width + more, max_lines) is none)
 
-    // A wider box never takes more lines.
-    width += (max_side - width).partition_point(
-      more => @wrap(slot.min_size, width + more, max_lines) is none
-    )
-    runs = @wrap(slot.min_size, width, max_lines) else break
-    rooms.push(Extent {
-      width,
-      height: max(runs.size * slot.leading(slot.min_size), slot.min_height),
-    })
-
-    max_lines = runs.size - 1
+    lines = @lines_in(width, max_lines) else break
+    each.push(Shape { width, lines })
+    max_lines = lines - 1
   }
 
-  Needs.any_of(rooms)
+  Shapes { each, units_per_em: @units_per_em }
+}
+
+// `width` is in the font's units, which are pixels at a type size of `units_per_em`.
+fn Measured.lines_in(self, width: Int, max_lines: Int) -> Int? {
+  @wrap(@units_per_em, width, max_lines)?.size
+}
+
+// The room that the wording needs in this slot, at this type size.
+pub fn Shapes.needs(self, slot: TextSlot, size: Int) -> Needs {
+  claim result.asks_for(Extent { width: slot.min_width, height: slot.min_height })
+
+  Needs.any_of(@each.map(shape => Extent {
+    width: max((shape.width * size).ceil_div(@units_per_em), slot.min_width),
+    height: max(shape.lines * slot.leading(size), slot.min_height),
+  }))
 }
 
 // `y` is the top of the line, and the line is as high as its setting's `line_height`.

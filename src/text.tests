@@ -82,19 +82,32 @@ test "blanks count at the start of a line and not at its end, and an empty line 
 
 test "a wording needs one room for each number of lines" {
   words = measure("one two three", sans)
-  expect words.needs(body).rooms.map(room => (room.width, room.height))
+  expect words.shapes(body).needs(body, 10).rooms.map(room => (room.width, room.height))
     == [(25, 36), (35, 24), (65, 12)]
 
   limited = TextSlot { ..body, max_lines: 2, min_width: 40, min_height: 15 }
-  expect words.needs(limited).rooms.map(room => (room.width, room.height)) == [(40, 24), (65, 15)]
-  expect measure("a\nb\nc", sans).needs(limited).rooms.is_empty()
+  expect words.shapes(limited).needs(limited, 10).rooms.map(room => (room.width, room.height))
+    == [(40, 24), (65, 15)]
+  expect measure("a\nb\nc", sans).shapes(limited).needs(limited, 10).rooms.is_empty()
 }
 
-test "a wording can be set in just the rooms that meet its needs" (
+type SmallSize = Int where 1 <= it <= 30
+
+test "at any type size, a wording can be set in just the rooms that meet its needs" (
   text: Wording,
+  size: SmallSize,
   width: u8,
   height: u8,
 ) {
   (words, box) = (measure(text, sans), box_of(Int(width) + 1, height))
-  expect words.needs(body).fits_in(box.extent()) == (words.set(body, box) is not none)
+  needs = words.shapes(TextSlot { ..body, min_size: 1 }).needs(body, size)
+  fixed = TextSlot { ..body, min_size: size, max_size: size }
+  expect needs.fits_in(box.extent()) == (words.set(fixed, box) is not none)
+}
+
+test "a wording may need the whole of the widest format" {
+  for (letters, fits) in [(4_000, true), (4_001, false)] {
+    needs = measure("m".repeat(letters), sans).shapes(body).needs(body, 10)
+    expect needs.fits_in(Extent { width: max_side, height: 12 }) == fits
+  }
 }
