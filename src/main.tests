@@ -6,6 +6,7 @@ import server/request_search
 import server/scenarios { Reply, TestClient, anonymous, as_user, day, kill, start, wait }
 import server/two_worlds
 import ./campaign { Campaign }
+import ./column_ad
 import ./template { Template }
 
 const sans = `{"units_per_em":1000,"widths":{" ":250,"i":250},"default_width":500}`
@@ -85,6 +86,60 @@ test "a large template can be read, edited and saved again" with scenarios {
     path = "{studio}/templates/large"
     expect ann.put(path, sent).status() == 201
     expect ann.put(path, ann.get(path).body.replace(`"a15"`, `"last"`)).status() == 200
+  })
+}
+
+// Each is a hierarchy that column_ad's slots and a picture can't have, and part of the reason why.
+const bad_hierarchies: List<(Text, Text)> = [
+  (`[{"slots": ["head"]}, {"slots": ["body"], "percent": 0}]`, "1 to 100"),
+  (`[{"slots": ["head"]}, {"slots": ["body"], "percent": 101}]`, "1 to 100"),
+  (`[{"slots": ["head"]}, {"slots": ["body"], "percent": 50.5}]`, "whole number"),
+  (`[{"slots": ["head"]}, {"slots": ["body"]}]`, "must have a percent"),
+  (`[{"slots": ["head"], "percent": 100}]`, "first level can't have a percent"),
+  (`[{"slots": ["head", "body"]}, {"slots": ["body"], "percent": 100}]`, "a slot twice"),
+  (`[{"slots": ["body", "body"]}]`, "a slot twice"),
+  (`[{"slots": ["head"]}, {"slots": [], "percent": 50}]`, "a level must have slots"),
+  (`[{"slots": ["head", "logo"]}]`, "isn't a text or small_print slot"),
+  (`[{"slots": ["head", "nothing"]}]`, "isn't a text or small_print slot"),
+  (`[{"slots": ["head"]}, {"slots": ["body"], "percent": 11}]`, "no sizes between"),
+]
+
+fn with_logo(template: Str) -> Text {
+  logo = `{"type": "picture", "name": "logo", "min_width": 1, "min_height": 1},`
+  template
+    .replace(`{"type": "small_print"`, logo + `{"type": "small_print"`)
+    .replace(`"drop_order": [`, `"drop_order": ["logo", `)
+}
+
+test "a bad hierarchy is refused with the reason, and the saved template stays as it was"
+    with scenarios {
+  with_server(() => {
+    (ann, studio) = sign_up("ann")
+    path = "{studio}/templates/column"
+    expect ann.put("{studio}/fonts/mono", column_ad.font).status() == 201
+    expect ann.put(path, with_logo(column_ad.template())).status() == 201
+    saved = ann.get(path).body
+
+    head = `"head", "min_size": 10, "max_size": `
+    price = `"price", "min_size": 8, "max_size": `
+    var refused: List<(Text, Text)> = [
+      (column_ad.template().replace("{head}100", "{head}23"), "no sizes between"),
+      (column_ad.template().replace("{price}100", "{price}11"), "no sizes between"),
+    ]
+
+    for (levels, why) in bad_hierarchies {
+      refused.push((with_logo(column_ad.template(levels)), why))
+      refused.push((with_logo(column_ad.with_strip(levels)), why))
+    }
+
+    for (template, why) in refused {
+      reply = ann.put(path, template)
+      expect reply.status() == 400 and reply.text_at("message").contains(why)
+      expect ann.get(path).body == saved
+    }
+
+    expect ann.put(path, column_ad.template().replace("{head}100", "{head}24")).status() == 200
+    expect ann.put(path, column_ad.template().replace("{price}100", "{price}12")).status() == 200
   })
 }
 
@@ -314,7 +369,7 @@ test "whatever fails, a document that was acknowledged is kept" with scenarios {
   })
 }
 
-const every_option = `{"slots":[{"type":"text","name":"a","font":"sans","min_size":8,"max_size":9,"line_height":110,"max_lines":2,"align":"right","vertical_align":"top","min_width":2,"min_height":2},{"type":"small_print","name":"b","font":"sans","min_size":8,"max_size":9,"line_height":110,"max_lines":2,"align":"center","vertical_align":"bottom","min_width":2,"min_height":2}],"drop_order":["a"],"arrangements":[{"name":"c","min_aspect":1,"max_aspect":2,"min_width":2,"margins":{"top":1,"right":1,"bottom":1,"left":1},"root":{"type":"slot","name":"b","weight":2}}]}`
+const every_option = `{"slots":[{"type":"text","name":"a","font":"sans","min_size":8,"max_size":9,"line_height":110,"max_lines":2,"align":"right","vertical_align":"top","min_width":2,"min_height":2},{"type":"small_print","name":"b","font":"sans","min_size":8,"max_size":9,"line_height":110,"max_lines":2,"align":"center","vertical_align":"bottom","min_width":2,"min_height":2}],"drop_order":["a"],"hierarchy":[{"slots":["a"]},{"slots":["b"],"percent":90}],"arrangements":[{"name":"c","hierarchy":[{"slots":["b"]},{"slots":["a"],"percent":90}],"min_aspect":1,"max_aspect":2,"min_width":2,"margins":{"top":1,"right":1,"bottom":1,"left":1},"root":{"type":"slot","name":"b","weight":2}}]}`
 
 // The next tests find each route by themselves, and copy the requests that are sent here.
 fn set_up_customer(name: Str) -> Customer {

@@ -13,6 +13,14 @@ pub fn Slot.name(self) -> Str {
   }
 }
 
+// A picture has none.
+pub fn Slot.style(self) -> TextSlot? {
+  match self {
+    :text(slot) | :small_print(slot) => slot
+    :picture(_) => none
+  }
+}
+
 pub fn Slot.minimum(self) -> Extent {
   // The promises call this too, so only this claim would notice a mistake in it.
   claim if self is :text(slot) | :small_print(slot) {
@@ -31,8 +39,10 @@ pub fn Slot.minimum(self) -> Extent {
 
 pub data PictureSlot { name: Name, min_width: Side, min_height: Side }
 
-pub type TypeSize = Int where 1 <= it <= 5_000    // pixels to the em
-pub type LineHeight = Int where 100 <= it <= 300  // as a percentage of the type size
+pub const max_type_size = 5_000
+
+pub type TypeSize = Int where 1 <= it <= max_type_size  // pixels to the em
+pub type LineHeight = Int where 100 <= it <= 300        // as a percentage of the type size
 pub type LineCount = Int where 1 <= it <= 200
 
 pub type Align = left | center | right

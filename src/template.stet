@@ -2,6 +2,7 @@
 // dropped.
 import json { Json }
 import ./geometry { Extent, Length, Rect, Side }
+import ./hierarchy { Hierarchy, can_be_kept, has_only_texts }
 import ./names { Name, are_distinct }
 import ./part { Part }
 import ./slot { Slot }
@@ -13,6 +14,7 @@ pub data Template {
   slots: List<Slot>,
   arrangements: List<Arrangement>,
   drop_order: List<Name> = [],
+  hierarchy: Hierarchy? = none,
 }
   where 1 <= slots.size <= max_slots, "a template must have 1 to 32 slots",
     1 <= arrangements.size <= 16, "a template must have 1 to 16 arrangements",
@@ -28,7 +30,12 @@ pub data Template {
     arrangements.all(each => each.root.slot_names().all(name => is_declared(slots, name))),
     "an arrangement names a slot that isn't in slots",
     arrangements.all(each => has_required_slots(each, slots, drop_order)),
-    "each arrangement must have every slot that isn't in drop_order"
+    "each arrangement must have every slot that isn't in drop_order",
+    has_only_texts(hierarchy, slots)
+      and arrangements.all(each => has_only_texts(each.hierarchy, slots)),
+    "a hierarchy names something that isn't a text or small_print slot",
+    can_be_kept(hierarchy, slots) and arrangements.all(each => can_be_kept(each.hierarchy, slots)),
+    "no sizes between the slots' min_size and max_size can keep a hierarchy with all its slots shown"
 
 pub Template is Json
 
@@ -50,6 +57,7 @@ pub data Arrangement {
   min_width: Side = 1,
   margins: Margins = Margins {},
   root: Part,
+  hierarchy: Hierarchy? = none,  // This replaces the template's, even if it's empty.
 }
   where min_aspect is not some(low) or max_aspect is not some(high) or low <= high,
     "min_aspect can't be above max_aspect",
