@@ -2,6 +2,7 @@
 // format, so it's done once for them all.
 import ./campaign { Campaign }
 import ./font { Font, MissingLetter }
+import ./hierarchy { Sizes }
 import ./needs { Needs }
 import ./picture { Picture }
 import ./promises { has_slots_for_all_copy }
@@ -20,16 +21,24 @@ pub type Material =
 // One wording of a text. `needs` is for the slot's own minimum type size.
 pub data Version { words: Measured, shapes: Shapes, needs: Needs }
 
+// The room that the wording needs at a type size, to which a hierarchy may have raised its minimum.
+pub fn Version.needs_at(self, style: TextSlot, size: Int) -> Needs {
+  if size == style.min_size { @needs } else { @shapes.needs(style, size) }
+}
+
 pub fn Item.name(self) -> Str { @slot.name() }
 
 // The room that the item needs, in whichever wording suits that room. A short wording isn't always
-// the smaller, since it may have a longer word.
-pub fn Item.needs(self) -> Needs {
+// the smaller, since it may have a longer word. `minimums` has to have a size for a text.
+pub fn Item.needs(self, minimums: Sizes) -> Needs {
   claim if asks_for_its_minimum(self) { result.asks_for(@slot.minimum()) }
 
   match @material {
-    :text(_, long, some(short)) => long.needs.either(short.needs)
-    :text(_, long, none) => long.needs
+    :text(style, long, some(short)) => {
+      size = minimums[style.name]
+      long.needs_at(style, size).either(short.needs_at(style, size))
+    }
+    :text(style, long, none) => long.needs_at(style, minimums[style.name])
     :picture(_, needs) => needs
   }
 }

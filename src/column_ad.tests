@@ -4,6 +4,16 @@ pub const font: Str = `{"units_per_em": 1000, "widths": {}, "default_width": 500
 
 pub const levels: Str = `[{"slots": ["head"]}, {"slots": ["body", "price"], "percent": 50}, {"slots": ["terms"], "percent": 80}]`
 
+pub const campaign: Str = `
+  {"template": "column", "formats": [{"name": "a", "width": WIDTH, "height": HEIGHT}],
+  "wordings": {
+    "head": {"long": "Night train to Paris", "short": "Night train"},
+    "body": {"long": "Sleep well"},
+    "price": {"long": "From $59"},
+    "terms": {"long": "Terms apply"}
+  }}
+  `
+
 const root: Str = `
   {"type": "column", "parts": [
     {"type": "slot", "name": "head"},

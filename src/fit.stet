@@ -1,13 +1,14 @@
 // Fits a campaign's copy into each of its formats.
 part proofs/fit
 
-import ./brief { Brief, Item, have_distinct_names }
+import ./brief { Brief, Item, Version, have_distinct_names }
 import ./campaign { Campaign }
 import ./font { Font }
 import ./geometry { Extent, Rect, is_inside, max_side }
+import ./hierarchy { Level, Sizes }
 import ./layout { Layout, Placement }
 import ./needs { Needs }
-import ./part { Part, Plan }
+import ./part { Cell, Part, Plan }
 import ./picture { Framing }
 import ./promises
 import ./refusal { Refusal }
@@ -46,24 +47,27 @@ fn fit(prepared: Brief, size: Extent) -> Outcome {
   Brief { template, items, .. } = prepared
   arrangement = template.arrangement_for(size) else return :refused(:no_arrangement)
   root = arrangement.root
+  levels = template.levels_for(arrangement)
   area = arrangement.margins.area_in(size)
   room = area.extent()
   if room.width <= 0 or room.height <= 0 { return :refused(:margins_too_large) }
 
-  // Dropping a slot never makes the rest need more room.
+  // Dropping a slot never raises a minimum, or makes the rest need more room.
   drop_count = template.drop_order.size.partition_point(count => {
-    not fits(root, needs_of(items, left_out(template, root, count)), room)
+    not fits(root, needs_of(items, left_out(template, root, count), levels), room)
   })
 
   gone = left_out(template, root, drop_count)
   shown = items.filter(item => not gone.has(item.name()))
-  var needs = needs_of(items, gone)
-  if not fits(root, needs, room) { return :refused(explain(template, root, shown, size, room)) }
+  var needs = needs_of(items, gone, levels)
+  if not fits(root, needs, room) {
+    return :refused(explain(template, root, levels, shown, size, room))
+  }
 
   proof filtering_keeps_facts(prepared, gone, shown)
   prove keeps_minimums(needs, shown)
-  shortened = choose_wordings(root, shown, edit needs, room)
-  boxes = place_all(shown, shortened, root, needs, area)
+  shortened = choose_wordings(root, levels, shown, edit needs, room)
+  boxes = place_all(shown, shortened, root, levels, needs, area)
   dropped = gone.filter(name => items.any(item => item.name() == name))
   layout = Layout { arrangement: arrangement.name, boxes, dropped, shortened }
 
@@ -98,12 +102,24 @@ spec fn keeps_minimums(needs: Map<Text, Needs>, items: [Item]) -> Bool {
   }
 }
 
-fn needs_of(items: [Item], gone: [Text]) -> Map<Text, Needs> {
+// The least type size of each text that's shown.
+fn minimum_sizes(items: [Item], gone: [Text], levels: [Level]) -> Sizes {
+  var own = Sizes()
+  for item in items {
+    :text(style, _, _) = item.material else continue
+    if not gone.has(item.name()) { own[item.name()] = style.min_size }
+  }
+
+  hierarchy.raise_minimums(levels, own)
+}
+
+fn needs_of(items: [Item], gone: [Text], levels: [Level]) -> Map<Text, Needs> {
   claim if are_sound(items) { keeps_minimums(result, items) }
 
+  minimums = minimum_sizes(items, gone, levels)
   var needs = Map<Text, Needs>()
   for item in items {
-    if not gone.has(item.name()) { needs[item.name()] = item.needs() }
+    if not gone.has(item.name()) { needs[item.name()] = item.needs(minimums) }
   }
 
   needs
@@ -121,22 +137,31 @@ fn fits(root: Part, needs: Map<Text, Needs>, room: Extent) -> Bool {
 fn explain(
   template: Template,
   root: Part,
+  levels: [Level],
   required: [Item],
   size: Extent,
   room: Extent,
 ) -> Refusal {
-  var with_any_crop = needs_of(required, [])
+  var with_any_crop = needs_of(required, [], levels)
   for item in required {
     if item.material is not :picture(_, _) { continue }
     with_any_crop[item.name()] = Needs.any_of([item.slot.minimum()])
     if fits(root, with_any_crop, room) { return :focal_area_does_not_fit(item.name()) }
   }
 
-  if required.first_where(item => not with_any_crop[item.name()].fits_in(room)) is some(item) {
-    return :slot_does_not_fit(item.name())
+  // This goes by each slot's own minimum, whatever the hierarchy or a focal area adds to it.
+  own_needs = needs_of(required, [], [])
+  for item in required {
+    alone = if item.material is :picture(_, _) {
+      with_any_crop[item.name()]
+    } else {
+      own_needs[item.name()]
+    }
+
+    if not alone.fits_in(room) { return :slot_does_not_fit(item.name()) }
   }
 
-  needs = plan_for(root, needs_of(required, [])).needs
+  needs = plan_for(root, needs_of(required, [], levels)).needs
   wider = needs.least_along(:horizontal, room).map(width => size.width + width - room.width)
   higher = needs.least_along(:vertical, room).map(height => size.height + height - room.height)
   :not_enough_room(
@@ -158,13 +183,15 @@ fn explain(
 fn would_fit(template: Template, required: [Item], size: Extent) -> Bool {
   if size.width > max_side or size.height > max_side { return false }
   arrangement = template.arrangement_for(size) else return false
-  fits(arrangement.root, needs_of(required, []), arrangement.margins.area_in(size).extent())
+  needs = needs_of(required, [], template.levels_for(arrangement))
+  fits(arrangement.root, needs, arrangement.margins.area_in(size).extent())
 }
 
 // Settles each text on one wording, in the order of the template's slots. It's the long one if the
 // texts that aren't yet settled can make room for that. Returns the slots that are shortened.
 fn choose_wordings(
   root: Part,
+  levels: [Level],
   shown: [Item],
   edit needs: Map<Text, Needs>,
   room: Extent,
@@ -178,12 +205,13 @@ fn choose_wordings(
   proved require are_sound(shown) and keeps_minimums(needs, shown)
   claim keeps_minimums(needs, shown)
 
+  minimums = minimum_sizes(shown, [], levels)
   var shortened = List<Text>()
   for item in shown {
-    :text(_, long, some(short)) = item.material else continue
-    needs[item.name()] = long.needs
+    :text(style, long, some(short)) = item.material else continue
+    needs[item.name()] = long.needs_at(style, minimums[item.name()])
     if not fits(root, needs, room) {
-      needs[item.name()] = short.needs
+      needs[item.name()] = short.needs_at(style, minimums[item.name()])
       shortened.push(item.name())
     }
   }
@@ -208,6 +236,7 @@ fn place_all(
   items: [Item],
   shortened: [Text],
   root: Part,
+  levels: [Level],
   needs: Map<Text, Needs>,
   area: Rect,
 ) -> List<Placement> {
@@ -219,6 +248,7 @@ fn place_all(
 
   plan = plan_for(root, needs)
   cells = plan.divide(area)
+  sizes = hierarchy.lower_to_shares(levels, largest_sizes(items, shortened, cells))
   var boxes = List<Placement>()
   for at, item in items {
     invariant boxes.size == at and promises.has_no_overlap(boxes)
@@ -229,25 +259,45 @@ fn place_all(
       }
     }
 
-    cell = cells.first_where(each => each.slot == item.name())
-      else panic("the plan has every slot that's shown")
+    cell = cell_for(item, cells)
     proof part.accepted_cell_meets_needs(plan, needs, cell)
-    boxes.push(place(item, shortened.has(item.name()), cell.area))
+    boxes.push(place(item, shortened.has(item.name()), sizes, cell.area))
   }
 
   boxes
 }
 
+fn cell_for(item: Item, cells: [Cell]) -> read Cell {
+  cells.first_where(cell => cell.slot == item.name())
+    else panic("the plan has every slot that's shown")
+}
+
+fn version_used(long: Version, short: Version?, is_shortened: Bool) -> read Version {
+  if is_shortened and short is some(shorter) { shorter } else { long }
+}
+
+// The size that each text would have if it were on no level.
+fn largest_sizes(items: [Item], shortened: [Text], cells: [Cell]) -> Sizes {
+  var largest = Sizes()
+  for item in items {
+    :text(style, long, short) = item.material else continue
+    words = version_used(long, short, shortened.has(item.name())).words
+    largest[item.name()] = words.largest_size(style, cell_for(item, cells).area.extent())
+  }
+
+  largest
+}
+
 // Text takes its whole cell. A picture takes as much as it can, in the middle.
-fn place(item: Item, is_shortened: Bool, cell: Rect) -> Placement {
+fn place(item: Item, is_shortened: Bool, sizes: Sizes, cell: Rect) -> Placement {
   proved require item.slot.minimum().fits_in(cell.extent())
   claim is_inside(result.box, cell) and is_placed(item, is_shortened, result)
 
   slot = item.name()
   match item.material {
     :text(style, long, short) => {
-      version = if is_shortened and short is some(shorter) { shorter } else { long }
-      text = version.words.set(style, cell) else panic("a cell meets its text's needs")
+      words = version_used(long, short, is_shortened).words
+      text = words.set_at(style, sizes[slot], cell) else panic("a cell meets its text's needs")
       Placement { slot, box: cell, text }
     }
     :picture(picture, _) => {

@@ -1,5 +1,6 @@
 import json
 import ./campaign { Format }
+import ./column_ad
 import ./plain_fit { Ad, Attempt, has_place }
 import ./plain_text { PlainLine }
 import ./random_ad { random_ad }
@@ -222,6 +223,74 @@ test "a refusal doesn't ask for a size that would be refused too" {
   // It would fit at 20,076 pixels, which is wider than any format.
   wide = strip.replace(`"type": "row"`, `"type": "row", "gap": 20000`)
   expect outcome(100, 10, wide) == :refused(:not_enough_room(none, none))
+}
+
+// ## Hierarchies
+
+fn column(
+  width: Int,
+  height: Int,
+  template: Str = column_ad.template(),
+  campaign: Str = column_ad.campaign,
+) -> Outcome {
+  // The column has none of the margins that `outcome` adds.
+  outcome(width - 6, height - 4, template, campaign)
+}
+
+fn Outcome.sizes(self) -> List<Int>? {
+  :fitted(layout) = self else return none
+  layout.boxes.filter_map(placed => placed.text?.size)
+}
+
+fn without_copy(lines: [Str]) -> Text {
+  column_ad.campaign.lines().filter(line => not lines.any(name => line.contains(name))).join("\n")
+}
+
+test "each level is held to its share of the one above, and a text on no level isn't" {
+  expect column(400, 1000).sizes() == [40, 20, 20, 16]
+  expect column(400, 1000, column_ad.template(each("[]", "null"))).sizes() == [40, 80, 100, 72]
+
+  free_price = column_ad.template(column_ad.levels.replace(`, "price"`, ""))
+  expect column(400, 1000, free_price).sizes() == [40, 20, 100, 16]
+}
+
+test "a level is only as large as its tightest box allows" {
+  wordy = column_ad.campaign.replace("Sleep well", "z".repeat(50))
+  expect column(400, 1000, campaign: wordy).sizes() == [40, 16, 16, 12]
+}
+
+test "a headline is shortened when it can't be large enough for the levels below" {
+  expect column(240, 1000).given_up() == ([], []) and column(240, 1000).sizes() == [24, 12, 12, 9]
+  expect column(239, 1000).given_up() == ([], ["head"])
+  expect column(239, 1000).sizes() == [43, 21, 21, 16]
+}
+
+test "slots are dropped by their raised minimums, and a dropped slot raises nothing" {
+  expect column(120, 1000).given_up() == (["price", "body"], ["head"])
+  expect column(120, 1000).sizes() == [21, 8]
+  expect column(400, 55).given_up() == (["price"], []) and column(400, 55).sizes() == [24, 12, 9]
+  expect column(110, 1000).sizes() == [20, 8] and column(400, 28).sizes() == [20, 8]
+}
+
+test "a level with nothing shown passes its limit down, rounded at each level" {
+  expect column(350, 1000, campaign: without_copy(["body", "price"])).sizes() == [35, 13]
+}
+
+test "the highest level that shows something has no limit" {
+  price_first = `[{"slots": ["price"]}, {"slots": ["head"], "percent": 20}, {"slots": ["body", "terms"], "percent": 60}]`
+  template = column_ad.template(price_first)
+  expect column(400, 1000, template).sizes() == [20, 12, 100, 12]
+  expect column(400, 1000, template, without_copy(["price"])).sizes() == [40, 24, 24]
+}
+
+test "an arrangement's own hierarchy replaces the template's, even if it's empty" {
+  free_strip = column_ad.with_strip("[]")
+  expect column(400, 27, free_strip).given_up() == (["price", "body"], [])
+  expect column(400, 27, free_strip).sizes() == [13, 14]
+  expect column(400, 1000, free_strip).sizes() == [40, 20, 20, 16]
+
+  even_strip = column_ad.with_strip(`[{"slots": ["head", "terms"]}]`)
+  expect column(400, 27, even_strip).sizes() == [13, 13]
 }
 
 // ## Against a plain model

@@ -36,3 +36,51 @@ pub fn can_be_kept(hierarchy: Hierarchy?, slots: [Slot]) -> Bool {
 
   true
 }
+
+// A type size for each text that's shown, by its slot's name.
+pub type Sizes = Map<Text, Int>
+
+// Raises each text's minimum size to the least that lets the hierarchy hold.
+pub fn raise_minimums(levels: [Level], minimums: Sizes) -> Sizes {
+  var raised = minimums, least = 0
+  for _, level in reverse levels {
+    for name in level.slots { least = max(least, minimums.get(name) else continue) }
+    for name in level.slots {
+      if minimums.has(name) { raised[name] = least }
+    }
+
+    if level.percent is some(percent) { least = (least * 100).ceil_div(percent) }
+  }
+
+  raised
+}
+
+// Lowers each text from the largest size that its box allows to the largest that the hierarchy
+// does.
+pub fn lower_to_shares(levels: [Level], largest: Sizes) -> Sizes {
+  var lowered = largest
+  for at, size in level_sizes(levels, largest) {
+    for name in levels[at].slots {
+      if largest.has(name) and size is some(shared) { lowered[name] = shared }
+    }
+  }
+
+  lowered
+}
+
+// A level that shows nothing is at its limit, or has no size if none above it shows anything
+// either.
+fn level_sizes(levels: [Level], largest: Sizes) -> List<Int?> {
+  var sizes = List<Int?>(), size: Int? = none
+  for level in levels {
+    if size is some(above) and level.percent is some(percent) { size = above * percent / 100 }
+    for name in level.slots {
+      own = largest.get(name) else continue
+      size = min(size else own, own)
+    }
+
+    sizes.push(size)
+  }
+
+  sizes
+}

@@ -248,6 +248,37 @@ test "each format gets a layout or a reason" with scenarios {
   })
 }
 
+test "hierarchies still hold once a template is read and sent back, and after a crash"
+    with scenarios {
+  with_server(() => {
+    (ann, studio) = sign_up("ann")
+    path = "{studio}/templates/column"
+    campaign = column_ad.campaign.replace(
+      `"width": WIDTH, "height": HEIGHT`,
+      `"width": 400, "height": 27}, {"name": "b", "width": 400, "height": 1000`,
+    )
+
+    expect ann.put("{studio}/fonts/mono", column_ad.font).status() == 201
+    expect ann.put(path, column_ad.with_strip("[]")).status() == 201
+    expect ann.put("{studio}/campaigns/paris", campaign).status() == 201
+    layouts = "{studio}/campaigns/paris/layouts"
+    report = ann.get(layouts)
+    expect type_sizes(report, 0) == [13, 14] and type_sizes(report, 1) == [40, 20, 20, 16]
+
+    expect ann.put(path, ann.get(path).body).status() == 200
+    expect ann.get(layouts).body == report.body
+
+    kill()
+    start([])
+    expect ann.get(layouts).body == report.body
+  })
+}
+
+fn type_sizes(report: Reply, format: Int) -> List<Int> {
+  boxes = "formats.{format}.layout.boxes"
+  List.filled_by(report.int_at("{boxes}.size"), at => report.int_at("{boxes}.{at}.text.size"))
+}
+
 test "a long, low logo isn't cut off when it's scaled to cover its box" with scenarios {
   with_server(() => {
     (ann, studio) = sign_up("ann")

@@ -2,7 +2,7 @@
 // dropped.
 import json { Json }
 import ./geometry { Extent, Length, Rect, Side }
-import ./hierarchy { Hierarchy, can_be_kept, has_only_texts }
+import ./hierarchy { Hierarchy, Level, can_be_kept, has_only_texts }
 import ./names { Name, are_distinct }
 import ./part { Part }
 import ./slot { Slot }
@@ -75,6 +75,10 @@ fn Arrangement.suits(self, size: Extent) -> Bool {
 // The first arrangement that suits a format is the one that it gets.
 pub fn Template.arrangement_for(self, size: Extent) -> read Arrangement? {
   @arrangements.first_where(arrangement => arrangement.suits(size))
+}
+
+pub fn Template.levels_for(self, arrangement: Arrangement) -> List<Level> {
+  arrangement.hierarchy else @hierarchy else []
 }
 
 // The area inside the margins. If they take the whole format, its width or height is 0 or less.

@@ -253,17 +253,19 @@ pub spec fn is_set(setting: Setting, wording: Str, slot: TextSlot, font: Font, b
     and every line in lines { is_as_wide_as_its_letters(line, size, font) }
 }
 
-// Sets the wording at the largest size that the slot allows and the box holds, if there is one.
-pub fn Measured.set(self, slot: TextSlot, box: Rect) -> Setting? {
-  require box.height >= 0
-  claim if result is some(setting) { is_set(setting, @text, slot, @font, box) }
-
-  room = box.extent()
-  size = slot.min_size + (slot.max_size - slot.min_size).partition_point(step => {
+// The largest type size that the slot allows and the room holds. If there's none, it's the least.
+pub fn Measured.largest_size(self, slot: TextSlot, room: Extent) -> Int {
+  slot.min_size + (slot.max_size - slot.min_size).partition_point(step => {
     @wrap_in(slot, slot.min_size + step + 1, room) is not none
   })
+}
 
-  runs = try @wrap_in(slot, size, room)
+// Sets the wording at this type size, if the box holds it.
+pub fn Measured.set_at(self, slot: TextSlot, size: Int, box: Rect) -> Setting? {
+  require box.height >= 0 and slot.min_size <= size <= slot.max_size
+  claim if result is some(setting) { is_set(setting, @text, slot, @font, box) }
+
+  runs = try @wrap_in(slot, size, box.extent())
   line_height = slot.leading(size)
   top = box.y + space_above(slot.vertical_align, box.height - runs.size * line_height)
 

@@ -4,6 +4,10 @@ const body = TextSlot { name: "body", font: "sans", min_size: 10, max_size: 10 }
 
 fn box_of(width: Int, height: Int) -> Rect { Rect { x: 0, y: 0, width, height } }
 
+fn Measured.set(self, slot: TextSlot, box: Rect) -> Setting? {
+  @set_at(slot, @largest_size(slot, box.extent()), box)
+}
+
 fn wrapped(text: Str, width: Int) -> List<Text>? {
   setting = try measure(text, sans).set(body, box_of(width, 1000))
   setting.lines.map(line => line.text)
