@@ -4,7 +4,7 @@ part proofs/fit
 import ./brief { Brief, Item, Version, have_distinct_names }
 import ./campaign { Campaign }
 import ./font { Font }
-import ./geometry { Extent, Rect, is_inside, max_side }
+import ./geometry { Extent, Rect, Side, is_inside, max_side }
 import ./hierarchy { Level, Sizes }
 import ./layout { Layout, Placement }
 import ./needs { Needs }
@@ -142,40 +142,47 @@ fn explain(
   size: Extent,
   room: Extent,
 ) -> Refusal {
-  var with_any_crop = needs_of(required, [], levels)
+  needs = needs_of(required, [], levels)
+  together = plan_for(root, needs).needs
+  wider = together.least_along(:horizontal, room).map(width => size.width + width - room.width)
+  higher = together.least_along(:vertical, room).map(height => size.height + height - room.height)
+  width_needed: Side? = if wider is some(width)
+      and would_fit(template, required, Extent { ..size, width }) {
+    width
+  } else {
+    none
+  }
+
+  height_needed: Side? = if higher is some(height)
+      and would_fit(template, required, Extent { ..size, height }) {
+    height
+  } else {
+    none
+  }
+
+  without_hierarchy = needs_of(required, [], [])
+  if fits(root, without_hierarchy, room) {
+    return :hierarchy_does_not_fit(width_needed, height_needed)
+  }
+
+  var with_any_crop = needs
   for item in required {
     if item.material is not :picture(_, _) { continue }
     with_any_crop[item.name()] = Needs.any_of([item.slot.minimum()])
     if fits(root, with_any_crop, room) { return :focal_area_does_not_fit(item.name()) }
   }
 
-  // This goes by each slot's own minimum, whatever the hierarchy or a focal area adds to it.
-  own_needs = needs_of(required, [], [])
+  // This goes by each slot's own minimum, whatever a focal area or the hierarchy adds to it.
   for item in required {
-    alone = if item.material is :picture(_, _) {
-      with_any_crop[item.name()]
-    } else {
-      own_needs[item.name()]
+    fits_alone = match item.material {
+      :picture(_, _) => item.slot.minimum().fits_in(room)
+      :text(_, _, _) => without_hierarchy[item.name()].fits_in(room)
     }
 
-    if not alone.fits_in(room) { return :slot_does_not_fit(item.name()) }
+    if not fits_alone { return :slot_does_not_fit(item.name()) }
   }
 
-  needs = plan_for(root, needs_of(required, [], levels)).needs
-  wider = needs.least_along(:horizontal, room).map(width => size.width + width - room.width)
-  higher = needs.least_along(:vertical, room).map(height => size.height + height - room.height)
-  :not_enough_room(
-    if wider is some(width) and would_fit(template, required, Extent { ..size, width }) {
-      width
-    } else {
-      none
-    },
-    if higher is some(height) and would_fit(template, required, Extent { ..size, height }) {
-      height
-    } else {
-      none
-    },
-  )
+  :not_enough_room(width_needed, height_needed)
 }
 
 // Whether a format of this size can be asked for, and gets a layout in whichever arrangement suits

@@ -293,6 +293,25 @@ test "an arrangement's own hierarchy replaces the template's, even if it's empty
   expect column(400, 27, even_strip).sizes() == [13, 13]
 }
 
+test "a refusal blames the hierarchy just if the format would fit without it" {
+  expect column(100, 1000) == :refused(:hierarchy_does_not_fit(110, none))
+  expect column(400, 27) == :refused(:hierarchy_does_not_fit(none, 28))
+  expect column(400, 17) == :refused(:not_enough_room(none, 28))
+  expect column(50, 1000) == :refused(:slot_does_not_fit("head"))
+
+  // The headline fits alone at its own minimum, though not at its raised one.
+  expect column(100, 17) == :refused(:not_enough_room(none, none))
+}
+
+test "a suggested size allows for the hierarchy of the arrangement that it would get" {
+  steep = column_ad.with_strip(`[{"slots": ["head"]}, {"slots": ["terms"], "percent": 10}]`)
+  narrow = steep.replace(`"min_aspect": 10`, `"min_width": 105`)
+  expect column(100, 1000, steep) == :refused(:hierarchy_does_not_fit(110, none))
+
+  // Now 110 by 1000 would be a strip, whose headline needs a width of 440.
+  expect column(100, 1000, narrow) == :refused(:hierarchy_does_not_fit(none, none))
+}
+
 // ## Against a plain model
 
 // Checks each format of a random ad, and returns their outcomes.

@@ -274,6 +274,18 @@ test "hierarchies still hold once a template is read and sent back, and after a 
   })
 }
 
+test "a format that only its hierarchy keeps from fitting is told so" with scenarios {
+  with_server(() => {
+    (ann, studio) = sign_up("ann")
+    campaign = column_ad.campaign.replace("WIDTH", "100").replace("HEIGHT", "1000")
+    expect ann.put("{studio}/fonts/mono", column_ad.font).status() == 201
+    expect ann.put("{studio}/templates/column", column_ad.template()).status() == 201
+    expect ann.put("{studio}/campaigns/paris", campaign).status() == 201
+    expect ann.get("{studio}/campaigns/paris/layouts").json_at("formats.0.refusal")
+      == `{"reason":"hierarchy_does_not_fit","message":"The required slots would fit, but not at type sizes that keep the hierarchy.","width_needed":110}`
+  })
+}
+
 fn type_sizes(report: Reply, format: Int) -> List<Int> {
   boxes = "formats.{format}.layout.boxes"
   List.filled_by(report.int_at("{boxes}.size"), at => report.int_at("{boxes}.{at}.text.size"))

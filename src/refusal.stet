@@ -14,6 +14,8 @@ pub type Refusal =
   | slot_does_not_fit(slot: Text)
   // A width that gets a layout at the format's height, and a height that gets one at its width.
   | not_enough_room(width: Side?, height: Side?)
+  // It would fit without its hierarchy. The sizes are as above.
+  | hierarchy_does_not_fit(width: Side?, height: Side?)
 
 // A refusal as it's sent. `reason` is for programs, and `message` is for people.
 pub data Explanation {
@@ -66,6 +68,12 @@ pub fn Refusal.explanation(self) -> Explanation {
     :not_enough_room(width_needed, height_needed) => Explanation {
       reason: "not_enough_room",
       message: "The required slots don't fit together, even at their minimum sizes.",
+      width_needed,
+      height_needed,
+    }
+    :hierarchy_does_not_fit(width_needed, height_needed) => Explanation {
+      reason: "hierarchy_does_not_fit",
+      message: "The required slots would fit, but not at type sizes that keep the hierarchy.",
       width_needed,
       height_needed,
     }
