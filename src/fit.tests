@@ -3,8 +3,9 @@ import ./campaign { Format }
 import ./column_ad
 import ./plain_fit { Ad, Attempt, has_place }
 import ./plain_text { PlainLine }
-import ./random_ad { random_ad }
-import ./slot { TextSlot }
+import ./random_ad { random_ad, random_ad_with_hierarchies }
+import ./slot { Slot, TextSlot }
+import ./template { Arrangement }
 import ./text { Line, Setting }
 
 // At size 10, a letter is 5 pixels wide and a line is 10 high.
@@ -334,7 +335,8 @@ fn compare_with_model(ad: Ad) -> List<Outcome> {
       :fitted(layout) => {
         expect layout.arrangement == arrangement.name
         check_what_was_given_up(bare, format.extent(), layout)
-        check_boxes(ad, layout)
+        check_boxes(ad, bare.levels(), layout)
+        check_shares(Attempt { ..bare, without: layout.dropped }, format, layout)
         _ = check_order(arrangement.root, layout)
       }
       :refused(refusal) => check_refusal(bare, format.extent(), refusal)
@@ -380,10 +382,15 @@ fn check_refusal(bare: Attempt, size: Extent, refusal: Refusal) {
   expect not bare.fits_format(width, height)
   expect (refusal is :margins_too_large) == (across <= 0 or down <= 0)
 
-  // Focal areas are blamed just when they're all that stands in the way.
+  // The hierarchy is blamed just when it's all that stands in the way, and failing that, so are
+  // focal areas.
+  is_hierarchy = Attempt { ..bare, ignores_hierarchy: true }.fits_format(width, height)
+  expect (refusal is :hierarchy_does_not_fit(_, _)) == is_hierarchy
   names = bare.ad.template.slots.map(slot => Text(slot.name()))
   any_crops = Attempt { ..bare, any_crop: names }
-  expect (refusal is :focal_area_does_not_fit(_)) == any_crops.fits_format(width, height)
+  expect (refusal is :focal_area_does_not_fit(_))
+    == (not is_hierarchy and any_crops.fits_format(width, height))
+  alone = Attempt { ..any_crops, ignores_hierarchy: true }
   match refusal {
     :margins_too_large => {}
     :focal_area_does_not_fit(slot) => {
@@ -393,8 +400,10 @@ fn check_refusal(bare: Attempt, size: Extent, refusal: Refusal) {
       expect Attempt { ..bare, any_crop: names[..at + 1] }.fits_format(width, height)
     }
     :slot_does_not_fit(slot) =>
-      expect not bare.without.has(slot) and not any_crops.slot_fits(slot, across, down)
-    :not_enough_room(wider, higher) => {
+      expect not bare.without.has(slot) and not alone.slot_fits(slot, across, down)
+    :not_enough_room(wider, higher) | :hierarchy_does_not_fit(wider, higher) => {
+      expect names.all(name => bare.without.has(name) or alone.slot_fits(name, across, down))
+
       // No ad here needs as much as 500 pixels.
       least_width = 500.partition_point(each => not bare.fits_format(each, height))
       least_height = 500.partition_point(each => not bare.fits_format(width, each))
@@ -434,12 +443,13 @@ fn check_what_was_given_up(bare: Attempt, size: Extent, layout: Layout) {
   }
 }
 
-fn check_boxes(ad: Ad, layout: Layout) {
+fn check_boxes(ad: Ad, levels: [Level], layout: Layout) {
   shown = ad.template.slots.filter(
     slot => ad.has_copy(slot.name()) and not layout.dropped.has(slot.name())
   )
   expect layout.boxes.map(placed => placed.slot) == shown.map(slot => Text(slot.name()))
-  for at, Placement { slot, box, text, crop } in layout.boxes {
+  var texts = List<PlainText>()
+  for at, Placement { slot, box, crop, .. } in layout.boxes {
     expect shown[at].minimum().fits_in(box.extent())
     if crop is some(Rect { width, height, .. }) {
       expect plain_fit.covers_closely(width, height, box.width, box.height)
@@ -453,8 +463,63 @@ fn check_boxes(ad: Ad, layout: Layout) {
       wordings.long
     }
 
-    expect text == largest_setting(wording, style, ad.fonts[style.font], box)
+    font = ad.fonts[style.font]
+    level = levels.find_where(each => each.slots.has(slot))
+    texts.push(PlainText { at, wording, style, font, box, level, size: style.max_size })
   }
+
+  // Each text starts at its slot's largest size, and loses a pixel for as long as it has to.
+  while texts.find_where(text => is_too_large(text, texts, levels)) is some(at) {
+    texts[at].size -= 1
+    expect texts[at].size >= texts[at].style.min_size
+  }
+
+  for text in texts { expect layout.boxes[text.at].text == text.setting() }
+}
+
+// `at` is its place in the layout's boxes.
+data PlainText {
+  at: Int,
+  wording: Text,
+  style: TextSlot,
+  font: Font,
+  box: Rect,
+  level: Int?,
+  size: Int,
+}
+
+fn is_too_large(text: PlainText, texts: [PlainText], levels: [Level]) -> Bool {
+  if text.setting() is none { return true }
+  own_level = text.level else return false
+  texts.any(other => {
+    level = other.level else return false
+    if level > own_level { return false }
+    var share = other.size
+    for below in levels[level + 1..own_level + 1] {
+      share = share * (below.percent else panic("it isn't the first")) / 100
+    }
+
+    text.size > share
+  })
+}
+
+// The room is shared out as it is for a template with no hierarchy, but with the raised minimums.
+fn check_shares(attempt: Attempt, format: Format, layout: Layout) {
+  Ad { template, fonts, campaign } = attempt.ad
+  slots = template.slots.map(slot => match slot {
+    :text(style) => Slot.text(TextSlot { ..style, min_size: attempt.least_size(style) })
+    :small_print(style) =>
+      Slot.small_print(TextSlot { ..style, min_size: attempt.least_size(style) })
+    :picture(_) => slot
+  })
+
+  arrangements = [Arrangement { ..attempt.arrangement, hierarchy: none }]
+  flat = Template { slots, arrangements, drop_order: template.drop_order }
+  var shown = Campaign { ..campaign, formats: [format] }
+  shown.wordings.retain((name, _) => attempt.is_shown(name))
+  shown.pictures.retain((name, _) => attempt.is_shown(name))
+  :fitted(same) = lay_out(flat, fonts, shown)[0] else panic("it fits")
+  expect same.boxes.map(placed => placed.box) == layout.boxes.map(placed => placed.box)
 }
 
 // Each part of a row is to the right of those before it, and each part of a column is below them,
@@ -483,31 +548,33 @@ fn check_order(part: Part, layout: Layout) -> List<Rect> {
   }
 }
 
-fn largest_setting(wording: Str, style: TextSlot, font: Font, box: Rect) -> Setting {
-  for size in reverse style.min_size..=style.max_size {
-    plain = plain_text.set(wording, style, font, size, box.width, box.height) else continue
-    line_height = plain_text.line_height(style, size)
+// Returns none if the wording doesn't fit its box.
+fn PlainText.setting(self) -> Setting? {
+  PlainText { wording, style, font, box, size, .. } = self
+  plain = try plain_text.set(wording, style, font, size, box.width, box.height)
+  line_height = plain_text.line_height(style, size)
 
-    // An alignment's number is how many halves of the spare room go before the text.
-    top = box.y + (box.height - plain.size * line_height) * Int(style.vertical_align) / 2
-    lines = List.filled_by(plain.size, row => {
-      PlainLine { text, width } = plain[row]
-      Line {
-        text,
-        x: box.x + (box.width - width) * Int(style.align) / 2,
-        y: top + row * line_height,
-        width,
-      }
-    })
+  // An alignment's number is how many halves of the spare room go before the text.
+  top = box.y + (box.height - plain.size * line_height) * Int(style.vertical_align) / 2
+  lines = List.filled_by(plain.size, row => {
+    PlainLine { text, width } = plain[row]
+    Line {
+      text,
+      x: box.x + (box.width - width) * Int(style.align) / 2,
+      y: top + row * line_height,
+      width,
+    }
+  })
 
-    return Setting { size, line_height, lines }
-  }
-
-  panic("the wording fits its box")
+  Setting { size, line_height, lines }
 }
 
 test "nothing is refused, dropped or shortened that could have fitted" (seed: u64) {
   _ = compare_with_model(random_ad(seed))
+}
+
+test "nothing is given up that could have fitted with the hierarchy kept" (seed: u64) {
+  _ = compare_with_model(random_ad_with_hierarchies(seed))
 }
 
 test "random ads end in every way" {
@@ -532,5 +599,39 @@ test "random ads end in every way" {
     "focal_area_does_not_fit", "slot_does_not_fit", "not_enough_room",
   ] {
     expect reasons.count(each => each == reason) > 10
+  }
+}
+
+test "random hierarchies change a format's outcome in every way" {
+  set_time_limit(120s)
+
+  // Each is an outcome with the ad's hierarchies, and one without.
+  var pairs = List<(Outcome, Outcome)>()
+  for seed in 0..1_200 {
+    ad = random_ad_with_hierarchies(u64(seed))
+    arrangements = ad.template.arrangements.map(each => Arrangement { ..each, hierarchy: none })
+    flat = lay_out(Template { ..ad.template, arrangements, hierarchy: none }, ad.fonts, ad.campaign)
+    for at, kept in compare_with_model(ad) { pairs.push((kept, flat[at])) }
+  }
+
+  changes = pairs.filter_map(pair => match pair {
+    (:refused(:hierarchy_does_not_fit(none, none)), _) => "refused"
+    (:refused(:hierarchy_does_not_fit(_, _)), _) => "refused with a size"
+    (:refused(one), :refused(other)) if one != other => "refused otherwise"
+    (:fitted(one), :fitted(other)) if one.dropped != other.dropped => "dropped"
+    (:fitted(one), :fitted(other)) if one.shortened != other.shortened => "shortened"
+    (:fitted(one), :fitted(other)) if one != other => "resized"
+    else => none
+  })
+
+  for change in [
+    "refused",
+    "refused with a size",
+    "refused otherwise",
+    "dropped",
+    "shortened",
+    "resized",
+  ] {
+    expect changes.count(each => each == change) > 5
   }
 }

@@ -2,6 +2,7 @@
 // code.
 import ./campaign { Campaign }
 import ./font { Font }
+import ./hierarchy { Level }
 import ./part { Part }
 import ./picture { Picture }
 import ./plain_text
@@ -35,13 +36,46 @@ pub fn has_place(part: Part, name: Str) -> Bool {
 }
 
 // An attempt at a layout, which goes without some slots and may only use some texts' long wordings.
-// It may be let off some pictures' focal areas.
+// It may be let off some pictures' focal areas, or the hierarchy.
 pub data Attempt {
   ad: Ad,
   arrangement: Arrangement,
   without: List<Text>,
   long_only: List<Text> = [],
   any_crop: List<Text> = [],
+  ignores_hierarchy: Bool = false,
+}
+
+pub fn Attempt.levels(self) -> List<Level> {
+  if @ignores_hierarchy { return [] }
+  if @arrangement.hierarchy is some(own) { return own }
+  if @ad.template.hierarchy is some(general) { return general }
+  []
+}
+
+// Counts up from a text's own minimum, until its level and those below it can all have theirs.
+pub fn Attempt.least_size(self, slot: TextSlot) -> Int {
+  levels = @levels()
+  var size = Int(slot.min_size)
+  at = levels.find_where(level => level.slots.has(slot.name)) else return size
+  while not @is_enough(size, levels[at..]) { size += 1 }
+  size
+}
+
+fn Attempt.is_enough(self, size: Int, levels: [Level]) -> Bool {
+  for slot in @ad.template.slots {
+    :text(style) | :small_print(style) = slot else continue
+    if levels[0].slots.has(style.name) and @is_shown(style.name) and size < style.min_size {
+      return false
+    }
+  }
+
+  below = levels.get(1) else return true
+  @is_enough(size * (below.percent else panic("it isn't the first")) / 100, levels[1..])
+}
+
+pub fn Attempt.is_shown(self, name: Str) -> Bool {
+  @ad.has_copy(name) and not @without.has(name) and has_place(@arrangement.root, name)
 }
 
 // Returns the width and height inside a format's margins.
@@ -83,7 +117,7 @@ fn Attempt.fits_along(self, part: Part, is_row: Bool, length: Int, across: Int) 
 
 fn Attempt.shows(self, part: Part) -> Bool {
   match part {
-    :slot(placeholder) => @ad.has_copy(placeholder.name) and not @without.has(placeholder.name)
+    :slot(placeholder) => @is_shown(placeholder.name)
     :row(group) | :column(group) => group.parts.any(inner => @shows(inner))
   }
 }
@@ -105,7 +139,7 @@ pub fn Attempt.slot_fits(self, name: Str, width: Int, height: Int) -> Bool {
 }
 
 fn Attempt.text_fits(self, wording: Str, slot: TextSlot, width: Int, height: Int) -> Bool {
-  plain_text.set(wording, slot, @ad.fonts[slot.font], slot.min_size, width, height) is not none
+  plain_text.set(wording, slot, @ad.fonts[slot.font], @least_size(slot), width, height) is not none
 }
 
 // Tries every box with every crop. A box may be under a pixel wider than the widest crop, and

@@ -2,6 +2,7 @@
 import random { Rng }
 import ./campaign { Campaign, Format, Wordings }
 import ./font { Font, Letter, LetterWidth }
+import ./hierarchy { Hierarchy, Level }
 import ./names { Name }
 import ./part { Group, Part, Placeholder }
 import ./picture { Focus, Picture }
@@ -62,6 +63,51 @@ pub fn random_ad(seed: u64) -> Ad {
     template: Template { slots, arrangements, drop_order },
     fonts,
     campaign: Campaign { template: "t", formats, wordings, pictures },
+  }
+}
+
+// The same ad, with a hierarchy for the template and for some of its arrangements.
+pub fn random_ad_with_hierarchies(seed: u64) -> Ad {
+  ad = random_ad(seed)
+  var rng = random.new(~seed)
+
+  // The upper levels need larger type, which most slots would otherwise rule out.
+  slots = ad.template.slots.map(slot => match slot {
+    :text(style) => Slot.text(TextSlot { ..style, max_size: style.max_size + rng.below(8) })
+    else => slot
+  })
+
+  arrangements = ad.template.arrangements.map(each => Arrangement {
+    ..each,
+    hierarchy: match rng.below(6) {
+      0 => Hierarchy([])
+      1 | 2 => random_hierarchy(edit rng, slots)
+      else => none
+    },
+  })
+
+  general = if rng.below(8) > 0 { random_hierarchy(edit rng, slots) } else { none }
+  Ad { ..ad, template: Template { ..ad.template, slots, arrangements, hierarchy: general } }
+}
+
+// A template can't have one that's impossible, so this tries again until it isn't.
+fn random_hierarchy(edit rng: Rng, slots: [Slot]) -> Hierarchy {
+  loop {
+    var names = slots.filter(slot => slot is not :picture(_)).map(slot => Name(slot.name()))
+    names.retain(_ => rng.below(8) > 0)
+    rng.shuffle(edit names)
+    var levels = List<Level>()
+    for name in names {
+      if levels.is_empty() {
+        levels.push(Level { slots: [name] })
+      } else if rng.below(3) == 0 {
+        levels[rng.below(levels.size)].slots.push(name)
+      } else {
+        levels.push(Level { slots: [name], percent: min(35 + rng.below(75), 100) })
+      }
+    }
+
+    if hierarchy.can_be_kept(Hierarchy(levels), slots) { return levels }
   }
 }
 
