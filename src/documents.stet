@@ -23,7 +23,7 @@ pub fn add_routes(edit router: http.Router<Text>) {
   router.read("GET /studios/:studio/templates", list_templates)
   router.read("GET /studios/:studio/templates/:name", show_template)
 
-  // A template is read with its defaults written out. The longest is then 264 KB, and has to be
+  // A template is read with its defaults written out. The longest is then 314 KB, and has to be
   // accepted when it's sent back.
   router.with(http.Options { max_body: 320 << 10 }, group => {
     // allow(mass-assignment): the whole document is its author's to set.

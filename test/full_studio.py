@@ -33,12 +33,14 @@ def font(letters):
 
 def template(arrangements):
     names = [f"{i:064}" for i in range(32)]
-    slots = [{"type": "picture", "name": name, "min_width": 1, "min_height": 1} for name in names]
+    slots = [{"type": "text", "name": name, "font": "0", "min_size": 1, "max_size": 1} for name in names]
+    levels = [{"slots": names[:1]}] + [{"slots": [name], "percent": 100} for name in names[1:]]
     parts = [{"type": "slot", "name": name} for name in names]
     for _ in range(7):
         parts = [{"type": "row", "parts": [part]} for part in parts]
     root = {"type": "row", "parts": parts}
-    return {"slots": slots, "arrangements": [{"name": f"a{i}", "root": root} for i in range(arrangements)]}
+    each = [{"name": f"a{i}", "root": root, "hierarchy": levels} for i in range(arrangements)]
+    return {"slots": slots, "arrangements": each, "hierarchy": levels}
 
 
 def campaign(wordings):

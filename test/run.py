@@ -1,5 +1,6 @@
 #!/usr/bin/env python3
 """Tries the built server over a real socket and a real disk, on the largest inputs that it takes."""
+import itertools
 import json
 import os
 import random
@@ -45,8 +46,25 @@ def deepest_template(names, outer, inner):
     return {"slots": slots, "arrangements": [arrangement], "drop_order": names[:-1]}
 
 
+def ladder(names, percent):
+    """A hierarchy with a level for each slot."""
+    return [{"slots": names[:1]}] + [{"slots": [name], "percent": percent} for name in names[1:]]
+
+
+def with_hierarchies(template, campaign):
+    """Every few formats get an arrangement whose hierarchy differs, and each drop lowers all the minimums."""
+    names = [slot["name"] for slot in template["slots"]]
+    widths = [f["width"] for f in campaign["formats"][::3]]
+    arrangements = [
+        {**template["arrangements"][0], "name": f"a{i}", "min_width": widths[i],
+         "hierarchy": ladder(names[::-1], 100 - i)}
+        for i in reversed(range(16))
+    ]
+    return {**template, "arrangements": arrangements}
+
+
 def longest_template(font):
-    """Every count, name and number is at its limit, and each slot has seven columns to itself."""
+    """Every count, name and number is at its limit, and each slot has seven columns and a level to itself."""
     names = [f"{i:064}" for i in range(32)]
     slots = [
         {"type": "small_print" if name == names[0] else "text", "name": name, "font": font,
@@ -63,10 +81,12 @@ def longest_template(font):
         parts = [column([part]) for part in parts]
     arrangements = [
         {"name": name, "min_aspect": 19_999.99, "max_aspect": 19_999.99, "min_width": 20_000,
-         "margins": dict.fromkeys(["top", "right", "bottom", "left"], 20_000), "root": column(parts)}
+         "margins": dict.fromkeys(["top", "right", "bottom", "left"], 20_000), "root": column(parts),
+         "hierarchy": ladder(names, 100)}
         for name in names[:16]
     ]
-    return {"slots": slots, "arrangements": arrangements, "drop_order": names[1:]}
+    return {"slots": slots, "arrangements": arrangements, "drop_order": names[1:],
+            "hierarchy": ladder(names, 100)}
 
 
 def largest_campaign(template, names):
@@ -105,6 +125,21 @@ def check_report(report, campaign, fonts):
                 assert top <= line["y"] <= bottom - text["line_height"]
 
 
+def check_hierarchies(report, template):
+    levels = {each["name"]: each.get("hierarchy", []) for each in template["arrangements"]}
+    minimums = {slot["name"]: slot["min_size"] for slot in template["slots"]}
+    for entry in report["formats"]:
+        sizes = {placed["slot"]: placed["text"]["size"] for placed in entry["layout"]["boxes"]}
+        assert all(size >= minimums[slot] for slot, size in sizes.items())
+        limit = None
+        for level in levels[entry["layout"]["arrangement"]]:
+            if limit is not None:
+                limit = limit * level["percent"] // 100
+            if size := sizes.get(level["slots"][0]):
+                assert limit is None or size <= limit
+                limit = size
+
+
 random.seed(1)
 server = start()
 try:
@@ -122,16 +157,21 @@ try:
     call("PUT", longest, call("GET", longest, token=token), token)
 
     reports = {}
-    for outer, inner, used in [("row", "column", 32), ("column", "row", 32), ("row", "row", 6)]:
-        name = f"{outer}-{inner}"
+    shapes = [("row", "column", 32), ("column", "row", 32), ("row", "row", 6)]
+    for kind, (outer, inner, used) in itertools.product(["plain", "levels"], shapes):
+        name = f"{kind}-{outer}-{inner}"
         campaign = largest_campaign(name, names[-used:])
-        call("PUT", f"{studio}/templates/{name}", deepest_template(names, outer, inner), token)
+        template = deepest_template(names, outer, inner)
+        if kind == "levels":
+            template = with_hierarchies(template, campaign)
+        call("PUT", f"{studio}/templates/{name}", template, token)
         call("PUT", f"{studio}/campaigns/{name}", campaign, token)
 
         path, began = f"{studio}/campaigns/{name}/layouts", time.monotonic()
         reports[path] = call("GET", path, token=token)
         print(f"{name}: {time.monotonic() - began:.2f} s")
         check_report(reports[path], campaign, fonts)
+        check_hierarchies(reports[path], template)
 
     # What was saved is really on the disk, and gives the same layouts to several callers at once.
     server.kill()
