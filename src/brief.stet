@@ -10,6 +10,7 @@ import ./refusal { Refusal }
 import ./slot { Slot, TextSlot }
 import ./template { Template }
 import ./text { Measured, Shapes, Wording }
+import ./geometry { Extent }
 
 // A slot, and the copy that goes in it.
 pub data Item { slot: Slot, material: Material }
@@ -23,6 +24,9 @@ pub data Version { words: Measured, shapes: Shapes, needs: Needs }
 
 // The room that the wording needs at a type size, to which a hierarchy may have raised its minimum.
 pub fn Version.needs_at(self, style: TextSlot, size: Int) -> Needs {
+  spec minimum = Extent { width: style.min_width, height: style.min_height }
+  claim if @needs.asks_for(minimum) { result.asks_for(minimum) }
+
   if size == style.min_size { @needs } else { @shapes.needs(style, size) }
 }
 
@@ -71,7 +75,9 @@ pub spec fn is_version_of(version: Version, wording: Str, font: Font) -> Bool {
 pub spec fn asks_for_its_minimum(item: Item) -> Bool {
   minimum = item.slot.minimum()
   match item.material {
-    :text(_, long, short) => long.needs.asks_for(minimum)
+    :text(style, long, short) => minimum
+        == Extent { width: style.min_width, height: style.min_height }
+      and long.needs.asks_for(minimum)
       and (short is not some(shorter) or shorter.needs.asks_for(minimum))
     :picture(_, needs) => needs.asks_for(minimum)
   }

@@ -142,6 +142,8 @@ fn explain(
   size: Extent,
   room: Extent,
 ) -> Refusal {
+  claim result is not :no_arrangement
+
   needs = needs_of(required, [], levels)
   together = plan_for(root, needs).needs
   wider = together.least_along(:horizontal, room).map(width => size.width + width - room.width)
@@ -239,6 +241,10 @@ spec fn is_placed(item: Item, is_shortened: Bool, placed: Placement) -> Bool {
     }
 }
 
+spec fn has_its_size(sizes: Sizes, placed: Placement) -> Bool {
+  placed.text is not some(setting) or sizes.get(placed.slot) == setting.size
+}
+
 fn place_all(
   items: [Item],
   shortened: [Text],
@@ -249,6 +255,7 @@ fn place_all(
 ) -> List<Placement> {
   proved require have_distinct_names(items) and keeps_minimums(needs, items)
   claim result.size == items.size and promises.has_no_overlap(result)
+  claim promises.keeps_hierarchy(levels, result)
   claim every at, placed in result {
     is_inside(placed.box, area) and is_placed(items[at], shortened.has(items[at].name()), placed)
   }
@@ -259,6 +266,7 @@ fn place_all(
   var boxes = List<Placement>()
   for at, item in items {
     invariant boxes.size == at and promises.has_no_overlap(boxes)
+    invariant every placed in boxes { has_its_size(sizes, placed) }
 
     invariant every i, placed in boxes {
       any cell in cells {
@@ -299,6 +307,7 @@ fn largest_sizes(items: [Item], shortened: [Text], cells: [Cell]) -> Sizes {
 fn place(item: Item, is_shortened: Bool, sizes: Sizes, cell: Rect) -> Placement {
   proved require item.slot.minimum().fits_in(cell.extent())
   claim is_inside(result.box, cell) and is_placed(item, is_shortened, result)
+  claim has_its_size(sizes, result)
 
   slot = item.name()
   match item.material {

@@ -1,5 +1,8 @@
 // A type hierarchy: levels of texts, largest first, where each is held to a share of the one above.
+part proofs/hierarchy
+
 import ./names { Name, are_distinct }
+import ./promises { are_in_proportion, level_of, share }
 import ./slot { Slot, max_type_size }
 
 pub type Percent = Int where 1 <= it <= 100
@@ -58,21 +61,39 @@ pub fn raise_minimums(levels: [Level], minimums: Sizes) -> Sizes {
 // Lowers each text from the largest size that its box allows to the largest that the hierarchy
 // does.
 pub fn lower_to_shares(levels: [Level], largest: Sizes) -> Sizes {
-  var lowered = largest
-  for at, size in level_sizes(levels, largest) {
-    for name in levels[at].slots {
-      if largest.has(name) and size is some(shared) { lowered[name] = shared }
+  claim every upper, upper_size in result {
+    every lower, lower_size in result {
+      are_in_proportion(levels, upper, upper_size, lower, lower_size)
     }
   }
 
+  by_level = level_sizes(levels, largest)
+  var lowered = Sizes()
+  for name, own in largest {
+    invariant every each, size in lowered { has_its_levels_size(levels, by_level, each, size) }
+
+    on_level = levels.find_where(level => level.slots.any(slot => slot == name))
+    lowered[name] = if on_level is some(at) {
+      by_level[at] else panic("its level shows something")
+    } else {
+      own
+    }
+  }
+
+  proof shares_hold(levels, by_level, lowered)
   lowered
 }
 
 // A level that shows nothing is at its limit, or has no size if none above it shows anything
 // either.
 fn level_sizes(levels: [Level], largest: Sizes) -> List<Int?> {
+  claim steps_down(levels, result) and result.size == levels.size
+
   var sizes = List<Int?>(), size: Int? = none
-  for level in levels {
+  for at, level in levels {
+    invariant sizes.size == at and steps_down(levels, sizes)
+    invariant size == if at == 0 { none } else { sizes[at - 1] }
+
     if size is some(above) and level.percent is some(percent) { size = above * percent / 100 }
     for name in level.slots {
       own = largest.get(name) else continue

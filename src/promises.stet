@@ -3,6 +3,7 @@
 import ./campaign { Campaign }
 import ./font { Font }
 import ./geometry { Extent, are_apart, covers_closely, is_inside }
+import ./hierarchy { Level }
 import ./layout { Layout, Placement }
 import ./names { Name }
 import ./part { Part }
@@ -24,6 +25,7 @@ pub spec fn keeps_promises(
     and has_slots_for_all_copy(template, campaign)
     and accounts_for_every_slot(template, campaign, layout)
     and shows_the_copy(template, fonts, campaign, layout)
+    and keeps_its_hierarchy(template, size, layout.boxes)
 }
 
 // ## The arrangement
@@ -183,4 +185,50 @@ pub spec fn shows_text(wording: Str, style: TextSlot, font: Font, placed: Placem
   placed.crop is none
     and placed.text is some(setting)
     and is_set(setting, wording, style, font, placed.box)
+}
+
+// ## The hierarchy
+
+// That's the arrangement's own if it has one, and otherwise the template's.
+pub spec fn keeps_its_hierarchy(template: Template, size: Extent, boxes: [Placement]) -> Bool {
+  arrangement = template.arrangements.first_where(each => is_for(each, size)) else return false
+  if arrangement.hierarchy is some(own) { return keeps_hierarchy(own, boxes) }
+  template.hierarchy is not some(general) or keeps_hierarchy(general, boxes)
+}
+
+pub spec fn keeps_hierarchy(levels: [Level], boxes: [Placement]) -> Bool {
+  every upper in boxes {
+    every lower in boxes {
+      if upper.text is some(above) and lower.text is some(below) {
+        are_in_proportion(levels, upper.slot, above.size, lower.slot, below.size)
+      }
+    }
+  }
+}
+
+// Two texts on a level are one size, and a text on any lower level is within its share.
+pub spec fn are_in_proportion(
+  levels: [Level],
+  upper: Text,
+  upper_size: Int,
+  lower: Text,
+  lower_size: Int,
+) -> Bool {
+  from = level_of(levels, upper) else return true
+  to = level_of(levels, lower) else return true
+  if from == to { return lower_size == upper_size }
+  to < from or lower_size <= share(levels, from, to, upper_size)
+}
+
+// No slot is on two levels.
+pub spec fn level_of(levels: [Level], name: Text) -> Int? {
+  levels.find_where(level => level.slots.any(slot => slot == name))
+}
+
+// What a size on one level allows on a lower one, rounded down at each level on the way.
+pub spec fn share(levels: [Level], from: Int, to: Int, size: Int) -> Int {
+  decreases max(to - from, 0)
+
+  if to <= from { return size }
+  share(levels, from, to - 1, size) * (levels.get(to)?.percent else 100) / 100
 }

@@ -263,7 +263,9 @@ pub fn Measured.largest_size(self, slot: TextSlot, room: Extent) -> Int {
 // Sets the wording at this type size, if the box holds it.
 pub fn Measured.set_at(self, slot: TextSlot, size: Int, box: Rect) -> Setting? {
   require box.height >= 0 and slot.min_size <= size <= slot.max_size
-  claim if result is some(setting) { is_set(setting, @text, slot, @font, box) }
+  claim if result is some(setting) {
+    setting.size == size and is_set(setting, @text, slot, @font, box)
+  }
 
   runs = try @wrap_in(slot, size, box.extent())
   line_height = slot.leading(size)
