@@ -45,17 +45,7 @@ pub type Sizes = Map<Text, Int>
 
 // Raises each text's minimum size to the least that lets the hierarchy hold.
 pub fn raise_minimums(levels: [Level], minimums: Sizes) -> Sizes {
-  var raised = minimums, least = 0
-  for _, level in reverse levels {
-    for name in level.slots { least = max(least, minimums.get(name) else continue) }
-    for name in level.slots {
-      if minimums.has(name) { raised[name] = least }
-    }
-
-    if level.percent is some(percent) { least = (least * 100).ceil_div(percent) }
-  }
-
-  raised
+  by_slot(levels, level_minimums(levels, minimums), minimums)
 }
 
 // Lowers each text from the largest size that its box allows to the largest that the hierarchy
@@ -68,31 +58,49 @@ pub fn lower_to_shares(levels: [Level], largest: Sizes) -> Sizes {
   }
 
   by_level = level_sizes(levels, largest)
-  var lowered = Sizes()
-  for name, own in largest {
-    invariant every each, size in lowered { has_its_levels_size(levels, by_level, each, size) }
-
-    on_level = levels.find_where(level => level.slots.any(slot => slot == name))
-    lowered[name] = if on_level is some(at) {
-      by_level[at] else panic("its level shows something")
-    } else {
-      own
-    }
-  }
-
+  lowered = by_slot(levels, by_level, largest)
   proof shares_hold(levels, by_level, lowered)
   lowered
+}
+
+// Each level needs enough for its own texts, and enough that its share is what the next one needs.
+fn level_minimums(levels: [Level], minimums: Sizes) -> List<Int?> {
+  claim result.size == levels.size and are_enough(levels, minimums, result, 0)
+
+  var by_level = List<Int?>.filled(levels.size, none), least = 0
+  for at, level in reverse levels {
+    invariant by_level.size == levels.size and are_enough(levels, minimums, by_level, at)
+    invariant least >= 0
+      and (at == levels.size
+        or (by_level[at] is some(below) and below <= least * (levels[at].percent else 100) / 100))
+
+    spec for_below = least
+    for done, name in level.slots {
+      invariant least >= for_below and every i in 0..done {
+        minimums.get(level.slots[i]) is not some(own) or own <= least
+      }
+
+      least = max(least, minimums.get(name) else continue)
+    }
+
+    by_level[at] = least
+    if level.percent is some(percent) { least = (least * 100).ceil_div(percent) }
+  }
+
+  by_level
 }
 
 // A level that shows nothing is at its limit, or has no size if none above it shows anything
 // either.
 fn level_sizes(levels: [Level], largest: Sizes) -> List<Int?> {
   claim steps_down(levels, result) and result.size == levels.size
+  claim every at in 0..levels.size { is_held_back(levels, largest, result, at) }
 
   var sizes = List<Int?>(), size: Int? = none
   for at, level in levels {
     invariant sizes.size == at and steps_down(levels, sizes)
     invariant size == if at == 0 { none } else { sizes[at - 1] }
+    invariant every i in 0..at { is_held_back(levels, largest, sizes, i) }
 
     if size is some(above) and level.percent is some(percent) { size = above * percent / 100 }
     for name in level.slots {
@@ -101,6 +109,28 @@ fn level_sizes(levels: [Level], largest: Sizes) -> List<Int?> {
     }
 
     sizes.push(size)
+  }
+
+  sizes
+}
+
+// Gives each text its level's size. One that's on no level keeps its own.
+fn by_slot(levels: [Level], by_level: [Int?], own: Sizes) -> Sizes {
+  claim every name, size in result { has_its_levels_size(levels, by_level, name, size) }
+  claim every name, size in own {
+    result.has(name) and (level_of(levels, name) is not none or result[name] == size)
+  }
+
+  var sizes = Sizes()
+  for name, size in own {
+    invariant every each, given in sizes { has_its_levels_size(levels, by_level, each, given) }
+
+    on_level = levels.find_where(level => level.slots.any(slot => slot == name))
+    sizes[name] = if on_level is some(at) {
+      by_level[at] else panic("its level shows something")
+    } else {
+      size
+    }
   }
 
   sizes
