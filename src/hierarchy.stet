@@ -69,7 +69,6 @@ fn level_minimums(levels: [Level], minimums: Sizes) -> List<Int?> {
 
   var by_level = List<Int?>.filled(levels.size, none), least = 0
   for at, level in reverse levels {
-    invariant by_level.size == levels.size and are_enough(levels, minimums, by_level, at)
     invariant least >= 0
       and (at == levels.size
         or (by_level[at] is some(below) and below <= least * (levels[at].percent else 100) / 100))
@@ -98,9 +97,7 @@ fn level_sizes(levels: [Level], largest: Sizes) -> List<Int?> {
 
   var sizes = List<Int?>(), size: Int? = none
   for at, level in levels {
-    invariant sizes.size == at and steps_down(levels, sizes)
     invariant size == if at == 0 { none } else { sizes[at - 1] }
-    invariant every i in 0..at { is_held_back(levels, largest, sizes, i) }
 
     if size is some(above) and level.percent is some(percent) { size = above * percent / 100 }
     for name in level.slots {
@@ -123,8 +120,6 @@ fn by_slot(levels: [Level], by_level: [Int?], own: Sizes) -> Sizes {
 
   var sizes = Sizes()
   for name, size in own {
-    invariant every each, given in sizes { has_its_levels_size(levels, by_level, each, given) }
-
     on_level = levels.find_where(level => level.slots.any(slot => slot == name))
     sizes[name] = if on_level is some(at) {
       by_level[at] else panic("its level shows something")

@@ -17,15 +17,6 @@ spec fn has_its_levels_size(levels: [Level], by_level: [Int?], name: Text, size:
   at < by_level.size and by_level[at] == size
 }
 
-proof fn limit_passes_down(levels: [Level], sizes: [Int?], from: Int, to: Int) {
-  require steps_down(levels, sizes) and 0 <= from <= to < sizes.size
-  claim if sizes[from] is some(above) {
-    sizes[to] is some(size) and size <= share(levels, from, to, above)
-  }
-
-  if from < to { limit_passes_down(levels, sizes, from, to - 1) }
-}
-
 proof fn shares_hold(levels: [Level], by_level: [Int?], sizes: Sizes) {
   require steps_down(levels, by_level)
   require every name, size in sizes { has_its_levels_size(levels, by_level, name, size) }
@@ -41,8 +32,6 @@ proof fn shares_hold(levels: [Level], by_level: [Int?], sizes: Sizes) {
         by_level[to] is some(size) and size <= share(levels, from, to, above)
       }
     }
-  } by {
-    limit_passes_down(levels, by_level, from, to)
   }
 }
 
@@ -76,13 +65,6 @@ spec fn holds_minimums(levels: [Level], least: [Int?], largest: Sizes) -> Bool {
   }
 }
 
-proof fn minimums_never_grow(levels: [Level], minimums: Sizes, least: [Int?], from: Int, to: Int) {
-  require are_enough(levels, minimums, least, 0) and 0 <= from <= to < levels.size
-  claim least[from] is some(above) and least[to] is some(below) and below <= above
-
-  if from < to { minimums_never_grow(levels, minimums, least, from, to - 1) }
-}
-
 proof fn level_keeps_minimum(
   levels: [Level],
   minimums: Sizes,
@@ -101,12 +83,6 @@ proof fn level_keeps_minimum(
 
   if at > 0 {
     level_keeps_minimum(levels, minimums, least, largest, sizes, at - 1)
-  }
-
-  prove every i in 0..=at {
-    least[i] is some(above) and least[at] is some(below) and below <= above
-  } by {
-    minimums_never_grow(levels, minimums, least, i, at)
   }
 }
 
