@@ -25,8 +25,6 @@ There are none.
 - A slot that an arrangement leaves out is listed in `dropped`, wherever it is in the order. An optional slot with no copy is just absent.
 - An optional picture whose focal area doesn't fit is dropped, along with every slot before it in the drop order, and the format counts as fitting.
 - If a format doesn't fit the first arrangement that suits it, no other is tried, so a larger format can be refused where a smaller one fits.
-- A hierarchy raises each shown text's minimum to the least size that lets it hold. Dropping, shortening, sharing out room, suggested sizes and blaming a focal area all go by those raised minimums. `slot_does_not_fit` goes by a slot's own.
-- A format that would fit without its hierarchy is refused as `hierarchy_does_not_fit`, ahead of any other reason.
 - Every hierarchy in a template has to be possible with all the slots that it names shown (400). That includes slots that its arrangement leaves out, and a template's hierarchy that every arrangement replaces.
 - If every part of a row or a column has weight 0, the spare room is left at its end.
 - A picture needn't fill its share. If no crop of that shape holds the focal area, its box is made narrower or lower, down to the slot's minimum size. Rounding to whole pixels may cost it less than one of the format's pixels.
