@@ -2,6 +2,7 @@
 // format, so it's done once for them all.
 import ./campaign { Campaign }
 import ./font { Font, MissingLetter }
+import ./geometry { Extent }
 import ./hierarchy { Sizes }
 import ./needs { Needs }
 import ./picture { Picture }
@@ -10,7 +11,6 @@ import ./refusal { Refusal }
 import ./slot { Slot, TextSlot }
 import ./template { Template }
 import ./text { Measured, Shapes, Wording }
-import ./geometry { Extent }
 
 // A slot, and the copy that goes in it.
 pub data Item { slot: Slot, material: Material }
@@ -75,8 +75,8 @@ pub spec fn is_version_of(version: Version, wording: Str, font: Font) -> Bool {
 pub spec fn asks_for_its_minimum(item: Item) -> Bool {
   minimum = item.slot.minimum()
   match item.material {
-    :text(style, long, short) => minimum
-        == Extent { width: style.min_width, height: style.min_height }
+    :text(style, long, short) => style.min_width == minimum.width
+      and style.min_height == minimum.height
       and long.needs.asks_for(minimum)
       and (short is not some(shorter) or shorter.needs.asks_for(minimum))
     :picture(_, needs) => needs.asks_for(minimum)
