@@ -1,7 +1,7 @@
 # Notes
 
 ## Open questions
-There are none.
+- **Is it right that a zoom stops short where it would break rule 3?** The ticket's crop can be smaller than the focal area: in the example's leaderboard, 200 asks for 1500 by 799, and the focus is 900 high. Rounding its sides up can also cost an enlarged picture a pixel or more of the format. A zoom can't change boxes or refusals, so those get the closest crop that keeps rule 3, here 1670 by 900, and the reply doesn't say so.
 
 ## Rules that must always hold
 1. Every box is at whole pixels, inside the margins, and clear of every other box.
@@ -12,6 +12,7 @@ There are none.
 6. Nobody outside my studio sees or changes its work, and only an art director changes a template.
 7. What the service says it has saved stays saved.
 8. In every layout, the texts on a level of the hierarchy are one size, and never larger than their share of the levels above.
+9. A zoom changes nothing but crops. A zoomed crop is never closer than I asked, and never wider or higher than it would be with no zoom.
 
 ## Other rules
 - A name has 1 to 64 lower-case letters, digits, hyphens and underscores.
@@ -28,7 +29,9 @@ There are none.
 - Every hierarchy in a template has to be possible with all the slots that it names shown (400). That includes slots that its arrangement leaves out, and a template's hierarchy that every arrangement replaces.
 - If every part of a row or a column has weight 0, the spare room is left at its end.
 - A picture needn't fill its share. If no crop of that shape holds the focal area, its box is made narrower or lower, down to the slot's minimum size. Rounding to whole pixels may cost it less than one of the format's pixels.
-- A picture's box that's smaller than its share is centered there. A picture may be scaled up past its own resolution, and its box then gives way to the shape of a crop in whole pixels. A crop has its picture's whole width or whole height, unless only a smaller one lets the box keep the slot's minimum size. It's then the highest that does.
+- A picture's box that's smaller than its share is centered there. A picture may be scaled up past its own resolution, and its box then gives way to the shape of a crop in whole pixels. With no zoom, a crop has its picture's whole width or whole height, unless only a smaller one lets the box keep the slot's minimum size. It's then the highest that does.
+- Where the crop that a zoom asks for would break rule 3, its sides grow by the least that keeps the rule. Each picture goes as close as it can, whatever the others in its format do.
+- A `zoom` of null gets 400. A format that was saved with no `zoom` is read back with none, so its campaign keeps its ETag.
 - A campaign can be saved with copy that's missing or doesn't match its template. Every format is then refused, and so it is if any wording that could be used has a letter with no width.
 - Layouts aren't stored. They change as soon as the campaign, its template or a font does.
 - A template's fonts and a campaign's template have to exist when it's saved (422), and can't be deleted while it uses them (409).
