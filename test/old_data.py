@@ -1,8 +1,8 @@
 #!/usr/bin/env python3
-"""Starts the server on data from before templates had hierarchies, and expects the same answers.
+"""Starts the server on data from before hierarchies, and from before zooms, and expects the same answers.
 
-The last build without them saved before_hierarchies/state.*, for a member `ann` who had the files
-in example/. layouts.json and ETAG are from its replies.
+The last build without each saved its folder's state.*, for a member `ann` who had the files in
+example/. Both builds replied with before_hierarchies/layouts.json. ETAGS are from the later one.
 """
 import json
 import os
@@ -11,8 +11,11 @@ import subprocess
 import urllib.request
 from pathlib import Path
 
-OLD = Path(__file__).parent / "before_hierarchies"
-ETAG = '"8e8ddf61d2130e7eca2fd84da8b5866de6e91c63dc362ce9a2a2138a6a06e406"'
+HERE = Path(__file__).parent
+ETAGS = {
+    "templates/seasonal": '"8e8ddf61d2130e7eca2fd84da8b5866de6e91c63dc362ce9a2a2138a6a06e406"',
+    "campaigns/summer": '"6b0186c85a8d45091698f0d92c4ce19807a2405adf53765bda86c2605ca5206b"',
+}
 
 
 def call(path, headers, body=None):
@@ -20,18 +23,21 @@ def call(path, headers, body=None):
     return urllib.request.urlopen(request, timeout=60)
 
 
-os.mkdir("data", 0o700)
-for file in OLD.glob("state.*"):
-    shutil.copy(file, "data")
+for old in ["before_hierarchies", "before_zoom"]:
+    os.mkdir(old, 0o700)
+    for file in (HERE / old).glob("state.*"):
+        shutil.copy(file, old)
 
-server = subprocess.Popen([os.environ["PROGRAM"]], stdout=subprocess.PIPE)
-try:
-    assert server.stdout.readline(), "the server didn't start"
-    ann = json.load(call("/login", {}, b"name=ann&password=ann+password"))
-    signed_in, studio = {"Authorization": f"Bearer {ann['token']}"}, f"/studios/{ann['id']}"
+    server = subprocess.Popen([os.environ["PROGRAM"]], stdout=subprocess.PIPE, env={**os.environ, "DATA": old})
+    try:
+        assert server.stdout.readline(), f"the server didn't start on {old}"
+        ann = json.load(call("/login", {}, b"name=ann&password=ann+password"))
+        signed_in, studio = {"Authorization": f"Bearer {ann['token']}"}, f"/studios/{ann['id']}"
 
-    layouts = call(f"{studio}/campaigns/summer/layouts", signed_in)
-    assert layouts.read() == (OLD / "layouts.json").read_bytes()
-    assert call(f"{studio}/templates/seasonal", signed_in).headers["etag"] == ETAG
-finally:
-    server.kill()
+        layouts = call(f"{studio}/campaigns/summer/layouts", signed_in)
+        assert layouts.read() == (HERE / "before_hierarchies" / "layouts.json").read_bytes()
+        for path, etag in ETAGS.items():
+            assert call(f"{studio}/{path}", signed_in).headers["etag"] == etag
+    finally:
+        server.kill()
+        server.wait()

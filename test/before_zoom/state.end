@@ -1,0 +1,2 @@
+
+1318447072 7298 9 2 4519
