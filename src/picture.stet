@@ -9,6 +9,9 @@ import ./geometry { Extent, Rect, covers_closely, is_inside, max_side }
 pub type Offset = Int where 0 <= it < 100_000
 pub type Span = Int where 1 <= it <= 100_000
 
+// How much closer a picture is shown, as a percentage. At 200, a crop's sides are half as long.
+pub type Zoom = Int where 100 <= it <= 400
+
 pub data Focus { x: Offset, y: Offset, width: Span, height: Span }
 
 // All of these are in the picture's own pixels. With no focus, as for a logo, nothing is cut off.
@@ -187,6 +190,27 @@ fn grown_for(crop: Extent, least: Extent) -> Extent {
     width: max(least.width, least.height * crop.width / crop.height),
     height: max(least.height, least.width * crop.height / crop.width),
   }
+}
+
+// Returns the crop that replaces the framing's at this zoom. It stops short of the zoom where that
+// would cut into the focal area, or have a pixel stick out of the box.
+pub fn Picture.zoomed_crop(self, framing: Framing, zoom: Zoom) -> Rect {
+  Framing { box, crop } = framing
+  focus = @focal_area()
+  var size = Extent {
+    width: max((crop.width * 100).ceil_div(zoom), focus.width),
+    height: max((crop.height * 100).ceil_div(zoom), focus.height),
+  }
+
+  // Each side only grows to what the other needs, so this stops at the framing's crop, or before.
+  while not barely_overhangs(size, box) {
+    size = Extent {
+      width: max(size.width, size.height * box.width / (box.height + 1) + 1),
+      height: max(size.height, size.width * box.height / (box.width + 1) + 1),
+    }
+  }
+
+  @around_focus(size)
 }
 
 // Centers a crop on the focal area, as far as the picture's edges allow.

@@ -102,3 +102,60 @@ test "an enlarged picture gets a box just if the model finds one" (seed: u64) {
     }
   }
 }
+
+// ## Zooms
+
+fn Picture.zoomed_in_room(self, width: Int, height: Int, zoom: Zoom) -> Rect {
+  @zoomed_crop(@in_room(width, height), zoom)
+}
+
+test "a zoom stops short of cutting into the focal area" {
+  expect portrait.zoomed_in_room(800, 800, 200) == Rect { x: 750, y: 100, width: 400, height: 400 }
+  expect portrait.zoomed_in_room(800, 800, each(201, 400))
+    == Rect { x: 750, y: 100, width: 400, height: 400 }
+
+  // This crop is already no higher than the focal area.
+  expect portrait.zoomed_in_room(1200, 400, 150) == Rect { x: 2, y: 100, width: 1198, height: 400 }
+}
+
+test "a zoom stops short where its rounding would cost a pixel of the format" {
+  dot = Picture { width: 400, height: 200, focus: Focus { x: 0, y: 0, width: 1, height: 1 } }
+  expect dot.zoomed_in_room(100, 50, 150).extent() == extent(267, 134)
+
+  // In this box, 267 by 134 would be nearly four pixels too high.
+  expect dot.zoomed_in_room(2000, 1000, 150).extent() == extent(268, 134)
+}
+
+test "a zoom leaves a picture with no focus whole" {
+  expect logo.zoomed_in_room(300, 40, each(101, 400)) == logo.whole()
+}
+
+test "a zoom of 100 changes nothing" (
+  picture: Picture,
+  width: geometry.Side,
+  height: geometry.Side,
+) {
+  framing = picture.frame(extent(1, 1), extent(width, height)) else return
+  expect picture.zoomed_crop(framing, 100) == framing.crop
+}
+
+test "a zoomed crop is the model's, however much its picture is enlarged" (seed: u64, zoom: Zoom) {
+  var rng = random.new(seed)
+  (width, height) = (1 + rng.below(90), 1 + rng.below(90))
+  (x, y) = (rng.below(width), rng.below(height))
+  most = 1 + rng.below(60)
+  focus = Focus {
+    x,
+    y,
+    width: 1 + rng.below(min(most, width - x)),
+    height: 1 + rng.below(min(most, height - y)),
+  }
+
+  picture = Picture { width, height, focus }
+  for longest in [10, 100, 1_000, max_side] {
+    room = extent(1 + rng.below(longest), 1 + rng.below(longest))
+    framing = picture.frame(extent(1, 1), room) else continue
+    expect picture.zoomed_crop(framing, zoom)
+      == plain_fit.zoomed_crop(picture, framing.box, framing.crop, zoom)
+  }
+}

@@ -2,6 +2,7 @@
 // code.
 import ./campaign { Campaign }
 import ./font { Font }
+import ./geometry { Extent, Rect }
 import ./hierarchy { Level }
 import ./part { Part }
 import ./picture { Picture }
@@ -170,4 +171,33 @@ pub fn covers_closely(crop_width: Int, crop_height: Int, width: Int, height: Int
   } else {
     crop_height * width / crop_width == height
   }
+}
+
+// Tries every size from the one that the zoom asks for up to the crop with no zoom, and takes the
+// smallest that holds the focal area and covers the box.
+pub fn zoomed_crop(picture: Picture, box: Extent, crop: Rect, zoom: Int) -> Rect {
+  focus = picture.focus else return crop
+  var best = crop.extent()
+  for width in focus.width..=crop.width {
+    for height in focus.height..=crop.height {
+      if width * zoom < crop.width * 100 or height * zoom < crop.height * 100 { continue }
+      if width * height < best.area() and covers_closely(width, height, box.width, box.height) {
+        best = Extent { width, height }
+      }
+    }
+  }
+
+  Rect {
+    x: centered(best.width, focus.x, focus.width, picture.width),
+    y: centered(best.height, focus.y, focus.height, picture.height),
+    width: best.width,
+    height: best.height,
+  }
+}
+
+// Where a crop starts if its middle is as near as it can be to the focus's. Of two, it's the later.
+fn centered(length: Int, focus_start: Int, focus_length: Int, whole: Int) -> Int {
+  List.filled_by(whole - length + 1, start => start)
+    .min_by(start => ((2 * start + length - 2 * focus_start - focus_length).abs(), -start))
+    else panic("the crop is no larger than its picture")
 }
