@@ -2,7 +2,7 @@
 import json { Json }
 import ./geometry { Extent, Side }
 import ./names { Name, are_distinct }
-import ./picture { Picture }
+import ./picture { Picture, Zoom }
 import ./text { Wording }
 
 // `wordings` and `pictures` are by slot name.
@@ -21,7 +21,9 @@ pub spec fn Campaign.has_copy_for(self, slot: Str) -> Bool {
   @wordings.has(slot) or @pictures.has(slot)
 }
 
-pub data Format { name: Name, width: Side, height: Side }
+// No zoom means 100. That isn't a default, which would be written out and change a campaign's ETag.
+pub data Format { name: Name, width: Side, height: Side, zoom: Zoom? = none }
+pub Format is Json { null_is_none = false }
 
 pub fn Format.extent(self) -> Extent { Extent { width: @width, height: @height } }
 

@@ -9,7 +9,7 @@ import ./hierarchy { Level, Sizes }
 import ./layout { Layout, Placement }
 import ./needs { Needs }
 import ./part { Cell, Part, Plan }
-import ./picture { Framing }
+import ./picture { Framing, Zoom }
 import ./promises
 import ./refusal { Refusal }
 import ./template { Template }
@@ -31,7 +31,20 @@ pub fn lay_out(template: Template, fonts: Map<Text, Font>, campaign: Campaign) -
     return List.filled(campaign.formats.size, Outcome.refused(refusal))
   }
 
-  campaign.formats.map(format => fit(prepared, format.extent()))
+  campaign.formats.map(format => zoom_in(fit(prepared, format.extent()), campaign, format.zoom))
+}
+
+// A format is zoomed once it has been fitted, so that nothing but its crops can change.
+fn zoom_in(take outcome: Outcome, campaign: Campaign, zoom: Zoom?) -> Outcome {
+  percent = zoom else return outcome
+  :fitted(layout) = outcome else return outcome
+  boxes = layout.boxes.map(placed => {
+    crop = placed.crop else return placed
+    framing = Framing { box: placed.box.extent(), crop }
+    Placement { ..placed, crop: campaign.pictures[placed.slot].zoomed_crop(framing, percent) }
+  })
+
+  :fitted(Layout { ..layout, boxes })
 }
 
 // Gives up as little as it can. Slots are dropped only if short wordings aren't enough, and then

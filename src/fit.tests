@@ -1,6 +1,9 @@
 import json
+import random
 import ./campaign { Format }
 import ./column_ad
+import ./names { Name }
+import ./picture { Focus, Picture }
 import ./plain_fit { Ad, Attempt, has_place }
 import ./plain_text { PlainLine }
 import ./random_ad { random_ad, random_ad_with_hierarchies }
@@ -313,6 +316,62 @@ test "a suggested size allows for the hierarchy of the arrangement that it would
   expect column(100, 1000, narrow) == :refused(:hierarchy_does_not_fit(none, none))
 }
 
+// ## Zooms
+
+const only_photo = `
+  {"slots": [{"type": "picture", "name": "photo", "min_width": 10, "min_height": 10}],
+  "arrangements": [{"name": "all", "root": {"type": "slot", "name": "photo"}}]}
+  `
+
+fn format_of(name: Str, width: Side, height: Side, zoom: Zoom?) -> Format {
+  Format { name, width, height, zoom }
+}
+
+// The photo is 4000 by 2000, and its focus is 200 by 200, at this x and y.
+fn photo_in(formats: [Format], x: Int = 1900, y: Int = 900) -> List<Outcome> {
+  photo = Picture { width: 4000, height: 2000, focus: Focus { x, y, width: 200, height: 200 } }
+  pictures = Map.of_pairs([(Name("photo"), photo)])
+  lay_out(json.decode<Template>(only_photo), Map(), Campaign { template: "t", formats, pictures })
+}
+
+fn crops_in(formats: [Format], x: Int = 1900, y: Int = 900) -> List<(Int, Int, Int, Int)> {
+  var crops = List<(Int, Int, Int, Int)>()
+  for at, each in photo_in(formats, x, y) {
+    :fitted(layout) = each else panic("it fits")
+    expect layout.boxes[0].box
+      == Rect { x: 0, y: 0, width: formats[at].width, height: formats[at].height }
+    crop = layout.boxes[0].crop else panic("it's a picture")
+    crops.push((crop.x, crop.y, crop.width, crop.height))
+  }
+
+  crops
+}
+
+test "each format of a campaign has its own zoom" {
+  expect crops_in([
+    format_of("a", 400, 200, none),
+    format_of("b", 400, 200, 100),
+    format_of("c", 400, 200, 200),
+    format_of("d", 400, 200, 400),
+  ]) == [(0, 0, 4000, 2000), (0, 0, 4000, 2000), (1000, 500, 2000, 1000), (1500, 750, 1000, 500)]
+}
+
+test "a zoom divides the sides of the format's own crop, and rounds them up" {
+  expect crops_in([format_of("a", 200, 200, none)]) == [(1000, 0, 2000, 2000)]
+  expect crops_in([format_of("a", 200, 200, 125)]) == [(1200, 200, 1600, 1600)]
+  expect crops_in([format_of("a", 400, 100, 400)]) == [(1500, 875, 1000, 250)]
+  expect crops_in([format_of("a", 400, 200, 150)]) == [(667, 333, 2667, 1334)]
+}
+
+test "a zoomed crop stops at the picture's edges" {
+  expect crops_in([format_of("a", 400, 200, 200)], 3700, 100) == [(2000, 0, 2000, 1000)]
+}
+
+test "a zoom makes no difference to a refusal" {
+  expect photo_in([format_of("a", 9, 200, 200), format_of("b", 9, 200, none)])
+    == [:refused(:slot_does_not_fit("photo")), :refused(:slot_does_not_fit("photo"))]
+}
+
 // ## Against a plain model
 
 // Checks each format of a random ad, and returns their outcomes.
@@ -575,6 +634,28 @@ test "nothing is refused, dropped or shortened that could have fitted" (seed: u6
 
 test "nothing is given up that could have fitted with the hierarchy kept" (seed: u64) {
   _ = compare_with_model(random_ad_with_hierarchies(seed))
+}
+
+test "a zoom changes nothing but its own format's crops, which are the model's" (seed: u64) {
+  ad = random_ad_with_hierarchies(seed)
+  var rng = random.new(seed)
+  formats = ad.campaign.formats.map(format => Format {
+    ..format,
+    zoom: if rng.below(4) > 0 { 100 + rng.below(301) } else { none },
+  })
+
+  var expected = lay_out(ad.template, ad.fonts, ad.campaign)
+  for at, format in formats {
+    if edit expected[at] is :fitted(layout) {
+      for edit placed in layout.boxes {
+        crop = placed.crop else continue
+        photo = ad.campaign.pictures[placed.slot]
+        placed.crop = plain_fit.zoomed_crop(photo, placed.box.extent(), crop, format.zoom else 100)
+      }
+    }
+  }
+
+  expect lay_out(ad.template, ad.fonts, Campaign { ..ad.campaign, formats }) == expected
 }
 
 test "random ads end in every way" {

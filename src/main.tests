@@ -10,6 +10,7 @@ import ./column_ad
 import ./template { Template }
 
 const sans = `{"units_per_em":1000,"widths":{" ":250,"i":250},"default_width":500}`
+const example_font: Str = embed "../example/font.json"
 const seasonal: Str = embed "../example/template.json"
 const summer: Str = embed "../example/campaign.json"
 
@@ -286,6 +287,62 @@ test "a format that only its hierarchy keeps from fitting is told so" with scena
   })
 }
 
+// The example's campaign, with a zoom for the format of this name.
+fn summer_with_zoom(format: Str, zoom: Str) -> Text {
+  summer.replace("\"{format}\",", "\"{format}\", \"zoom\": {zoom},")
+}
+
+test "a bad zoom is refused with its field, and the saved campaign stays as it was" with scenarios {
+  with_server(() => {
+    (ann, studio) = sign_up("ann")
+    add_examples(ann, studio)
+    path = "{studio}/campaigns/summer"
+    saved = ann.get(path).body
+    expect not saved.contains("zoom")
+    for zoom in ["99", "401", "150.5", `"200"`, "null"] {
+      refusal = ann.put(path, summer_with_zoom("poster", zoom))
+      expect refusal.status() == 400 and refusal.text_at("field") == "formats[0].zoom"
+      expect ann.get(path).body == saved
+    }
+
+    for zoom in ["100", "400"] {
+      expect ann.put(path, summer_with_zoom("poster", zoom)).status() == 200
+    }
+  })
+}
+
+test "a zoom changes one crop, and still does once it's read and sent back, and after a crash"
+    with scenarios {
+  with_server(() => {
+    (ann, studio) = sign_up("ann")
+    add_examples(ann, studio)
+    expect ann.put("{studio}/fonts/sans", example_font).status() == 200
+    (path, layouts) = ("{studio}/campaigns/summer", "{studio}/campaigns/summer/layouts")
+    photo = `{"slot":"photo","box":{"x":8,"y":4,"width":154,"height":82},"crop":`
+    far = photo + `{"x":0,"y":151,"width":3000,"height":1598}}`
+    near = photo + `{"x":1000,"y":417,"width":2000,"height":1066}}`
+    before = ann.get(layouts)
+    expect before.json_at("formats.2.layout.boxes.2") == far
+
+    expect ann.put(path, summer_with_zoom("leaderboard", "150")).status() == 200
+    zoomed = ann.get(layouts)
+    expect zoomed.json_at("formats.2.layout.boxes.2") == near
+    expect zoomed.body.replace(near, far) == before.body
+
+    expect ann.put(path, ann.get(path).body).status() == 200
+    expect ann.get(layouts).body == zoomed.body
+
+    kill()
+    start([])
+    expect ann.get(layouts).body == zoomed.body
+
+    // This asks for 1500 by 799, but the focal area is 900 high.
+    expect ann.put(path, summer_with_zoom("leaderboard", "200")).status() == 200
+    expect ann.get(layouts).json_at("formats.2.layout.boxes.2")
+      == photo + `{"x":1265,"y":500,"width":1670,"height":900}}`
+  })
+}
+
 fn type_sizes(report: Reply, format: Int) -> List<Int> {
   boxes = "formats.{format}.layout.boxes"
   List.filled_by(report.int_at("{boxes}.size"), at => report.int_at("{boxes}.{at}.text.size"))
@@ -424,7 +481,8 @@ fn set_up_customer(name: Str) -> Customer {
   expect owner.put("{studio}/fonts/{name}", sans).status() == 201
   expect owner.put("{studio}/templates/seasonal", seasonal.replace("tile", name)).status() == 201
   expect owner.put("{studio}/templates/{name}", every_option).status() == 201
-  expect owner.put("{studio}/campaigns/summer", summer.replace("sea\"", "{name}\"")).status() == 201
+  campaign = summer_with_zoom("poster", "150").replace("sea\"", "{name}\"")
+  expect owner.put("{studio}/campaigns/summer", campaign).status() == 201
   Customer {
     people: [owner, writer],
     refused: [

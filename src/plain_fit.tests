@@ -197,7 +197,8 @@ pub fn zoomed_crop(picture: Picture, box: Extent, crop: Rect, zoom: Int) -> Rect
 
 // Where a crop starts if its middle is as near as it can be to the focus's. Of two, it's the later.
 fn centered(length: Int, focus_start: Int, focus_length: Int, whole: Int) -> Int {
-  List.filled_by(whole - length + 1, start => start)
-    .min_by(start => ((2 * start + length - 2 * focus_start - focus_length).abs(), -start))
+  List
+      .filled_by(whole - length + 1, start => start)
+      .min_by(start => ((2 * start + length - 2 * focus_start - focus_length).abs(), -start))
     else panic("the crop is no larger than its picture")
 }

@@ -80,7 +80,7 @@ fn report_on(template: Template, fonts: Map<Text, Font>, campaign: Campaign) -> 
   for at, outcome in take fit.lay_out(template, fonts, campaign) {
     invariant formats.size == at
 
-    Format { name, width, height } = campaign.formats[at]
+    Format { name, width, height, .. } = campaign.formats[at]
     formats.push(match take outcome {
       :fitted(layout) => Entry { name, width, height, layout }
       :refused(refusal) => Entry { name, width, height, refusal: refusal.explanation() }
