@@ -2,7 +2,7 @@
 part proofs/fit
 
 import ./brief { Brief, Item, Version, have_distinct_names }
-import ./campaign { Campaign }
+import ./campaign { Campaign, Format }
 import ./font { Font }
 import ./geometry { Extent, Rect, Side, is_inside, max_side }
 import ./hierarchy { Level, Sizes }
@@ -27,15 +27,40 @@ pub fn lay_out(template: Template, fonts: Map<Text, Font>, campaign: Campaign) -
     }
   }
 
+  // `fit` is given a format's size, and not its zoom.
+  claim if Brief(template, fonts, campaign) returns prepared {
+    every at, format in campaign.formats {
+      if fit(prepared, format.extent()) returns plain {
+        is_zoom_of(plain, campaign, format.zoom, result[at])
+      }
+    }
+  }
+
   prepared = Brief(template, fonts, campaign) catch refusal {
     return List.filled(campaign.formats.size, Outcome.refused(refusal))
   }
 
-  campaign.formats.map(format => zoom_in(fit(prepared, format.extent()), campaign, format.zoom))
+  campaign.formats.map(format => {
+    plain = fit(prepared, format.extent())
+    spec before = plain
+    zoomed = zoom_in(plain, campaign, format.zoom)
+    proof zooming_keeps_promises(template, fonts, campaign, format, before, zoomed)
+    zoomed
+  })
+}
+
+// A refusal stays as it is, and so does a layout with no zoom.
+spec fn is_zoom_of(plain: Outcome, campaign: Campaign, zoom: Zoom?, zoomed: Outcome) -> Bool {
+  percent = zoom else return zoomed == plain
+  :fitted(before) = plain else return zoomed == plain
+  zoomed is :fitted(after) and promises.zooms_only_crops(campaign, percent, before, after)
 }
 
 // A format is zoomed once it has been fitted, so that nothing but its crops can change.
 fn zoom_in(take outcome: Outcome, campaign: Campaign, zoom: Zoom?) -> Outcome {
+  proved require outcome is not :fitted(layout) or has_sound_crops(campaign, layout)
+  claim is_zoom_of(outcome, campaign, zoom, result)
+
   percent = zoom else return outcome
   :fitted(layout) = outcome else return outcome
   boxes = layout.boxes.map(placed => {

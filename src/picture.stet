@@ -192,9 +192,42 @@ fn grown_for(crop: Extent, least: Extent) -> Extent {
   }
 }
 
+// The crop holds the focal area and stays in the picture. Scaled to cover its box, it loses less
+// than a pixel.
+pub spec fn Picture.can_show(self, crop: Rect, box: Extent) -> Bool {
+  is_inside(@focal_area(), crop)
+    and is_inside(crop, @whole())
+    and covers_closely(crop.extent(), box)
+}
+
+// Each side is at least the crop's, times 100 over the zoom.
+spec fn is_no_closer(size: Extent, crop: Rect, zoom: Int) -> Bool {
+  size.width * zoom >= crop.width * 100 and size.height * zoom >= crop.height * 100
+}
+
+// The zoomed crop is no larger than the framing's, and no closer than the zoom asks. Of the sizes
+// that are no closer, and could show the focal area in the box, it's the narrowest and the lowest.
+pub spec fn Picture.is_zoomed(self, framing: Framing, zoom: Int, zoomed: Rect) -> Bool {
+  Framing { box, crop } = framing
+  zoomed.extent().fits_in(crop.extent())
+    and is_no_closer(zoomed.extent(), crop, zoom)
+    and every other: Extent {
+      if @focal_area().extent().fits_in(other)
+          and is_no_closer(other, crop, zoom)
+          and covers_closely(other, box) {
+        zoomed.extent().fits_in(other)
+      }
+    }
+}
+
 // Returns the crop that replaces the framing's at this zoom. It stops short of the zoom where that
 // would cut into the focal area, or have a pixel stick out of the box.
 pub fn Picture.zoomed_crop(self, framing: Framing, zoom: Zoom) -> Rect {
+  proved require framing.box.width >= 1 and framing.box.height >= 1
+  proved require @can_show(framing.crop, framing.box)
+  claim @can_show(result, framing.box) and @is_zoomed(framing, zoom, result)
+  claim terminates
+
   Framing { box, crop } = framing
   focus = @focal_area()
   var size = Extent {
@@ -204,6 +237,18 @@ pub fn Picture.zoomed_crop(self, framing: Framing, zoom: Zoom) -> Rect {
 
   // Each side only grows to what the other needs, so this stops at the framing's crop, or before.
   while not barely_overhangs(size, box) {
+    invariant size.fits_in(crop.extent()) and focus.extent().fits_in(size)
+    invariant is_no_closer(size, crop, zoom)
+    invariant every other: Extent {
+      if focus.extent().fits_in(other)
+          and is_no_closer(other, crop, zoom)
+          and covers_closely(other, box) {
+        size.fits_in(other)
+      }
+    }
+
+    decreases crop.width + crop.height - size.width - size.height
+
     size = Extent {
       width: max(size.width, size.height * box.width / (box.height + 1) + 1),
       height: max(size.height, size.width * box.height / (box.width + 1) + 1),

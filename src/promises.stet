@@ -7,7 +7,7 @@ import ./hierarchy { Level }
 import ./layout { Layout, Placement }
 import ./names { Name }
 import ./part { Part }
-import ./picture { Picture }
+import ./picture { Framing, Picture }
 import ./slot { Slot, TextSlot }
 import ./template { Arrangement, Margins, Template }
 import ./text { ink, is_set, printed }
@@ -185,6 +185,36 @@ pub spec fn shows_text(wording: Str, style: TextSlot, font: Font, placed: Placem
   placed.crop is none
     and placed.text is some(setting)
     and is_set(setting, wording, style, font, placed.box)
+}
+
+// ## A zoom
+
+// The layouts are the same apart from their crops.
+pub spec fn zooms_only_crops(campaign: Campaign, zoom: Int, plain: Layout, zoomed: Layout) -> Bool {
+  zoomed.arrangement == plain.arrangement
+    and zoomed.dropped == plain.dropped
+    and zoomed.shortened == plain.shortened
+    and zoomed.boxes.size == plain.boxes.size
+    and every at, placed in plain.boxes {
+      zooms_only_its_crop(campaign, zoom, placed, zoomed.boxes[at])
+    }
+}
+
+pub spec fn zooms_only_its_crop(
+  campaign: Campaign,
+  zoom: Int,
+  plain: Placement,
+  zoomed: Placement,
+) -> Bool {
+  if zoomed.slot != plain.slot or zoomed.box != plain.box or zoomed.text != plain.text {
+    return false
+  }
+
+  crop = plain.crop else return zoomed.crop is none
+  campaign.pictures.get(plain.slot) is some(picture)
+    and shows_picture(picture, zoomed)
+    and zoomed.crop is some(closer)
+    and picture.is_zoomed(Framing { box: plain.box.extent(), crop }, zoom, closer)
 }
 
 // ## The hierarchy

@@ -90,3 +90,31 @@ proof fn keeps_small_print(
   require promises.shows_the_copy(template, fonts, campaign, layout)
   claim promises.has_small_print(template, campaign, layout.boxes)
 }
+
+// ## A zoom
+
+// Each crop is of its slot's picture, and suits its box.
+spec fn has_sound_crops(campaign: Campaign, layout: Layout) -> Bool {
+  every placed in layout.boxes {
+    placed.crop is none
+      or (placed.box.width >= 1
+        and placed.box.height >= 1
+        and campaign.pictures.get(placed.slot) is some(picture)
+        and promises.shows_picture(picture, placed))
+  }
+}
+
+proof fn zooming_keeps_promises(
+  template: Template,
+  fonts: Map<Text, Font>,
+  campaign: Campaign,
+  format: Format,
+  plain: Outcome,
+  zoomed: Outcome,
+) {
+  require plain is not :fitted(before)
+    or promises.keeps_promises(template, fonts, campaign, format.extent(), before)
+  require is_zoom_of(plain, campaign, format.zoom, zoomed)
+  claim zoomed is not :fitted(after)
+    or promises.keeps_promises(template, fonts, campaign, format.extent(), after)
+}
