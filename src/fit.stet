@@ -12,7 +12,8 @@ import ./part { Cell, Part, Plan }
 import ./picture { Framing, Zoom }
 import ./promises
 import ./refusal { Refusal }
-import ./template { Template }
+import ./slot { Slot }
+import ./template { Arrangement, Template }
 
 pub type Outcome = fitted(Layout) | refused(Refusal)
 
@@ -105,6 +106,7 @@ fn fit(prepared: Brief, size: Extent) -> Outcome {
   proof filtering_keeps_facts(prepared, gone, shown)
   prove keeps_minimums(needs, shown)
   shortened = choose_wordings(root, levels, shown, edit needs, room)
+  proof shown_slots_keep_hierarchy(prepared, arrangement, shown)
   boxes = place_all(shown, shortened, root, levels, needs, area)
   dropped = gone.filter(name => items.any(item => item.name() == name))
   layout = Layout { arrangement: arrangement.name, boxes, dropped, shortened }
@@ -142,13 +144,21 @@ spec fn keeps_minimums(needs: Map<Text, Needs>, items: [Item]) -> Bool {
 
 // The least type size of each text that's shown.
 fn minimum_sizes(items: [Item], gone: [Text], levels: [Level]) -> Sizes {
+  hierarchy.raise_minimums(levels, own_minimums(items, gone))
+}
+
+fn own_minimums(items: [Item], gone: [Text]) -> Sizes {
+  claim if gone.is_empty() and have_distinct_names(items) and have_own_styles(items) {
+    hierarchy.are_own_minimums(result, slots_of(items))
+  }
+
   var own = Sizes()
   for item in items {
     :text(style, _, _) = item.material else continue
     if not gone.has(item.name()) { own[item.name()] = style.min_size }
   }
 
-  hierarchy.raise_minimums(levels, own)
+  own
 }
 
 fn needs_of(items: [Item], gone: [Text], levels: [Level]) -> Map<Text, Needs> {
@@ -292,6 +302,7 @@ fn place_all(
   area: Rect,
 ) -> List<Placement> {
   proved require have_distinct_names(items) and keeps_minimums(needs, items)
+  proved require have_own_styles(items) and hierarchy.is_possible(levels, slots_of(items))
   claim result.size == items.size and promises.has_no_overlap(result)
   claim promises.keeps_hierarchy(levels, result)
   claim every at, placed in result {
@@ -300,7 +311,7 @@ fn place_all(
 
   plan = plan_for(root, needs)
   cells = plan.divide(area)
-  sizes = hierarchy.lower_to_shares(levels, largest_sizes(items, shortened, cells))
+  sizes = type_sizes(items, shortened, levels, cells)
   var boxes = List<Placement>()
   for at, item in items {
     invariant boxes.size == at and promises.has_no_overlap(boxes)
@@ -329,13 +340,58 @@ fn version_used(long: Version, short: Version?, is_shortened: Bool) -> read Vers
   if is_shortened and short is some(shorter) { shorter } else { long }
 }
 
-// The size that each text would have if it were on no level.
-fn largest_sizes(items: [Item], shortened: [Text], cells: [Cell]) -> Sizes {
+// A text's size is one that its slot allows.
+spec fn has_allowed_size(sizes: Sizes, item: Item) -> Bool {
+  :text(style, _, _) = item.material else return true
+  sizes.get(item.name()) is some(size) and style.min_size <= size <= style.max_size
+}
+
+// Each text is as large as its cell and the hierarchy allow.
+fn type_sizes(items: [Item], shortened: [Text], levels: [Level], cells: [Cell]) -> Sizes {
+  proved require have_distinct_names(items) and have_own_styles(items)
+  proved require hierarchy.is_possible(levels, slots_of(items))
+  claim every item in items { has_allowed_size(result, item) }
+  claim every upper, upper_size in result {
+    every lower, lower_size in result {
+      promises.are_in_proportion(levels, upper, upper_size, lower, lower_size)
+    }
+  }
+
+  own = own_minimums(items, [])
+  raised = hierarchy.raise_minimums(levels, own)
+  prove every item in items { has_allowed_size(raised, item) } by {
+    hierarchy.no_minimum_passes_its_maximum(levels, slots_of(items), own, item.slot)
+  }
+
+  largest = largest_sizes(items, shortened, raised, cells)
+  sizes = hierarchy.lower_to_shares(levels, largest)
+  prove every name, _ in largest { own.has(name) }
+  prove every item in items {
+    if item.material is :text(_, _, _) { has_allowed_size(sizes, item) }
+  } by {
+    hierarchy.no_text_goes_below_its_minimum(levels, own, largest, item.name())
+  }
+
+  sizes
+}
+
+// The largest size that each text's cell holds. It was made to hold the text's size in `minimums`.
+fn largest_sizes(items: [Item], shortened: [Text], minimums: Sizes, cells: [Cell]) -> Sizes {
+  proved require have_distinct_names(items)
+  proved require every item in items { has_allowed_size(minimums, item) }
+  claim every item in items { has_allowed_size(result, item) }
+  claim every name, size in result {
+    minimums.get(name) is some(least)
+      and least <= size
+      and any item in items { item.name() == name and item.material is :text(_, _, _) }
+  }
+
   var largest = Sizes()
   for item in items {
     :text(style, long, short) = item.material else continue
     words = version_used(long, short, shortened.has(item.name())).words
-    largest[item.name()] = words.largest_size(style, cell_for(item, cells).area.extent())
+    largest[item.name()] =
+      words.largest_size(style, minimums[item.name()], cell_for(item, cells).area.extent())
   }
 
   largest
@@ -343,7 +399,7 @@ fn largest_sizes(items: [Item], shortened: [Text], cells: [Cell]) -> Sizes {
 
 // Text takes its whole cell. A picture takes as much as it can, in the middle.
 fn place(item: Item, is_shortened: Bool, sizes: Sizes, cell: Rect) -> Placement {
-  proved require item.slot.minimum().fits_in(cell.extent())
+  proved require item.slot.minimum().fits_in(cell.extent()) and has_allowed_size(sizes, item)
   claim is_inside(result.box, cell) and is_placed(item, is_shortened, result)
   claim has_its_size(sizes, result)
 

@@ -28,15 +28,36 @@ pub fn has_only_texts(hierarchy: Hierarchy?, slots: [Slot]) -> Bool {
 // Whether any type sizes that the slots allow would keep the hierarchy, with all of them shown. If
 // any would, the largest will.
 pub fn can_be_kept(hierarchy: Hierarchy?, slots: [Slot]) -> Bool {
+  claim if result and hierarchy is some(levels) { is_possible(levels, slots) }
+
   levels = hierarchy else return true
   var size = max_type_size
+  spec var sizes = List<Int>()
   for level in levels {
+    invariant are_allowed(levels, slots, sizes)
+    invariant 0 <= size <= max_type_size and (sizes.is_empty() or size == sizes[sizes.size - 1])
+
+    prove sizes.size < levels.size and level == levels[sizes.size]
     styles = slots.filter(slot => level.slots.has(slot.name())).filter_map(slot => slot.style())
     if level.percent is some(percent) { size = size * percent / 100 }
-    for style in styles { size = min(size, style.max_size) }
+    spec limit = size
+    for style in styles {
+      invariant 0 <= size <= limit
+
+      size = min(size, style.max_size)
+    }
+
     if styles.any(style => size < style.min_size) { return false }
+    prove every slot in slots {
+      if level.slots.has(slot.name()) and slot.style() is some(style) { styles.has(style) }
+    }
+
+    prove every style in styles { style.min_size <= size <= style.max_size }
+    spec sizes = sizes + [size]
   }
 
+  prove sizes.size == levels.size
+  proof sizes_show_it_is_possible(levels, slots, sizes)
   true
 }
 
@@ -57,6 +78,8 @@ pub fn lower_to_shares(levels: [Level], largest: Sizes) -> Sizes {
     }
   }
 
+  claim every name, size in largest { result.get(name) is some(lowered) and lowered <= size }
+
   by_level = level_sizes(levels, largest)
   lowered = by_slot(levels, by_level, largest)
   proof shares_hold(levels, by_level, lowered)
@@ -66,6 +89,7 @@ pub fn lower_to_shares(levels: [Level], largest: Sizes) -> Sizes {
 // Each level needs enough for its own texts, and enough that its share is what the next one needs.
 fn level_minimums(levels: [Level], minimums: Sizes) -> List<Int?> {
   claim result.size == levels.size and are_enough(levels, minimums, result, 0)
+  claim every at in 0..levels.size { is_needed(levels, minimums, result, at) }
 
   var by_level = List<Int?>.filled(levels.size, none), least = 0
   for at, level in reverse levels {
@@ -73,11 +97,20 @@ fn level_minimums(levels: [Level], minimums: Sizes) -> List<Int?> {
       and (at == levels.size
         or (by_level[at] is some(below) and below <= least * (levels[at].percent else 100) / 100))
 
+    invariant every i in at..levels.size { is_needed(levels, minimums, by_level, i) }
+    invariant if at == levels.size {
+      least == 0
+    } else {
+      by_level[at] is some(below) and (least - 1) * (levels[at].percent else 100) < below * 100
+    }
+
     spec for_below = least
     for done, name in level.slots {
       invariant least >= for_below and every i in 0..done {
         minimums.get(level.slots[i]) is not some(own) or own <= least
       }
+
+      invariant least == for_below or any each in level.slots { minimums.get(each) == least }
 
       least = max(least, minimums.get(name) else continue)
     }
@@ -94,6 +127,7 @@ fn level_minimums(levels: [Level], minimums: Sizes) -> List<Int?> {
 fn level_sizes(levels: [Level], largest: Sizes) -> List<Int?> {
   claim steps_down(levels, result) and result.size == levels.size
   claim every at in 0..levels.size { is_held_back(levels, largest, result, at) }
+  claim every at in 0..levels.size { is_within_boxes(levels[at], largest, result[at]) }
 
   var sizes = List<Int?>(), size: Int? = none
   for at, level in levels {

@@ -253,16 +253,21 @@ pub spec fn is_set(setting: Setting, wording: Str, slot: TextSlot, font: Font, b
     and every line in lines { is_as_wide_as_its_letters(line, size, font) }
 }
 
-// The largest type size that the slot allows and the room holds. If there's none, it's the least.
-pub fn Measured.largest_size(self, slot: TextSlot, room: Extent) -> Int {
-  slot.min_size + (slot.max_size - slot.min_size).partition_point(step => {
-    @wrap_in(slot, slot.min_size + step + 1, room) is not none
+// The largest type size that the room holds, from `least` up to the slot's largest. If there's
+// none, it's `least`.
+pub fn Measured.largest_size(self, slot: TextSlot, least: Int, room: Extent) -> Int {
+  proved require slot.min_size <= least <= slot.max_size
+  claim least <= result <= slot.max_size
+
+  least + (slot.max_size - least).partition_point(step => {
+    @wrap_in(slot, least + step + 1, room) is not none
   })
 }
 
 // Sets the wording at this type size, if the box holds it.
 pub fn Measured.set_at(self, slot: TextSlot, size: Int, box: Rect) -> Setting? {
-  require box.height >= 0 and slot.min_size <= size <= slot.max_size
+  require box.height >= 0
+  proved require slot.min_size <= size <= slot.max_size
   claim if result is some(setting) {
     setting.size == size and is_set(setting, @text, slot, @font, box)
   }

@@ -5,7 +5,7 @@ const body = TextSlot { name: "body", font: "sans", min_size: 10, max_size: 10 }
 fn box_of(width: Int, height: Int) -> Rect { Rect { x: 0, y: 0, width, height } }
 
 fn Measured.set(self, slot: TextSlot, box: Rect) -> Setting? {
-  @set_at(slot, @largest_size(slot, box.extent()), box)
+  @set_at(slot, @largest_size(slot, slot.min_size, box.extent()), box)
 }
 
 fn wrapped(text: Str, width: Int) -> List<Text>? {

@@ -91,6 +91,41 @@ proof fn keeps_small_print(
   claim promises.has_small_print(template, campaign, layout.boxes)
 }
 
+// ## Type sizes
+
+spec fn slots_of(items: [Item]) -> [Slot] { items.map(item => item.slot) }
+
+// Each text has its slot's style, and a picture's slot has none.
+spec fn have_own_styles(items: [Item]) -> Bool {
+  every item in items {
+    match item.material {
+      :text(style, _, _) => item.slot.style() == style
+      :picture(_, _) => item.slot.style() is none
+    }
+  }
+}
+
+// A template's hierarchies are possible with all of its slots, and so with any of them.
+proof fn shown_slots_keep_hierarchy(prepared: Brief, arrangement: Arrangement, shown: [Item]) {
+  require prepared.template.arrangements.has(arrangement)
+  require every item in shown {
+    brief.is_from(prepared.campaign, prepared.fonts, item)
+      and prepared.template.slots.has(item.slot)
+  }
+
+  claim have_own_styles(shown)
+  claim hierarchy.is_possible(prepared.template.levels_for(arrangement), slots_of(shown))
+
+  levels = prepared.template.levels_for(arrangement)
+  prove hierarchy.are_allowed(levels, prepared.template.slots, [])
+  prove hierarchy.is_possible(levels, prepared.template.slots)
+  prove every sizes: [Int] {
+    if hierarchy.are_allowed(levels, prepared.template.slots, sizes) {
+      hierarchy.are_allowed(levels, slots_of(shown), sizes)
+    }
+  }
+}
+
 // ## A zoom
 
 // Each crop is of its slot's picture, and suits its box.

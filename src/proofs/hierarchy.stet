@@ -108,3 +108,108 @@ pub proof fn no_text_goes_below_its_minimum(
     }
   }
 }
+
+// ## No size goes above a slot's maximum
+
+// These are sizes for the first levels. Each is within its share of the one above, and is one that
+// all of its level's slots allow.
+pub spec fn are_allowed(levels: [Level], slots: [Slot], sizes: [Int]) -> Bool {
+  sizes.size <= levels.size and every at in 0..sizes.size {
+    0 <= sizes[at] <= max_type_size
+      and (at == 0 or sizes[at] <= sizes[at - 1] * (levels[at].percent else 100) / 100)
+      and every slot in slots {
+        if levels[at].slots.has(slot.name()) and slot.style() is some(style) {
+          style.min_size <= sizes[at] <= style.max_size
+        }
+      }
+  }
+}
+
+// Some sizes keep the hierarchy, with all of these slots shown.
+pub spec fn is_possible(levels: [Level], slots: [Slot]) -> Bool {
+  any sizes: [Int] {
+    sizes.size == levels.size and are_allowed(levels, slots, sizes)
+  }
+}
+
+proof fn sizes_show_it_is_possible(levels: [Level], slots: [Slot], sizes: [Int]) {
+  require sizes.size == levels.size <= Size.max_items() and are_allowed(levels, slots, sizes)
+  claim is_possible(levels, slots)
+}
+
+// `minimums` has the `min_size` of each text among the slots, and nothing else.
+pub spec fn are_own_minimums(minimums: Sizes, slots: [Slot]) -> Bool {
+  (every slot in slots {
+    slot.style() is not some(style) or minimums.get(slot.name()) == style.min_size
+  })
+    and every name, _ in minimums {
+      any slot in slots { slot.name() == name and slot.style() is not none }
+    }
+}
+
+// The level's size is 0, or one of its texts' own minimum, or the least that the level below needs.
+spec fn is_needed(levels: [Level], minimums: Sizes, sizes: [Int?], at: Int) -> Bool {
+  level = levels.get(at) else return false
+  if sizes.size != levels.size { return false }
+  size = sizes[at] else return false
+  size == 0
+    or (any name in level.slots { minimums.get(name) == size })
+    or (at + 1 < sizes.size
+      and sizes[at + 1] is some(below)
+      and (size - 1) * (levels[at + 1].percent else 100) < below * 100)
+}
+
+spec fn is_within_boxes(level: Level, largest: Sizes, size: Int?) -> Bool {
+  every name in level.slots {
+    largest.get(name) is not some(own) or (size is some(shared) and shared <= own)
+  }
+}
+
+// A level's raised minimum is no more than its size in any way of keeping the hierarchy.
+proof fn level_needs_no_more(
+  levels: [Level],
+  slots: [Slot],
+  minimums: Sizes,
+  least: [Int?],
+  allowed: [Int],
+  at: Int,
+) {
+  require are_own_minimums(minimums, slots) and 0 <= at < levels.size
+  require every i in 0..levels.size { is_needed(levels, minimums, least, i) }
+  require allowed.size == levels.size and are_allowed(levels, slots, allowed)
+  claim least.size == levels.size and least[at] is some(size) and size <= allowed[at]
+  decreases levels.size - at
+
+  prove is_needed(levels, minimums, least, at)
+
+  if at + 1 < levels.size {
+    level_needs_no_more(levels, slots, minimums, least, allowed, at + 1)
+  }
+}
+
+// This is what refusing an impossible hierarchy is for.
+pub proof fn no_minimum_passes_its_maximum(
+  levels: [Level],
+  slots: [Slot],
+  minimums: Sizes,
+  slot: Slot,
+) {
+  require is_possible(levels, slots) and are_own_minimums(minimums, slots) and slots.has(slot)
+  claim if slot.style() is some(style) {
+    if raise_minimums(levels, minimums) returns raised {
+      raised.get(slot.name()) is some(size) and style.min_size <= size <= style.max_size
+    }
+  }
+
+  if level_minimums(levels, minimums) returns least {
+    if level_of(levels, slot.name()) is some(at) and slot.style() is some(style) {
+      prove every allowed: [Int] {
+        if allowed.size == levels.size and are_allowed(levels, slots, allowed) {
+          least[at] is some(size) and size <= style.max_size
+        }
+      } by {
+        level_needs_no_more(levels, slots, minimums, least, allowed, at)
+      }
+    }
+  }
+}
