@@ -34,6 +34,16 @@ test "an arrangement may leave out an optional slot" {
   expect fault(`{"type": "slot", "name": "body"},`, "") == "none"
 }
 
+test "an arrangement's hierarchy has to be possible with the slots that it leaves out too" {
+  no_body = example.replace(`{"type": "slot", "name": "body"},`, "")
+  levels = `"hierarchy": [{"slots": ["headline"]}, {"slots": ["body"], "percent": 8}], "min_aspect"`
+  possible = no_body.replace(`"min_aspect"`, levels)
+
+  // The body needs 12 pixels, and the headline has at most 160.
+  expect json.try_decode<Template>(possible) is not none
+  expect json.try_decode<Template>(possible.replace(`"percent": 8`, `"percent": 7`)) is none
+}
+
 test "rows and columns nest 8 deep" {
   body = `{"type": "slot", "name": "body"}`
   row = `{"type": "row", "parts": [`

@@ -103,6 +103,34 @@ def largest_campaign(template, names):
     return {"template": template, "formats": formats, "wordings": wordings}
 
 
+def most_pictures(names):
+    """Each slot has a picture as large as any may be, with a focus that may or may not stop a zoom."""
+    slots = [{"type": "picture", "name": name, "min_width": 1, "min_height": 1} for name in names]
+    rows = [{"type": "row", "parts": [{"type": "slot", "name": name} for name in names[i::4]]} for i in range(4)]
+    template = {"slots": slots, "arrangements": [{"name": "all", "root": {"type": "column", "parts": rows}}]}
+    formats = [{"name": f"f{i}", "width": 20_000 - 397 * i, "height": 20_000} for i in range(50)]
+    pictures = {}
+    for i, name in enumerate(names):
+        side = 100_000 >> (i // 2)
+        focus = {"x": side // 3, "y": 0, "width": side // 2 if i % 2 else 1, "height": 1}
+        pictures[name] = {"width": side, "height": side, "focus": focus}
+    return template, {"template": "pictures", "formats": formats, "pictures": pictures}
+
+
+def check_zooms(plain, zoomed, campaign):
+    for format, before, after in zip(campaign["formats"], plain["formats"], zoomed["formats"], strict=True):
+        for far, near in zip(before["layout"]["boxes"], after["layout"]["boxes"], strict=True):
+            assert near == {**far, "crop": near["crop"]}
+            box, crop, picture = near["box"], near["crop"], campaign["pictures"][near["slot"]]
+            focus = picture["focus"]
+            for start, side, other in [("x", "width", "height"), ("y", "height", "width")]:
+                assert far["crop"][side] * 100 <= crop[side] * format["zoom"] and crop[side] <= far["crop"][side]
+                assert 0 <= crop[start] <= focus[start]
+                assert focus[start] + focus[side] <= crop[start] + crop[side] <= picture[side]
+                assert crop[side] * box[other] < (box[side] + 1) * crop[other]
+    assert zoomed != plain
+
+
 def check_report(report, campaign, fonts):
     """Reads the rules off the JSON that a client gets."""
     assert [f["name"] for f in report["formats"]] == [f["name"] for f in campaign["formats"]]
@@ -172,6 +200,19 @@ try:
         print(f"{name}: {time.monotonic() - began:.2f} s")
         check_report(reports[path], campaign, fonts)
         check_hierarchies(reports[path], template)
+
+    template, campaign = most_pictures(names)
+    call("PUT", f"{studio}/templates/pictures", template, token)
+    call("PUT", f"{studio}/campaigns/pictures", campaign, token)
+    path = f"{studio}/campaigns/pictures/layouts"
+    plain = call("GET", path, token=token)
+    for i, format in enumerate(campaign["formats"]):
+        format["zoom"] = 400 - 6 * i
+    call("PUT", f"{studio}/campaigns/pictures", campaign, token)
+    began = time.monotonic()
+    reports[path] = call("GET", path, token=token)
+    print(f"zoomed pictures: {time.monotonic() - began:.2f} s")
+    check_zooms(plain, reports[path], campaign)
 
     # What was saved is really on the disk, and gives the same layouts to several callers at once.
     server.kill()
