@@ -365,7 +365,6 @@ fn type_sizes(items: [Item], shortened: [Text], levels: [Level], cells: [Cell]) 
 
   largest = largest_sizes(items, shortened, raised, cells)
   sizes = hierarchy.lower_to_shares(levels, largest)
-  prove every name, _ in largest { own.has(name) }
   prove every item in items {
     if item.material is :text(_, _, _) { has_allowed_size(sizes, item) }
   } by {

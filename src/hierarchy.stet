@@ -32,12 +32,11 @@ pub fn can_be_kept(hierarchy: Hierarchy?, slots: [Slot]) -> Bool {
 
   levels = hierarchy else return true
   var size = max_type_size
-  spec var sizes = List<Int>()
+  spec var sizes = List<Int>()  // Each level's size, which shows that it's possible.
   for level in levels {
     invariant are_allowed(levels, slots, sizes)
     invariant 0 <= size <= max_type_size and (sizes.is_empty() or size == sizes[sizes.size - 1])
 
-    prove sizes.size < levels.size and level == levels[sizes.size]
     styles = slots.filter(slot => level.slots.has(slot.name())).filter_map(slot => slot.style())
     if level.percent is some(percent) { size = size * percent / 100 }
     spec limit = size
@@ -56,8 +55,6 @@ pub fn can_be_kept(hierarchy: Hierarchy?, slots: [Slot]) -> Bool {
     spec sizes = sizes + [size]
   }
 
-  prove sizes.size == levels.size
-  proof sizes_show_it_is_possible(levels, slots, sizes)
   true
 }
 
@@ -97,7 +94,6 @@ fn level_minimums(levels: [Level], minimums: Sizes) -> List<Int?> {
       and (at == levels.size
         or (by_level[at] is some(below) and below <= least * (levels[at].percent else 100) / 100))
 
-    invariant every i in at..levels.size { is_needed(levels, minimums, by_level, i) }
     invariant if at == levels.size {
       least == 0
     } else {

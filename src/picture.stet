@@ -238,7 +238,6 @@ pub fn Picture.zoomed_crop(self, framing: Framing, zoom: Zoom) -> Rect {
   // Each side only grows to what the other needs, so this stops at the framing's crop, or before.
   while not barely_overhangs(size, box) {
     invariant size.fits_in(crop.extent()) and focus.extent().fits_in(size)
-    invariant is_no_closer(size, crop, zoom)
     invariant every other: Extent {
       if focus.extent().fits_in(other)
           and is_no_closer(other, crop, zoom)

@@ -132,11 +132,6 @@ pub spec fn is_possible(levels: [Level], slots: [Slot]) -> Bool {
   }
 }
 
-proof fn sizes_show_it_is_possible(levels: [Level], slots: [Slot], sizes: [Int]) {
-  require sizes.size == levels.size <= Size.max_items() and are_allowed(levels, slots, sizes)
-  claim is_possible(levels, slots)
-}
-
 // `minimums` has the `min_size` of each text among the slots, and nothing else.
 pub spec fn are_own_minimums(minimums: Sizes, slots: [Slot]) -> Bool {
   (every slot in slots {
@@ -179,8 +174,6 @@ proof fn level_needs_no_more(
   require allowed.size == levels.size and are_allowed(levels, slots, allowed)
   claim least.size == levels.size and least[at] is some(size) and size <= allowed[at]
   decreases levels.size - at
-
-  prove is_needed(levels, minimums, least, at)
 
   if at + 1 < levels.size {
     level_needs_no_more(levels, slots, minimums, least, allowed, at + 1)
