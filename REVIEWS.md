@@ -1,5 +1,66 @@
 # Reviews
 
+## 2027-01-07, a second look (7c9622b)
+
+Four new bugs. Each refuses a format that could have fitted, against rule 5. None was found in access or storage. The code hasn't changed since the review below, so its two bugs are still open.
+
+### Bugs
+
+**1. A logo is refused in a room that's as wide as its `min_width`.** In the example's template, change the logo's `min_width` to 140, which is the width inside the skyscraper's margins.
+
+- The right answer is a layout with the 600 by 200 logo whole, in a box of 140 by 46. That loses two thirds of a pixel, which rule 3 allows. README.md promises a box "within a pixel of a shape that the focal area allows", and 140 by 46⅔ is such a shape. The height is there: with a `min_width` of 138, it gets 138 by 46 and nothing is dropped.
+- The skyscraper is refused as `focal_area_does_not_fit`, for `logo`. With `logo` added to the end of `drop_order`, it loses its body, photo and logo, and counts as fitting.
+
+With that logo as a template's only slot, in a format 600 high whose width is the slot's `min_width`, 200 of the 300 widths from 61 to 360 are refused. A 1000 by 35 wordmark with a `min_width` of 300 is refused at 300 and 313 wide, though 300 by 10 loses half a pixel. Yet a 3000 by 2000 picture with a `min_width` of 160 does get 160 by 107, which also loses half a pixel.
+
+Bugs 2 to 4 use the font `cjk` and the template of the review below. A bar marks the end of a line.
+
+**2. A Chinese or Japanese list of prices or product names can't break at its commas.** NOTES.md lets a line break next to a Chinese or Japanese character, and it does after these commas elsewhere: 100元，两百元，三百元，五百元 gets two lines at a width of 100.
+
+| Wording | Format | The right lines | What it gave |
+|-|-|-|-|
+| 100元，200元，300元，500元 | 100 by 100 | 100元，200元， \| 300元，500元 | `slot_does_not_fit` |
+| 500円、1000円、3000円 | 70 by 100 | 500円、 \| 1000円、 \| 3000円 | `slot_does_not_fit` |
+
+Give the example's font a `default_width` of 1000, and its campaign just the headline 车票100元，200元，300元，500元 or iPhone、iPad、MacBook対応. Both `skyscraper` and `square` are refused.
+
+**3. A line can't break at the space before ’90s, or before a German or Swedish opening quote.** NOTES.md lets a line break after a space, except before closing punctuation, and these close nothing. With a straight apostrophe, or with „Sommer“, the first two get the right lines.
+
+| Wording | Format | The right lines | What it gave |
+|-|-|-|-|
+| Back to the ’90s | 40 by 100 | Back \| to \| the \| ’90s | `slot_does_not_fit` |
+| Jetzt »Sommer« buchen | 80 by 100 | Jetzt \| »Sommer« \| buchen | `slot_does_not_fit` |
+| Köp ”Sommar” nu | 80 by 100 | Köp \| ”Sommar” \| nu | `slot_does_not_fit` |
+| Only .99 | 40 by 100 | Only \| .99 | `slot_does_not_fit` |
+
+With that `default_width`, the example's skyscraper is refused for the headline "Unforgettable ’90s nights".
+
+**4. The Japanese space (U+3000) takes room where a line breaks at it.** The wording is 送料無料, U+3000, 即日発送. At 40 by 24 the right answer is 送料無料 | 即日発送, as it is with an ASCII space, since README.md leaves out the blanks at a line's end. It gave `slot_does_not_fit`. At 40 by 100 it takes three lines, and the second starts with the space.
+
+**More inputs for the two bugs below.** A price is parted from its unit in 月額500円/ | 月 (500 yen a month, at a width of 70) and "up to 100km/ | h" (at 120). 全场8点5折 (15% off) becomes 全场8点 | 5折 at 40, and 5折 alone is 50% off. The Hindi full stop starts a line in "शर्तें लागू | ।" at 110.
+
+### For the owner to decide
+
+Each was seen, and isn't in the list below.
+
+- **Small print can be invisible.** A blank wording gets 400, but a lone zero-width space, word joiner or U+FEFF is saved. With a zero-width space as the example's `terms`, and a `default_width`, all eight formats fit and none shows any small print.
+- **Renaming a slot breaks the campaigns that use it, with no warning.** With the example's `body` renamed, the template's save gets 200, and every format is then refused as `no_such_slot`.
+- **Weights share out the whole length, and not what's spare.** README.md's "the room that it needs, and beyond that a share" can be read either way. Pictures that need 100 and 10, with equal weights in a row of 310, get 155 each, and not 200 and 110.
+- **A French opening quote can be left at the end of a line,** as in "Les « | Soldes »", unless a no-break space follows it. "10 000 km" can likewise break within its number.
+- **Thai's zero-width spaces shrink the type,** unless the font lists them with a width of 0. Three of them took the leaderboard's headline from 30 pixels to 27.
+- **Text with Windows line ends gets 400,** since a carriage return is a control character.
+
+### What was tried and held
+
+All of this was on the built server.
+
+- About 200,000 formats of up to 330 by 300, with English text in nested rows and columns, against a new model. It agreed on what's refused, dropped and shortened, on `height_needed`, and on every line and type size, with and without hierarchies.
+- Odd JSON: repeated and escaped keys, half a surrogate pair, exponents, aspects with three decimals, and rows nested 9,000 deep.
+- Weak, listed and malformed ETags, and `If-None-Match`. ETags, an empty hierarchy and a two-decimal aspect were the same after a kill.
+- An idempotency key that's reused for another path, studio or caller, or after a kill or a demotion. A demotion while a save's body was still arriving, and a token after logging out and a restart.
+- Eight callers racing past each quota. A full studio saved four times over, killed and reopened through a link, lost nothing. Killed just after its owner left, it was deleted on restart. A second server on the same data is refused.
+- Very thin and much enlarged pictures, 32 to a template in 50 zoomed formats, each campaign in under 0.1 s.
+
 ## 2027-01-07, after zoom (eac4495)
 
 Two bugs, both in where Chinese and Japanese lines break. None was found in zoom, fitting, access or storage.
