@@ -1,8 +1,5 @@
 # Notes
 
-## Open questions
-- **Is it right that a zoom stops short where it would break rule 3?** The ticket's crop can be smaller than the focal area: in the example's leaderboard, 200 asks for 1500 by 799, and the focus is 900 high. Rounding its sides up can also cost an enlarged picture a pixel or more of the format. A zoom can't change boxes or refusals, so those get the closest crop that keeps rule 3, here 1670 by 900, and the reply doesn't say so.
-
 ## Rules that must always hold
 1. Every box is at whole pixels, inside the margins, and clear of every other box.
 2. Small print is never dropped, shortened or set below its minimum size, even to keep a hierarchy.
@@ -30,7 +27,7 @@
 - If every part of a row or a column has weight 0, the spare room is left at its end.
 - A picture needn't fill its share. If no crop of that shape holds the focal area, its box is made narrower or lower, down to the slot's minimum size. Rounding to whole pixels may cost it less than one of the format's pixels.
 - A picture's box that's smaller than its share is centered there. A picture may be scaled up past its own resolution, and its box then gives way to the shape of a crop in whole pixels. With no zoom, a crop has its picture's whole width or whole height, unless only a smaller one lets the box keep the slot's minimum size. It's then the highest that does.
-- Where the crop that a zoom asks for would break rule 3, its sides grow by the least that keeps the rule. Each picture goes as close as it can, whatever the others in its format do.
+- Where the crop that a zoom asks for would break rule 3, its sides grow by the least that keeps the rule, and the reply doesn't say so. Each picture goes as close as it can, whatever the others in its format do.
 - A `zoom` of null gets 400. A format that was saved with no `zoom` is read back with none, so its campaign keeps its ETag.
 - A campaign can be saved with copy that's missing or doesn't match its template. Every format is then refused, and so it is if any wording that could be used has a letter with no width.
 - Layouts aren't stored. They change as soon as the campaign, its template or a font does.
