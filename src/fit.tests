@@ -108,6 +108,21 @@ test "only an optional slot may go without copy" {
   expect outcome(300, 10, campaign: no_terms) == :refused(:missing_copy("terms"))
 }
 
+// A campaign can't be saved with these wordings any more, but one that has been may still have
+// them.
+test "small print with nothing to read is missing, whatever else is wrong with the copy" {
+  unseen = sale.replace("Ends 1 May", "\u{200b}")
+  missing = Outcome.refused(:missing_copy("terms"))
+  expect outcome(300, 10, campaign: unseen) == missing
+  expect outcome(300, 10, campaign: unseen, font: Font { ..mono, default_width: none }) == missing
+  expect outcome(300, 10, campaign: unseen.replace("offer", "other")) == missing
+}
+
+test "any other wording with nothing to read is still laid out" {
+  unseen = sale.replace(each("Big sale now", "Save 20%", "*"), "\u{200b}")
+  expect outcome(300, 10, campaign: unseen).slots() == ["headline", "offer", "photo", "terms"]
+}
+
 test "copy that has no slot of its kind is never silently left out" {
   expect outcome(300, 10, template: strip.replace("terms", "legal"))
     == :refused(:no_such_slot("terms"))

@@ -210,6 +210,39 @@ test "a campaign that makes no sense is refused, and the reply says where" with 
   })
 }
 
+const even_font = `{"units_per_em":1000,"widths":{},"default_width":1000}`
+const only_terms = `{"slots":[{"type":"small_print","name":"terms","font":"even","min_size":10,"max_size":10}],"arrangements":[{"name":"a","root":{"type":"slot","name":"terms"}}]}`
+
+fn with_terms(long: Str, short: Str = "*") -> Text {
+  `{"template":"terms","formats":[{"name":"a","width":100,"height":100}],"wordings":{"terms":`
+    + json.object().put("long", long).put("short", short).finish()
+    + "}}"
+}
+
+test "a wording with nothing to read is refused, and the saved campaign stays as it was"
+    with scenarios {
+  with_server(() => {
+    (ann, studio) = sign_up("ann")
+    path = "{studio}/campaigns/sale"
+    expect ann.put("{studio}/fonts/even", even_font).status() == 201
+    expect ann.put("{studio}/templates/terms", only_terms).status() == 201
+    expect ann.put(path, with_terms("Terms")).status() == 201
+    saved = ann.get(path).body
+    for unseen in ["\u{200b}", "\u{2060}", "\u{feff}", "\u{fe0f}", "\u{200b} \u{200d}"] {
+      for (campaign, field) in [(with_terms(unseen), "long"), (with_terms("a", unseen), "short")] {
+        refusal = ann.put(path, campaign)
+        expect refusal.status() == 400 and refusal.text_at("field") == "wordings.terms.{field}"
+        expect ann.get(path).body == saved
+      }
+    }
+
+    for seen in ["*", "a\u{200b}b"] {
+      expect ann.put(path, with_terms(seen)).status() == 200
+      expect ann.get("{path}/layouts").text_at("formats.0.layout.boxes.0.text.lines.0.text") == seen
+    }
+  })
+}
+
 test "a campaign can't have more copy than any template has slots for" with scenarios {
   with_server(() => {
     (ann, studio) = sign_up("ann")

@@ -1,8 +1,11 @@
 #!/usr/bin/env python3
-"""Starts the server on data from before hierarchies, and from before zooms, and expects the same answers.
+"""Starts the server on data from before hierarchies, zooms and readable wordings, and expects the same answers.
 
 The last build without each saved its folder's state.*, for a member `ann` who had the files in
-example/. Both builds replied with before_hierarchies/layouts.json. ETAGS are from the later one.
+example/. Each build replied with before_hierarchies/layouts.json. ETAGS are from the later two.
+
+In before_readable, the font has a default_width. The campaign `invisible` is the example's, with a
+lone zero-width space for its terms, and that build gave it eight layouts.
 """
 import json
 import os
@@ -16,6 +19,7 @@ ETAGS = {
     "templates/seasonal": '"8e8ddf61d2130e7eca2fd84da8b5866de6e91c63dc362ce9a2a2138a6a06e406"',
     "campaigns/summer": '"6b0186c85a8d45091698f0d92c4ce19807a2405adf53765bda86c2605ca5206b"',
 }
+INVISIBLE_ETAG = '"ae079a23b37bdf393bf7b1c15f20643e6aa0dd1ae50fb61f5c49c10ce3189c3c"'
 
 
 def call(path, headers, body=None):
@@ -23,7 +27,7 @@ def call(path, headers, body=None):
     return urllib.request.urlopen(request, timeout=60)
 
 
-for old in ["before_hierarchies", "before_zoom"]:
+for old in ["before_hierarchies", "before_zoom", "before_readable"]:
     os.mkdir(old, 0o700)
     for file in (HERE / old).glob("state.*"):
         shutil.copy(file, old)
@@ -38,6 +42,13 @@ for old in ["before_hierarchies", "before_zoom"]:
         assert layouts.read() == (HERE / "before_hierarchies" / "layouts.json").read_bytes()
         for path, etag in ETAGS.items():
             assert call(f"{studio}/{path}", signed_in).headers["etag"] == etag
+
+        if old == "before_readable":
+            invisible = f"{studio}/campaigns/invisible"
+            assert call(invisible, signed_in).headers["etag"] == INVISIBLE_ETAG
+            formats = json.load(call(f"{invisible}/layouts", signed_in))["formats"]
+            refusals = [each.get("refusal", {}) for each in formats]
+            assert [(each.get("reason"), each.get("slot")) for each in refusals] == [("missing_copy", "terms")] * 8
     finally:
         server.kill()
         server.wait()
