@@ -10,7 +10,7 @@ import ./part { Part }
 import ./picture { Framing, Picture }
 import ./slot { Slot, TextSlot }
 import ./template { Arrangement, Margins, Template }
-import ./text { ink, is_set, printed }
+import ./text { has_something_to_read, ink, is_set, printed }
 
 pub spec fn keeps_promises(
   template: Template,
@@ -111,7 +111,7 @@ pub spec fn has_box(boxes: [Placement], name: Str) -> Bool {
 }
 
 // Each slot of small print has a box with every letter of its long wording, in order, at its
-// minimum size or above.
+// minimum size or above. That's more than blanks and formatting characters.
 pub spec fn has_small_print(template: Template, campaign: Campaign, boxes: [Placement]) -> Bool {
   every slot in template.slots {
     if slot is :small_print(style) {
@@ -126,6 +126,7 @@ pub spec fn shows_in_full(campaign: Campaign, style: TextSlot, placed: Placement
     and placed.text is some(setting)
     and setting.size >= style.min_size
     and printed(setting.lines) == ink(wordings.long)
+    and has_something_to_read(wordings.long)
 }
 
 // ## What's in a box

@@ -22,6 +22,22 @@ fn is_plain(text: Str) -> Bool {
   })
 }
 
+// Every wording that's sent needs this. It isn't in Wording's type, since campaigns that are
+// already saved may have one without.
+pub fn has_something_to_read(text: Str) -> Bool { text.chars.any(char => is_readable(char)) }
+
+// A letter, a digit, a punctuation mark or a symbol.
+fn is_readable(char: Char) -> Bool {
+  // Unicode files a few blanks as letters or symbols: the Hangul fillers, which are ignorable, and
+  // those of braille, hieroglyphs and music.
+  if unicode.is_default_ignorable(char) { return false }
+  if char is '\u{2800}' | '\u{13441}' | '\u{13442}' | '\u{1d159}' { return false }
+
+  unicode.is_letter(char)
+    or unicode.category(char) is :decimal_number | :letter_number | :other_number
+    or unicode.is_punctuation_or_symbol(char)
+}
+
 // These take no room at the end of a line, and are left out there.
 const blanks = ascii_set(" \n")
 

@@ -65,9 +65,41 @@ test "a letter with no width isn't guessed at" {
   }
 }
 
-test "a wording has something to read, and nothing that can't be set" {
+test "a wording isn't blank, and has nothing that can't be set" {
   expect Wording.of(each("", " \n", "\u{3000}", "a\tb", "a\r\nb", "a\u{ad}b", "a\u{2028}b")) is none
   expect Wording.of("a".repeat(5_001)) is none and Wording.of("é".repeat(5_000)) is not none
+}
+
+// Each character that has one of these Unicode properties, as a text of its own.
+fn each_with(properties: [Str]) -> List<Text> {
+  var found = List<Text>()
+  for property in properties {
+    for range in (unicode.property_ranges(property) else panic("Unicode has it")).chunks(2) {
+      for code in range[0]..=range[1] {
+        if Char.of(u32(code)) is some(char) { found.push("{char}") }
+      }
+    }
+  }
+
+  found
+}
+
+test "every letter, digit, punctuation mark and symbol is something to read, unless it's a blank" {
+  expect each_with(["L", "N", "P", "S"]).filter(char => not has_something_to_read(char)) == [
+    "\u{115f}",
+    "\u{1160}",
+    "\u{3164}",
+    "\u{ffa0}",
+    "\u{13441}",
+    "\u{13442}",
+    "\u{2800}",
+    "\u{1d159}",
+  ]
+}
+
+test "no space, formatting character or lone accent is something to read" {
+  others = each_with(["Z", "C", "M", "White_Space", "Default_Ignorable_Code_Point"]).join("")
+  expect not has_something_to_read(others) and has_something_to_read("{others}*{others}")
 }
 
 test "each line is as wide as its letters" (text: Wording, width: u8) {
