@@ -2,7 +2,7 @@
 
 ## Rules that must always hold
 1. Every box is at whole pixels, inside the margins, and clear of every other box.
-2. Small print is never dropped, shortened or set below its minimum size, even to keep a hierarchy.
+2. Small print is never dropped, shortened or set below its minimum size, even to keep a hierarchy. No layout has small print that's only blanks or formatting characters.
 3. A crop never cuts into my picture's focal area, and never reaches outside the picture. Scaling it to cover its box cuts off less than a pixel.
 4. Text never spills out of its box, and no slot is smaller than its minimums. Keeping a hierarchy never sets a text below its minimum size.
 5. Every size that I ask for gets a layout or a reason, and if the copy is sound, nothing is refused, dropped or shortened that could have fitted its arrangement with the hierarchy kept. Parts are dropped only in the order that I gave. A refusal's reason is true, and a size that it suggests gets a layout.
@@ -16,6 +16,8 @@
 - A request's body is at most 64 KiB, or 320 KiB for a template, which is enough for any that's read and sent back. A studio has at most 100 fonts, 200 templates, 1,000 campaigns and 100 people besides its owner, and gets 409 past that.
 - A template has at most 32 slots and 16 arrangements, nested 8 deep, and at least one required slot. A campaign has copy for at most 32 slots (422), and at most 50 formats, of up to 20,000 pixels a side. A picture is at most 100,000 pixels a side.
 - A wording has at most 5,000 characters, and is set in at most 200 lines of at most 5,000-pixel type. It can't have a soft hyphen, or a control character other than a line feed.
+- A character that's invisible doesn't give a wording something to read, even if Unicode calls it a letter or a symbol, as it does the Hangul filler and the braille blank. Nor does a lone accent or a private-use character. Any numeral does, such as ½ or ①.
+- A campaign that's already saved may have a wording with nothing to read, and can't be saved again until that's mended. If it's small print's long wording, `missing_copy` comes ahead of any other reason. Any other such wording is laid out as it is.
 - A line breaks at each line feed. It may break after a space, after a hyphen, dash or slash between letters, and next to a Chinese or Japanese character, but not before closing punctuation, within a number and its unit such as 1万5000円, or at a no-break space. Words are never hyphenated or cut, so Thai needs zero-width spaces. A width is the sum of its code points' widths, with no kerning, ligatures or normalization. So a zero-width space or an accent that the font doesn't list gets `default_width`, as any letter does.
 - All small print is required. Print that may go is a `text` slot in the drop order. A `short` wording for small print is saved, and never used.
 - Shortening comes before dropping.

@@ -10,7 +10,7 @@ import ./promises { has_slots_for_all_copy }
 import ./refusal { Refusal }
 import ./slot { Slot, TextSlot }
 import ./template { Template }
-import ./text { Measured, Shapes, Wording }
+import ./text { Measured, Shapes, Wording, has_something_to_read }
 
 // A slot, and the copy that goes in it.
 pub data Item { slot: Slot, material: Material }
@@ -89,6 +89,14 @@ pub spec fn have_distinct_names(items: [Item]) -> Bool {
   }
 }
 
+pub spec fn has_readable_small_print(template: Template, campaign: Campaign) -> Bool {
+  every slot in template.slots {
+    if slot is :small_print(style) and campaign.wordings.get(style.name) is some(wordings) {
+      has_something_to_read(wordings.long)
+    }
+  }
+}
+
 // It has an item for each slot that has copy, in the template's order.
 pub type Brief {
   pub readonly template: Template,
@@ -98,6 +106,7 @@ pub type Brief {
 }
   claim have_distinct_names(@items)
   claim has_slots_for_all_copy(@template, @campaign)
+  claim has_readable_small_print(@template, @campaign)
   claim every item in @items { @template.slots.has(item.slot) }
   claim every item in @items {
     is_from(@campaign, @fonts, item) and asks_for_its_minimum(item)
@@ -117,6 +126,13 @@ pub fn Brief.new(template: Template, fonts: Map<Text, Font>, campaign: Campaign)
     identical(result.template, template)
       and identical(result.fonts, fonts)
       and identical(result.campaign, campaign)
+  }
+
+  // A campaign that's already saved may have small print that can't be seen.
+  for slot in template.slots {
+    :small_print(style) = slot else continue
+    wordings = campaign.wordings.get(style.name) else continue
+    if not has_something_to_read(wordings.long) { fail Refusal.missing_copy(style.name) }
   }
 
   // Copy with nowhere to go might be small print, so it's never just left out.

@@ -11,6 +11,7 @@ import ./font { Font }
 import ./names { Name }
 import ./state { Document, Shelf, database }
 import ./template { Template, max_slots }
+import ./text { has_something_to_read }
 
 pub fn add_routes(edit router: http.Router<Text>) {
   router.read("GET /studios/:studio/fonts", list_fonts)
@@ -127,6 +128,11 @@ fn save_campaign(
   name: Name,
   campaign: Campaign,
 ) -> Response {
+  for slot, wordings in campaign.wordings {
+    check_readable("wordings.{slot}.long", wordings.long)
+    if wordings.short is some(short) { check_readable("wordings.{slot}.short", short) }
+  }
+
   database.write(request, caller, (state, tx) => {
     viewer = access.writer_for(state, tx, studio, :edit_copy)
     if not state.templates.has(viewer.key(campaign.template)) {
@@ -140,6 +146,14 @@ fn save_campaign(
 
     save(request, viewer, edit state.campaigns, name, campaign)
   })
+}
+
+fn check_readable(field: Str, wording: Str) {
+  if has_something_to_read(wording) { return }
+  fail error.with_field(
+    error.bad_request("must have a letter, a digit, a punctuation mark or a symbol"),
+    field,
+  )
 }
 
 fn delete_campaign(caller: SignedIn<Text>, request: Request, studio: Str, name: Name) -> Response {

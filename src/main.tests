@@ -232,6 +232,7 @@ test "a wording with nothing to read is refused, and the saved campaign stays as
       for (campaign, field) in [(with_terms(unseen), "long"), (with_terms("a", unseen), "short")] {
         refusal = ann.put(path, campaign)
         expect refusal.status() == 400 and refusal.text_at("field") == "wordings.terms.{field}"
+        expect refusal.text_at("message").contains("must have a letter")
         expect ann.get(path).body == saved
       }
     }

@@ -88,6 +88,7 @@ proof fn keeps_small_print(
 ) {
   require promises.accounts_for_every_slot(template, campaign, layout)
   require promises.shows_the_copy(template, fonts, campaign, layout)
+  require brief.has_readable_small_print(template, campaign)
   claim promises.has_small_print(template, campaign, layout.boxes)
 }
 
