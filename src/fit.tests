@@ -3,11 +3,11 @@ import random
 import ./campaign { Format }
 import ./column_ad
 import ./names { Name }
-import ./picture { Focus, Picture }
+import ./picture { Focus, Picture, Span }
 import ./plain_fit { Ad, Attempt, has_place }
 import ./plain_text { PlainLine }
 import ./random_ad { random_ad, random_ad_with_hierarchies }
-import ./slot { Slot, TextSlot }
+import ./slot { PictureSlot, Slot, TextSlot }
 import ./template { Arrangement }
 import ./text { Line, Setting }
 
@@ -231,6 +231,35 @@ test "an enlarged photo can fill a poster, though no crop of its whole height ha
   :fitted(layout) = outcome(9933, 14043, full_bleed, beach) else panic("it fits")
   expect layout.boxes[0].box == Rect { x: 6, y: 4, width: 9933, height: 14043 }
   expect layout.boxes[0].crop == Rect { x: 1586, y: 1, width: 2828, height: 3998 }
+}
+
+// Lays out a picture that has no focus, alone and with no margins.
+fn logo_in(format: (Side, Side), size: (Span, Span), minimum: (Side, Side)) -> Outcome {
+  slot = PictureSlot { name: "photo", min_width: minimum.0, min_height: minimum.1 }
+  template = Template { ..json.decode<Template>(only_photo), slots: [:picture(slot)] }
+  formats = [format_of("a", format.0, format.1, none)]
+  pictures = Map.of_pairs([(Name("photo"), Picture { width: size.0, height: size.1 })])
+  lay_out(template, Map(), Campaign { template: "t", formats, pictures })[0]
+}
+
+fn Outcome.box_size(self) -> (Int, Int)? {
+  :fitted(layout) = self else return none
+  (layout.boxes[0].box.width, layout.boxes[0].box.height)
+}
+
+test "a logo fits a format that's as wide as its min_width, or as high as its min_height" {
+  for side in 61..=360 {
+    expect logo_in((side, 600), (600, 200), (side, 1)).box_size() == (side, side / 3)
+    expect logo_in((600, side), (200, 600), (1, side)).box_size() == (side / 3, side)
+  }
+
+  expect logo_in((300, 600), (1000, 35), (300, 1)).box_size() == (300, 10)
+}
+
+test "a logo only loses part of a pixel to its minimum, and never a whole one" {
+  expect logo_in((140, 600), (600, 200), (138, 1)).box_size() == (138, 46)
+  expect logo_in((140, 600), (600, 200), (139, 1)).box_size() == (139, 46)
+  expect logo_in((140, 45), (600, 200), (140, 1)) == :refused(:focal_area_does_not_fit("photo"))
 }
 
 test "a refusal doesn't ask for a size that would be refused too" {

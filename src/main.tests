@@ -396,6 +396,22 @@ test "a long, low logo isn't cut off when it's scaled to cover its box" with sce
   })
 }
 
+test "a logo fits between margins that leave just its min_width" with scenarios {
+  with_server(() => {
+    (ann, studio) = sign_up("ann")
+    add_examples(ann, studio)
+    wide_logo = seasonal.replace(`"min_width": 48`, `"min_width": 140`)
+    expect ann.put("{studio}/fonts/sans", example_font).status() == 200
+    expect ann.put("{studio}/templates/seasonal", wide_logo).status() == 200
+
+    report = ann.get("{studio}/campaigns/summer/layouts")
+    logo = "formats.3.layout.boxes.3"
+    expect report.text_at("{logo}.slot") == "logo"
+    expect (report.int_at("{logo}.box.width"), report.int_at("{logo}.box.height")) == (140, 46)
+    expect report.json_at("{logo}.crop") == `{"x":0,"y":0,"width":600,"height":200}`
+  })
+}
+
 test "layouts follow a change to the font or the template" with scenarios {
   with_server(() => {
     (ann, studio) = sign_up("ann")
