@@ -49,6 +49,14 @@ test "an enlarged picture's box takes the shape of a crop in whole pixels" {
     == [extent(1000, 800), extent(1042, 730)]
 }
 
+test "a box is only wider than the widest crop if no crop has a better one" {
+  long = Picture { width: 60, height: 30, focus: Focus { x: 0, y: 0, width: 10, height: 20 } }
+  expect long.frame(extent(140, 1), extent(140, 47))
+    == Framing { box: extent(140, 47), crop: Rect { x: 0, y: 0, width: 59, height: 20 } }
+  expect long.frame(extent(140, 1), extent(each(140, 500), 46))
+    == Framing { box: extent(140, 46), crop: Rect { x: 0, y: 0, width: 60, height: 20 } }
+}
+
 test "a focus that leaves the picture is refused" {
   sent = `{"width":10,"height":10,"focus":{"x":5,"y":0,"width":5,"height":10}}`
   expect json.try_decode<Picture>(sent) is not none
@@ -93,14 +101,47 @@ test "an enlarged picture gets a box just if the model finds one" (seed: u64) {
   (width, height) = (1 + rng.below(12), 1 + rng.below(12))
   focus = Focus { x: 0, y: 0, width: 1 + rng.below(width), height: 1 + rng.below(height) }
   picture = Picture { width, height, focus }
-  slot = PictureSlot { name: "photo", min_width: 1 + rng.below(90), min_height: 1 + rng.below(90) }
-  minimum = extent(slot.min_width, slot.min_height)
+  minimum = extent(1 + rng.below(90), 1 + rng.below(90))
   for across in minimum.width..minimum.width + 4 {
     for down in minimum.height..minimum.height + 4 {
-      expect (picture.frame(minimum, extent(across, down)) is not none)
-        == plain_fit.picture_fits(picture, slot, across, down)
+      check_with_model(picture, minimum, extent(across, down))
     }
   }
+}
+
+// Here one minimum is what decides, so every room is tried on the other side.
+test "a picture gets a box just if the model finds one, however long it or its minimum is" (
+  seed: u64,
+) {
+  var rng = random.new(seed)
+  (long, short) = (1 + rng.below(40), 1 + rng.below(6))
+  (part, low) = (1 + rng.below(long), 1 + rng.below(short))
+  (least, other) = (1 + rng.below(60), 1 + rng.below(3))
+  wide = Picture {
+    width: long,
+    height: short,
+    focus: Focus { x: 0, y: 0, width: part, height: low },
+  }
+
+  tall = Picture {
+    width: short,
+    height: long,
+    focus: Focus { x: 0, y: 0, width: low, height: part },
+  }
+
+  for along in least..least + 3 {
+    for across in 1..20 {
+      check_with_model(wide, extent(least, other), extent(along, across))
+      check_with_model(tall, extent(other, least), extent(across, along))
+    }
+  }
+}
+
+fn check_with_model(picture: Picture, minimum: Extent, room: Extent) {
+  slot = PictureSlot { name: "photo", min_width: minimum.width, min_height: minimum.height }
+  fits = plain_fit.picture_fits(picture, slot, room.width, room.height)
+  expect (picture.frame(minimum, room) is not none) == fits
+  expect Needs.any_of(picture.least_rooms(minimum)).fits_in(room) == fits
 }
 
 // ## Zooms

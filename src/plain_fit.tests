@@ -143,16 +143,12 @@ fn Attempt.text_fits(self, wording: Str, slot: TextSlot, width: Int, height: Int
   plain_text.set(wording, slot, @ad.fonts[slot.font], @least_size(slot), width, height) is not none
 }
 
-// Tries every box with every crop. A box may be under a pixel wider than the widest crop, and
-// likewise the tallest.
+// Tries every box with every crop.
 pub fn picture_fits(picture: Picture, slot: PictureSlot, width: Int, height: Int) -> Bool {
   focus_width = picture.focus?.width else picture.width
   focus_height = picture.focus?.height else picture.height
   for w in slot.min_width..=width {
     for h in slot.min_height..=height {
-      if (w - 1) * focus_height >= h * picture.width { continue }
-      if (h - 1) * focus_width >= w * picture.height { continue }
-
       for down in reverse focus_height..=picture.height {
         for across in focus_width..=picture.width {
           if covers_closely(across, down, w, h) { return true }

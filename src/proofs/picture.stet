@@ -2,8 +2,7 @@
 part of picture
 
 // If any crop that holds the focal area covers any box that the slot and the room allow, the
-// picture isn't refused. The box may be under a pixel wider than the widest crop, and likewise the
-// tallest.
+// picture isn't refused.
 pub proof fn no_crop_is_overlooked(
   picture: Picture,
   minimum: Extent,
@@ -15,8 +14,6 @@ pub proof fn no_crop_is_overlooked(
   require 1 <= minimum.height <= box.height <= room.height <= max_side
   require is_inside(picture.focal_area(), crop) and is_inside(crop, picture.whole())
   require covers_closely(crop.extent(), box)
-  require (box.width - 1) * picture.focal_area().height < box.height * picture.width
-  require (box.height - 1) * picture.focal_area().width < box.width * picture.height
   claim picture.frame(minimum, room) is not none
 
   least = picture.least_for_focus(minimum)
