@@ -5,7 +5,7 @@
 2. Small print is never dropped, shortened or set below its minimum size, even to keep a hierarchy. No layout has small print that's only blanks or formatting characters.
 3. A crop never cuts into my picture's focal area, and never reaches outside the picture. Scaling it to cover its box cuts off less than a pixel.
 4. Text never spills out of its box, and no slot is smaller than its minimums. Keeping a hierarchy never sets a text below its minimum size.
-5. Every size that I ask for gets a layout or a reason, and if the copy is sound, nothing is refused, dropped or shortened that could have fitted its arrangement with the hierarchy kept. Parts are dropped only in the order that I gave. A refusal's reason is true, and a size that it suggests gets a layout.
+5. Every size that I ask for gets a layout or a reason, and if the copy is sound, nothing is refused, dropped or shortened that could have fitted its arrangement with the hierarchy kept. A picture fits whenever its room holds a box of at least its minimums, with a crop that keeps rule 3. Parts are dropped only in the order that I gave. A refusal's reason is true, and a size that it suggests gets a layout.
 6. Nobody outside my studio sees or changes its work, and only an art director changes a template.
 7. What the service says it has saved stays saved.
 8. In every layout, the texts on a level of the hierarchy are one size, and never larger than their share of the levels above.
@@ -27,8 +27,8 @@
 - If a format doesn't fit the first arrangement that suits it, no other is tried, so a larger format can be refused where a smaller one fits.
 - Every hierarchy in a template has to be possible with all the slots that it names shown (400). That includes slots that its arrangement leaves out, and a template's hierarchy that every arrangement replaces.
 - If every part of a row or a column has weight 0, the spare room is left at its end.
-- A picture needn't fill its share. If no crop of that shape holds the focal area, its box is made narrower or lower, down to the slot's minimum size. Rounding to whole pixels may cost it less than one of the format's pixels.
-- A picture's box that's smaller than its share is centered there. A picture may be scaled up past its own resolution, and its box then gives way to the shape of a crop in whole pixels. With no zoom, a crop has its picture's whole width or whole height, unless only a smaller one lets the box keep the slot's minimum size. It's then the highest that does.
+- A picture needn't fill its share. If no crop of that shape holds the focal area, its box is made narrower or lower, down to the slot's minimum size. Rounding to whole pixels may cost it less than one of the format's pixels. A box is only a pixel or more wider than the widest crop's shape, or higher than the tallest's, if nothing else meets the slot's minimum size, and it's then the smallest box that does.
+- A picture's box that's smaller than its share is centered there. A picture may be scaled up past its own resolution, and its box then gives way to the shape of a crop in whole pixels. With no zoom, a crop has its picture's whole width or whole height, unless only a smaller one lets the box keep the slot's minimum size without being that wide or high. It's then the highest that does.
 - Where the crop that a zoom asks for would break rule 3, its sides grow by the least that keeps the rule, and the reply doesn't say so. Each picture goes as close as it can, whatever the others in its format do.
 - A `zoom` of null gets 400. A format that was saved with no `zoom` is read back with none, so its campaign keeps its ETag.
 - A campaign can be saved with copy that's missing or doesn't match its template. Every format is then refused, and so it is if any wording that could be used has a letter with no width.

@@ -61,7 +61,9 @@ pub fn Picture.frame(self, minimum: Extent, room: Extent) -> Framing? {
   require 1 <= room.width <= max_side and 1 <= room.height <= max_side
   claim if result is some(framing) { is_framed(self, minimum, room, framing) }
 
-  @frame_full_crop(minimum, room) else @frame_closer_crop(minimum, room)
+  @frame_full_crop(minimum, room)
+    else @frame_closer_crop(minimum, room)
+    else @frame_least_box(minimum, room)
 }
 
 // Finds the largest box for a crop that has the picture's whole width or its whole height.
@@ -98,12 +100,27 @@ fn Picture.frame_closer_crop(self, minimum: Extent, room: Extent) -> Framing? {
   Framing { box: @box_for(crop, room), crop: @around_focus(crop) }
 }
 
+// Those boxes are trimmed to a shape that the focal area allows, which can take them below
+// `minimum`. The widest crop, or the tallest, may still cover a box that's trimmed no further than
+// that. A logo of 3 by 1 loses two thirds of a pixel in 140 by 46.
+fn Picture.frame_least_box(self, minimum: Extent, room: Extent) -> Framing? {
+  require minimum.width >= 1 and minimum.height >= 1
+  require 1 <= room.width <= max_side and 1 <= room.height <= max_side
+  claim if result is some(framing) { is_framed(self, minimum, room, framing) }
+
+  crop = @crops_near(minimum).0
+  box = grown_for(crop, minimum)
+  if not box.fits_in(room) { return none }
+  Framing { box, crop: @around_focus(crop) }
+}
+
 // `frame` finds a box in just the rooms that are as large as one of these.
 pub fn Picture.least_rooms(self, minimum: Extent) -> List<Extent> {
   require minimum.width >= 1 and minimum.height >= 1
 
   least = @least_for_focus(minimum)
   @crops_to_try(least).map(crop => grown_for(crop, least))
+    + [grown_for(@crops_near(minimum).0, minimum)]
 }
 
 // Returns the two crops of each height that come closest to this box's shape, largest first. It

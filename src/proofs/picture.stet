@@ -17,10 +17,35 @@ pub proof fn no_crop_is_overlooked(
   claim picture.frame(minimum, room) is not none
 
   least = picture.least_for_focus(minimum)
-  prove least.fits_in(box)
-  prove suits(crop.extent(), least, room)
-  a_tried_crop_suits(picture, crop.extent(), least, room)
-  closer_crop_is_found(picture, minimum, room)
+  prove suits(crop.extent(), minimum, room)
+  if least == minimum {
+    a_tried_crop_suits(picture, crop.extent(), least, room)
+    closer_crop_is_found(picture, minimum, room)
+  } else {
+    the_furthest_crop_suits(picture, crop.extent(), minimum, room)
+    grown_fits_if_it_suits(picture.crops_near(minimum).0, minimum, room)
+  }
+}
+
+// Trimming only matters to a minimum that's wider than the widest crop, or taller than the tallest.
+// That crop is then between it and any other.
+proof fn the_furthest_crop_suits(picture: Picture, crop: Extent, minimum: Extent, room: Extent) {
+  require 1 <= minimum.width <= room.width <= max_side
+  require 1 <= minimum.height <= room.height <= max_side
+  require is_crop(picture, crop) and suits(crop, minimum, room)
+  require picture.least_for_focus(minimum) != minimum
+  claim suits(picture.crops_near(minimum).0, minimum, room)
+
+  (furthest, focus) = (picture.crops_near(minimum).0, picture.focal_area())
+  if picture.least_for_focus(minimum).height > minimum.height {
+    prove minimum.height * picture.width <= minimum.width * focus.height
+    prove furthest == Extent { width: picture.width, height: focus.height }
+  } else {
+    prove minimum.width * picture.height <= minimum.height * focus.width
+    prove furthest == Extent { width: focus.width, height: picture.height }
+  }
+
+  between_suits(crop, furthest, minimum, minimum, room)
 }
 
 // So a picture is refused only where `frame` has no box for it, and never given a cell without one.
