@@ -1,6 +1,6 @@
 import json
 import random
-import ./campaign { Format }
+import ./campaign { Format, Wordings }
 import ./column_ad
 import ./names { Name }
 import ./picture { Focus, Picture, Span }
@@ -9,7 +9,7 @@ import ./plain_text { PlainLine }
 import ./random_ad { random_ad, random_ad_with_hierarchies }
 import ./slot { PictureSlot, Slot, TextSlot }
 import ./template { Arrangement }
-import ./text { Line, Setting }
+import ./text { Line, Setting, Wording }
 
 // At size 10, a letter is 5 pixels wide and a line is 10 high.
 const mono = Font { units_per_em: 1000, widths: Map(), default_width: 500 }
@@ -271,6 +271,42 @@ test "a refusal doesn't ask for a size that would be refused too" {
   // It would fit at 20,076 pixels, which is wider than any format.
   wide = strip.replace(`"type": "row"`, `"type": "row", "gap": 20000`)
   expect outcome(100, 10, wide) == :refused(:not_enough_room(none, none))
+}
+
+// ## Line breaks
+
+const only_terms = `
+  {"slots": [{"type": "small_print", "name": "terms", "font": "even", "min_size": 10, "max_size": 10}],
+  "arrangements": [{"name": "all", "root": {"type": "slot", "name": "terms"}}]}
+  `
+
+// Each letter is 10 pixels wide. Returns the lines with bars between, or the reason for a refusal.
+fn terms_in(width: Side, long: Wording) -> Text {
+  fonts = Map.of_pairs([(Text("even"), Font { ..mono, default_width: 1000 })])
+  wordings = Map.of_pairs([(Name("terms"), Wordings { long })])
+  campaign = Campaign { template: "t", formats: [format_of("a", width, 100, none)], wordings }
+  match lay_out(json.decode<Template>(only_terms), fonts, campaign)[0] {
+    :fitted(layout) => {
+      setting = layout.boxes[0].text else panic("it's a text")
+      setting.lines.map(line => line.text).join(" | ")
+    }
+    :refused(refusal) => refusal.explanation().reason
+  }
+}
+
+test "a price goes to the next line whole" {
+  expect terms_in(40, "只要9块9") == "只要 | 9块9"
+  expect terms_in(60, "只需100美元") == "只需 | 100美元"
+  expect terms_in(50, "今なら3か月") == "今なら | 3か月"
+  expect terms_in(70, "月額500ユーロ") == "月額 | 500ユーロ"
+  expect terms_in(70, "月額500円/月") == "月額 | 500円/月"
+  expect terms_in(120, "up to 100km/h") == "up to | 100km/h"
+}
+
+test "a price is never split to make it fit, and what's past its unit may break" {
+  expect terms_in(40, "100美元") == "slot_does_not_fit"
+  expect terms_in(30, "3大特典付き") == "3大特 | 典付き"
+  expect terms_in(70, "月額1万5000円") == "月額 | 1万5000円"
 }
 
 // ## Hierarchies
