@@ -1,3 +1,6 @@
+import random
+import ./plain_text
+
 fn marked(text: Str) -> Text { pieces(text).join("|") }
 
 test "a line may break after spaces, and has to after a line feed" {
@@ -35,3 +38,48 @@ test "a price stays whole, whichever numerals it's written in" {
 test "a letter keeps its marks" { expect marked("か\u{3099}き") == "か\u{3099}|き" }
 
 test "the pieces add up to the text" (text: Text) { expect pieces(text).join("") == text }
+
+// Each text has only a few different characters, so that they meet in every order.
+test "a line may break just where the model says" (seed: u64) {
+  var rng = random.new(seed)
+  alphabet = plain_text.alphabet.char_list()
+  for _ in 0..200 {
+    few = List.filled_by(2 + rng.below(5), _ => alphabet[rng.below(alphabet.size)])
+    letters = List.filled_by(1 + rng.below(12), _ => few[rng.below(few.size)])
+    var text = "", expected = ""
+    for at, letter in letters {
+      if at > 0 and plain_text.may_end_at(letters, at) { expected.add("|") }
+      expected.push_char(letter)
+      text.push_char(letter)
+    }
+
+    expect marked(text) == expected
+  }
+}
+
+test "whatever is around a price, its number, its unit and what it's per are on one line" (
+  before: Text,
+  after: Text,
+) {
+  for number in ["9", "５００", "1,000", "19.9", "1万5000", "两百", "二〇"] {
+    for unit in [
+      "",
+      "円",
+      "美元",
+      "块9",
+      "点〇",
+      "か月",
+      "ヶ月",
+      "km",
+      "ユーロ",
+      "パーセント",
+      "ﾕｰﾛ",
+      "ト\u{3099}ル",
+    ] {
+      for per in ["", "/月", "\u{ff0f}月", "/h"] {
+        price = "{number}{unit}{per}"
+        expect pieces("{before}は{price}で{after}").any(piece => piece.contains(price))
+      }
+    }
+  }
+}

@@ -3,7 +3,7 @@
 import ./font { Font }
 import ./slot { TextSlot }
 
-pub const alphabet: Str = "imé1-/.日本。\u{a0} \n"
+pub const alphabet: Str = "imé1万-/\u{ff0f}.日本アー。\u{a0} \n"
 
 // A line's width is in pixels.
 pub data PlainLine { text: Text, width: Int }
@@ -57,17 +57,32 @@ fn line_of(letters: [Char], font: Font, size: Int) -> PlainLine {
   PlainLine { text, width: (units * size).ceil_div(font.units_per_em) }
 }
 
-fn may_end_at(letters: [Char], at: Int) -> Bool {
+pub fn may_end_at(letters: [Char], at: Int) -> Bool {
   if at == letters.size { return true }
   match (letters[at - 1], letters[at]) {
     ('\n', _) => true
-    (_, ' ' | '\n' | '.' | '。') => false
+    (_, ' ' | '\n' | '.' | '。' | 'ー') => false
     (' ', _) => true
-    ('\u{a0}', _) | (_, '\u{a0}') | ('1', _) => false
+    ('\u{a0}', _) | (_, '\u{a0}') | ('1' | '万', _) => false
+    _ if splits_a_price(letters, at) => false
     ('-' | '/', after) => at >= 2 and is_letter(letters[at - 2]) and is_letter(after)
-    ('日' | '本', _) | (_, '日' | '本') => true
+    ('日' | '本' | 'ア', _) | (_, '万' | '日' | '本' | 'ア') => true
     else => false
   }
 }
 
-fn is_letter(char: Char) -> Bool { char is 'i' | 'm' | 'é' | '日' | '本' }
+// Whether a line that ended here would part some number from its unit, or be next to its slash.
+fn splits_a_price(letters: [Char], at: Int) -> Bool {
+  for number in 0..at {
+    if letters[number] is not '1' | '万' { continue }
+    rest = letters[number + 1..]
+    plain = rest.find_where(char => char != '1' and not is_letter(char)) else rest.size
+    katakana = rest.find_where(char => char is not 'ア' | 'ー') else rest.size
+    end = number + 1 + max(min(plain, 2), katakana)
+    if at < end or (letters.get(end) is some('/' | '\u{ff0f}') and at <= end + 1) { return true }
+  }
+
+  false
+}
+
+fn is_letter(char: Char) -> Bool { char is 'i' | 'm' | 'é' | '万' | '日' | '本' | 'ア' | 'ー' }
