@@ -8,17 +8,17 @@ pub fn pieces(text: Str) -> List<Str> {
   claim result.flat_map(piece => piece.bytes) == text.bytes
 
   var found = List<Str>(), start = 0, at = 0
-  var earlier = '\n', before = '\n'
+  var earlier = '\n', before = '\n', place = Place.outside
 
   // A letter is never parted from its accents, so only the first character of each cluster counts.
   for cluster in unicode.graphemes(text) {
     after = cluster.chars.first() else panic("a cluster isn't empty")
-    if at > 0 and may_break(earlier, before, after) {
+    if at > 0 and may_break(earlier, before, after) and not place.holds(after) {
       found.push(text[start..at])
       start = at
     }
 
-    (earlier, before) = (before, after)
+    (earlier, before, place) = (before, after, place.after(after))
     at += cluster.size
   }
 
@@ -38,8 +38,31 @@ fn may_break(earlier: Char, before: Char, after: Char) -> Bool {
     return unicode.is_letter(earlier) and unicode.is_letter(after)
   }
 
-  // Chinese and Japanese have no spaces, but a number stays whole with its unit, as in 1万5000円.
+  // Chinese and Japanese have no spaces, but a number stays with whatever comes next.
   (is_spaceless(before) or is_spaceless(after)) and not is_numeral(before)
+}
+
+// Where a character is in a price or a measure, such as 500円/月. At a numeral, the unit's length
+// is 0.
+type Place = outside | unit(length: Int, is_all_katakana: Bool) | slash
+
+// Whether the next character has to be on the same line. There's no knowing where a unit ends, so
+// it's taken to be two letters or digits, or a whole word of katakana.
+fn Place.holds(self, next: Char) -> Bool {
+  match self {
+    :outside => false
+    :unit(length, is_all_katakana) => is_slash(next)
+      or (length < 2 and is_letter_or_numeral(next))
+      or (is_all_katakana and is_katakana(next))
+    :slash => true
+  }
+}
+
+fn Place.after(self, next: Char) -> Place {
+  if is_numeral(next) { return :unit(0, true) }
+  :unit(length, is_all_katakana) = self else return :outside
+  if is_slash(next) { return :slash }
+  if @holds(next) { :unit(length + 1, is_all_katakana and is_katakana(next)) } else { :outside }
 }
 
 fn cannot_start_line(char: Char) -> Bool {
@@ -58,5 +81,12 @@ fn is_glue(char: Char) -> Bool { char is '\u{a0}' | '\u{2007}' | '\u{202f}' | '\
 fn is_numeral(char: Char) -> Bool {
   unicode.is_digit(char) or "〇零一二两兩三四五六七八九十百千万萬億亿兆".chars.has(char)
 }
+
+fn is_letter_or_numeral(char: Char) -> Bool { unicode.is_letter(char) or is_numeral(char) }
+
+fn is_slash(char: Char) -> Bool { char is '/' | '\u{ff0f}' }
+
+// Hiragana shares the marks for a long vowel, so Unicode files them under neither.
+fn is_katakana(char: Char) -> Bool { unicode.script(char) is :katakana or char is 'ー' | 'ｰ' }
 
 fn is_spaceless(char: Char) -> Bool { unicode.script(char) is :han | :hiragana | :katakana }

@@ -22,7 +22,7 @@ test "Chinese and Japanese break between characters, apart from punctuation and 
 }
 
 test "a Japanese price isn't split at its ten thousands" {
-  expect marked("価格は1万5000円です") == "価|格|は|1万5000円|で|す"
+  expect marked("価格は1万5000円です") == "価|格|は|1万5000円で|す"
 }
 
 test "a price stays whole, whichever numerals it's written in" {
@@ -30,9 +30,19 @@ test "a price stays whole, whichever numerals it's written in" {
   for first in numerals {
     for second in numerals {
       price = "{first}{second}円"
-      expect marked("は{price}で") == "は|{price}|で"
+      expect marked("は{price}です") == "は|{price}で|す"
     }
   }
+}
+
+test "a unit ends after two letters, unless it's katakana or has word joiners" {
+  expect marked("20パーセント引き 100人民币 5kWh/day")
+    == "20パーセント|引|き |100人民|币 |5kWh/|day"
+  expect marked("100人民\u{2060}币起 5kWh/\u{2060}day") == "100人民\u{2060}币|起 |5kWh/\u{2060}day"
+}
+
+test "a space or a line feed after a unit's slash still allows a break" {
+  expect marked("5円/ 月 5円/\n月") == "5円/ |月 |5円/\n|月"
 }
 
 test "a letter keeps its marks" { expect marked("か\u{3099}き") == "か\u{3099}|き" }
