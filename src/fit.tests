@@ -309,6 +309,18 @@ test "a price is never split to make it fit, and what's past its unit may break"
   expect terms_in(70, "月額1万5000円") == "月額 | 1万5000円"
 }
 
+test "a word that starts with a quotation mark, an apostrophe or a full stop may start a line" {
+  expect terms_in(40, "Back to the ’90s") == "Back | to | the | ’90s"
+  expect terms_in(80, "Jetzt »Sommer« buchen") == "Jetzt | »Sommer« | buchen"
+  expect terms_in(80, "Köp ”Sommar” nu") == "Köp | ”Sommar” | nu"
+  expect terms_in(40, "Only .99") == "Only | .99"
+}
+
+test "closing punctuation stays with the word before it, even after a space" {
+  expect terms_in(60, "Quoi ? Oui !") == "Quoi ? | Oui !"
+  expect terms_in(70, "Soldes »") == "slot_does_not_fit"
+}
+
 // ## Hierarchies
 
 fn column(
