@@ -93,3 +93,15 @@ test "whatever is around a price, its number, its unit and what it's per are on 
     }
   }
 }
+
+test "after any space, a mark starts a line just if it can open a word and has one to open" {
+  space = each(" ", "  ", "\u{200b}", "\u{3000}")
+  for mark in "’”»›.!?,:;%)]」。、".chars {
+    for next in ["a", "Ж", "9", "９", "", " a", "\n", ".", "»", "-", "€"] {
+      opens = "’”»›.".chars.has(mark) and ["a", "Ж", "9", "９"].has(next)
+      expect marked("a{space}{mark}{next}").starts_with("a{space}|") == opens
+      expect marked("a{mark}{next}").starts_with("a{mark}")
+      expect marked("a\u{a0}{mark}{next}").starts_with("a\u{a0}{mark}")
+    }
+  }
+}
