@@ -13,7 +13,8 @@ pub fn pieces(text: Str) -> List<Str> {
   // A letter is never parted from its accents, so only the first character of each cluster counts.
   for cluster in unicode.graphemes(text) {
     after = cluster.chars.first() else panic("a cluster isn't empty")
-    if at > 0 and may_break(earlier, before, after) and not place.holds(after) {
+    later = text[at + cluster.size..].chars.first() else '\n'
+    if at > 0 and may_break(earlier, before, after, later) and not place.holds(after) {
       found.push(text[start..at])
       start = at
     }
@@ -26,12 +27,17 @@ pub fn pieces(text: Str) -> List<Str> {
   found
 }
 
-// Whether a line may end between `before` and `after`. `earlier` is the character before those.
-fn may_break(earlier: Char, before: Char, after: Char) -> Bool {
+// Whether a line may end between `before` and `after`. `earlier` and `later` are the characters on
+// each side of those.
+fn may_break(earlier: Char, before: Char, after: Char, later: Char) -> Bool {
   if before == '\n' { return true }
-  if after is ' ' | '\n' or cannot_start_line(after) { return false }
-  if before is ' ' | '\u{200b}' | '\u{3000}' { return true }
-  if is_glue(before) or is_glue(after) or cannot_end_line(before) { return false }
+  if after is ' ' | '\n' { return false }
+  if before is ' ' | '\u{200b}' | '\u{3000}' {
+    return not cannot_start_line(after) or (can_open_word(after) and is_letter_or_numeral(later))
+  }
+
+  if is_glue(before) or is_glue(after) { return false }
+  if cannot_end_line(before) or cannot_start_line(after) { return false }
 
   // This leaves 3-5, 1/2 and -€5 whole.
   if before is '-' | '/' | '–' | '—' {
@@ -70,6 +76,9 @@ fn cannot_start_line(char: Char) -> Bool {
       | '％' | 'ー' | '々'
     or unicode.category(char) is :close_punctuation | :final_punctuation
 }
+
+// These usually close something, but not in ’90s, »Sommer« or .99.
+fn can_open_word(char: Char) -> Bool { char is '’' | '”' | '»' | '›' | '.' }
 
 fn cannot_end_line(char: Char) -> Bool {
   unicode.category(char) is :open_punctuation | :initial_punctuation | :currency_symbol
