@@ -321,6 +321,13 @@ test "closing punctuation stays with the word before it, even after a space" {
   expect terms_in(70, "Soldes »") == "slot_does_not_fit"
 }
 
+test "a Chinese or Japanese list breaks at its commas, and a number doesn't" {
+  expect terms_in(100, "100元，200元，300元，500元") == "100元，200元， | 300元，500元"
+  expect terms_in(70, "500円、1000円、3000円") == "500円、 | 1000円、 | 3000円"
+  expect terms_in(90, "iPhone、iPad、MacBook対応") == "iPhone、 | iPad、 | MacBook対応"
+  expect terms_in(40, "1，000円") == "slot_does_not_fit"
+}
+
 // ## Hierarchies
 
 fn column(
