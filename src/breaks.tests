@@ -105,3 +105,18 @@ test "after any space, a mark starts a line just if it can open a word and has o
     }
   }
 }
+
+test "a list may break after each of its marks, unless that's between two digits" {
+  mark = each("、", "，", "。", "！", "？", "：", "；")
+  (digits, letters) = ("1５९".char_list(), "aЖ한円万ア".char_list())
+  for last in digits + letters + ['%', '）'] {
+    for first in digits + letters {
+      bar = if digits.has(last) and digits.has(first) { "" } else { "|" }
+      expect marked("{last}{mark}{first}") == "{last}{mark}{bar}{first}"
+    }
+
+    for closing in ["」", "！", "ー", "\u{2060}"] {
+      expect marked("{last}{mark}{closing}") == "{last}{mark}{closing}"
+    }
+  }
+}

@@ -3,7 +3,7 @@
 import ./font { Font }
 import ./slot { TextSlot }
 
-pub const alphabet: Str = "imé1万-/\u{ff0f}.’!日本アー。\u{a0} \n"
+pub const alphabet: Str = "imé1万-/\u{ff0f}.’!日本アー。，\u{a0} \n"
 
 // A line's width is in pixels.
 pub data PlainLine { text: Text, width: Int }
@@ -62,11 +62,13 @@ pub fn may_end_at(letters: [Char], at: Int) -> Bool {
   match (letters[at - 1], letters[at]) {
     ('\n', _) => true
     (' ', '.' | '’') => letters.get(at + 1) is some(next) and (next == '1' or is_letter(next))
-    (_, ' ' | '\n' | '.' | '’' | '!' | '。' | 'ー') => false
+    (_, ' ' | '\n' | '.' | '’' | '!' | '。' | '，' | 'ー') => false
     (' ', _) => true
     ('\u{a0}', _) | (_, '\u{a0}') | ('1' | '万', _) => false
     _ if splits_a_price(letters, at) => false
     ('-' | '/', after) => at >= 2 and is_letter(letters[at - 2]) and is_letter(after)
+    ('。' | '，', '1') => at < 2 or letters[at - 2] != '1'
+    ('。' | '，', after) => is_letter(after)
     ('日' | '本' | 'ア', _) | (_, '万' | '日' | '本' | 'ア') => true
     else => false
   }
