@@ -20,6 +20,7 @@
 - A campaign that's already saved may have a wording with nothing to read, and can't be saved again until that's mended. If it's small print's long wording, `missing_copy` comes ahead of any other reason. Any other such wording is laid out as it is.
 - A line breaks at each line feed. It may break after a space, after a hyphen, dash or slash between letters, and next to a Chinese or Japanese character, but not before closing punctuation, within a number and its unit as README.md has them, or at a no-break space. Words are never hyphenated or cut, so Thai needs zero-width spaces. A width is the sum of its code points' widths, with no kerning, ligatures or normalization. So a zero-width space or an accent that the font doesn't list gets `default_width`, as any letter does.
 - After a space, a line may start with ’ ” » › or . if a letter or digit comes straight after it. 。 and 」 only ever close, so they stay with what's before them.
+- A Chinese or Japanese numeral next to a list's comma counts as a letter, so 100万，200万 may break. A line never starts with ー or 々, even after such a comma.
 - A number is in digits of any script, or in everyday Chinese or Japanese numerals, so the 一 of 一緒に holds its two letters too. A digit within a unit starts a unit of its own, so 9块9包邮 is whole. The long-vowel mark ー counts as katakana.
 - All small print is required. Print that may go is a `text` slot in the drop order. A `short` wording for small print is saved, and never used.
 - Shortening comes before dropping.

@@ -44,6 +44,11 @@ fn may_break(earlier: Char, before: Char, after: Char, later: Char) -> Bool {
     return unicode.is_letter(earlier) and unicode.is_letter(after)
   }
 
+  // These have no space after them. This leaves 1，000 and 10：30 whole.
+  if ends_phrase(before) and is_letter_or_numeral(after) {
+    return not (unicode.is_digit(earlier) and unicode.is_digit(after))
+  }
+
   // Chinese and Japanese have no spaces, but a number stays with whatever comes next.
   (is_spaceless(before) or is_spaceless(after)) and not is_numeral(before)
 }
@@ -72,10 +77,12 @@ fn Place.after(self, next: Char) -> Place {
 }
 
 fn cannot_start_line(char: Char) -> Bool {
-  char is '!' | '?' | ',' | '.' | ':' | ';' | '%' | '、' | '。' | '，' | '！' | '？' | '：' | '；'
-      | '％' | 'ー' | '々'
+  char is '!' | '?' | ',' | '.' | ':' | ';' | '%' | '％' | 'ー' | '々'
+    or ends_phrase(char)
     or unicode.category(char) is :close_punctuation | :final_punctuation
 }
+
+fn ends_phrase(char: Char) -> Bool { char is '、' | '，' | '。' | '！' | '？' | '：' | '；' }
 
 // These usually close something, but not in ’90s, »Sommer« or .99.
 fn can_open_word(char: Char) -> Bool { char is '’' | '”' | '»' | '›' | '.' }

@@ -787,7 +787,7 @@ test "random hierarchies change a format's outcome in every way" {
 
   // Each is an outcome with the ad's hierarchies, and one without.
   var pairs = List<(Outcome, Outcome)>()
-  for seed in 0..1_200 {
+  for seed in 0..2_000 {
     ad = random_ad_with_hierarchies(u64(seed))
     arrangements = ad.template.arrangements.map(each => Arrangement { ..each, hierarchy: none })
     flat = lay_out(Template { ..ad.template, arrangements, hierarchy: none }, ad.fonts, ad.campaign)
