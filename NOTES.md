@@ -1,5 +1,8 @@
 # Notes
 
+## Open questions
+- **Should the reviews' other line-break bugs be fixed?** No ticket has named them, so they're as they were. The Japanese space (U+3000) takes room at the end of a line, which can refuse a format that would fit without it. A line can start with the full stops ．, ｡ and ।. Bankers' numerals aren't a number, so 壹佰元 can be split.
+
 ## Rules that must always hold
 1. Every box is at whole pixels, inside the margins, and clear of every other box.
 2. Small print is never dropped, shortened or set below its minimum size, even to keep a hierarchy. No layout has small print that's only blanks or formatting characters.
