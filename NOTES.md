@@ -1,8 +1,5 @@
 # Notes
 
-## Open questions
-- **Should the reviews' other line-break bugs be fixed?** No ticket has named them, so they're as they were. The Japanese space (U+3000) takes room at the end of a line, which can refuse a format that would fit without it. A line can start with the full stops ．, ｡ and ।. Bankers' numerals aren't a number, so 壹佰元 can be split.
-
 ## Rules that must always hold
 1. Every box is at whole pixels, inside the margins, and clear of every other box.
 2. Small print is never dropped, shortened or set below its minimum size, even to keep a hierarchy. No layout has small print that's only blanks or formatting characters.
@@ -21,10 +18,7 @@
 - A wording has at most 5,000 characters, and is set in at most 200 lines of at most 5,000-pixel type. It can't have a soft hyphen, or a control character other than a line feed.
 - A character that's invisible doesn't give a wording something to read, even if Unicode calls it a letter or a symbol, as it does the Hangul filler and the braille blank. Nor does a lone accent or a private-use character. Any numeral does, such as ½ or ①.
 - A campaign that's already saved may have a wording with nothing to read, and can't be saved again until that's mended. If it's small print's long wording, `missing_copy` comes ahead of any other reason. Any other such wording is laid out as it is.
-- A line breaks at each line feed. It may break after a space, after a hyphen, dash or slash between letters, and next to a Chinese or Japanese character, but not before closing punctuation, within a number and its unit as README.md has them, or at a no-break space. Words are never hyphenated or cut, so Thai needs zero-width spaces. A width is the sum of its code points' widths, with no kerning, ligatures or normalization. So a zero-width space or an accent that the font doesn't list gets `default_width`, as any letter does.
-- After a space, a line may start with ’ ” » › or . if a letter or digit comes straight after it. 。 and 」 only ever close, so they stay with what's before them.
-- A Chinese or Japanese numeral next to a list's comma counts as a letter, so 100万，200万 may break. A line never starts with ー or 々, even after such a comma.
-- A number is in digits of any script, or in everyday Chinese or Japanese numerals, so the 一 of 一緒に holds its two letters too. A digit within a unit starts a unit of its own, so 9块9包邮 is whole. The long-vowel mark ー counts as katakana.
+- A width is the sum of its code points' widths, with no kerning, ligatures or normalization. So an accent that's typed as a separate character needs a width of its own.
 - All small print is required. Print that may go is a `text` slot in the drop order. A `short` wording for small print is saved, and never used.
 - Shortening comes before dropping.
 - Dropping goes strictly from the front of the order. A slot stays dropped even if a later drop would have made room for it.

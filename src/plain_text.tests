@@ -1,5 +1,5 @@
 // A slow, plain way to wrap a wording, which goes letter by letter and calls none of the code that
-// measures or breaks text. It has NOTES.md's rules for the letters in `alphabet`.
+// measures or breaks text. It has README.md's rules for the letters in `alphabet`.
 import ./font { Font }
 import ./slot { TextSlot }
 
