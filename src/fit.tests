@@ -328,6 +328,36 @@ test "a Chinese or Japanese list breaks at its commas, and a number doesn't" {
   expect terms_in(40, "1，000円") == "slot_does_not_fit"
 }
 
+test "a price with a space in it can break there, unless that's a no-break space" {
+  expect terms_in(50, "ab 59 €") == "ab 59 | €"
+  expect terms_in(50, "ab 59\u{a0}€") == "ab | 59\u{a0}€"
+}
+
+test "a space at the start of a wording can become an empty line" {
+  expect terms_in(130, " Unforgettable") == " | Unforgettable"
+}
+
+test "a date is held together as a price is, unless it has a zero-width space" {
+  expect terms_in(90, "2027年1月7日発売") == "slot_does_not_fit"
+  expect terms_in(90, "2027年\u{200b}1月7日発売") == "2027年\u{200b} | 1月7日発売"
+}
+
+test "a format's aspect isn't rounded to meet an arrangement's limit" {
+  fonts = Map.of_pairs([(Text("even"), Font { ..mono, default_width: 1000 })])
+  wordings = Map.of_pairs([(Name("terms"), Wordings { long: "Sale" })])
+  campaign = Campaign { template: "t", formats: [format_of("a", 1920, 1080, none)], wordings }
+  for (limit, suits) in [
+    (`"min_aspect": 1.77`, true),
+    (`"max_aspect": 1.78`, true),
+    (`"min_aspect": 1.78`, false),
+    (`"max_aspect": 1.77`, false),
+  ] {
+    template = json.decode<Template>(only_terms.replace(`"root"`, limit + `, "root"`))
+    answer = lay_out(template, fonts, campaign)[0]
+    expect if suits { answer is :fitted(_) } else { answer == :refused(:no_arrangement) }
+  }
+}
+
 // ## Hierarchies
 
 fn column(

@@ -244,6 +244,31 @@ test "a wording with nothing to read is refused, and the saved campaign stays as
   })
 }
 
+test "a campaign is saved right up to the limits on its formats, its size and its name"
+    with scenarios {
+  with_server(() => {
+    (ann, studio) = sign_up("ann")
+    path = "{studio}/campaigns/sale"
+    sale = with_terms("Sale")
+    expect ann.put("{studio}/fonts/even", even_font).status() == 201
+    expect ann.put("{studio}/templates/terms", only_terms).status() == 201
+
+    // It has one format already.
+    for (more, status) in [(49, 201), (50, 400)] {
+      formats = List.filled_by(more, at => `{"name":"` + "f{at}" + `","width":9,"height":9},`)
+      campaign = sale.replace(`"formats":[`, `"formats":[` + formats.join(""))
+      expect ann.put(path, campaign).status() == status
+    }
+
+    expect ann.put(path, sale.pad_end(65_536)).status() == 200
+    expect ann.put(path, sale.pad_end(65_537)).status() == 413
+
+    for (name, status) in [("a".repeat(64), 201), ("a".repeat(65), 404), (Text("Summer"), 404)] {
+      expect ann.put("{studio}/campaigns/{name}", sale).status() == status
+    }
+  })
+}
+
 test "a campaign can't have more copy than any template has slots for" with scenarios {
   with_server(() => {
     (ann, studio) = sign_up("ann")
