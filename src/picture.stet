@@ -45,13 +45,17 @@ fn barely_overhangs(crop: Extent, box: Extent) -> Bool {
 // The size of a picture's box, and the part of the picture that it shows.
 pub data Framing { box: Extent, crop: Rect }
 
+// The crop holds the focal area and stays in the picture. Scaled to cover its box, it loses less
+// than a pixel.
+pub spec fn Picture.can_show(self, crop: Rect, box: Extent) -> Bool {
+  is_inside(@focal_area(), crop)
+    and is_inside(crop, @whole())
+    and covers_closely(crop.extent(), box)
+}
+
 spec fn is_framed(picture: Picture, minimum: Extent, room: Extent, framing: Framing) -> Bool {
   Framing { box, crop } = framing
-  minimum.fits_in(box)
-    and box.fits_in(room)
-    and is_inside(picture.focal_area(), crop)
-    and is_inside(crop, picture.whole())
-    and covers_closely(crop.extent(), box)
+  minimum.fits_in(box) and box.fits_in(room) and picture.can_show(crop, box)
 }
 
 // Returns a box in `room` that's as large as `minimum`, and a crop for it that holds the focal
@@ -62,7 +66,7 @@ pub fn Picture.frame(self, minimum: Extent, room: Extent) -> Framing? {
   claim if result is some(framing) { is_framed(self, minimum, room, framing) }
 
   @frame_full_crop(minimum, room)
-    else @frame_closer_crop(minimum, room)
+    else @frame_smaller_crop(minimum, room)
     else @frame_least_box(minimum, room)
 }
 
@@ -72,29 +76,29 @@ fn Picture.frame_full_crop(self, minimum: Extent, room: Extent) -> Framing? {
   require 1 <= room.width <= max_side and 1 <= room.height <= max_side
   claim if result is some(framing) { is_framed(self, minimum, room, framing) }
 
-  (more, less) = @crops_near(room)
-  (first, second) = (@box_for(more, room), @box_for(less, room))
-  prefers_second =
-    minimum.fits_in(second) and (not minimum.fits_in(first) or second.area() > first.area())
-  box = if prefers_second { second } else { first }
+  near = @crops_near(room)
+  (up, down) = (@box_for(near.rounded_up, room), @box_for(near.rounded_down, room))
+  rounds_down = minimum.fits_in(down) and (not minimum.fits_in(up) or down.area() > up.area())
+  box = if rounds_down { down } else { up }
   if not minimum.fits_in(box) { return none }
 
   // The box may not have the room's shape, so its crop is cut afresh.
-  spec chosen = if prefers_second { less } else { more }
+  spec chosen = if rounds_down { near.rounded_down } else { near.rounded_up }
   proof box_suits_its_crop(self, chosen, room)
   proof a_near_crop_suits(self, chosen, box, box, box)
-  (wider, closer) = @crops_near(box)
-  Framing { box, crop: @around_focus(if barely_overhangs(wider, box) { wider } else { closer }) }
+  NearCrops { rounded_up, rounded_down } = @crops_near(box)
+  crop = if barely_overhangs(rounded_up, box) { rounded_up } else { rounded_down }
+  Framing { box, crop: @around_focus(crop) }
 }
 
 // Once a picture is enlarged, the shapes of those crops are several pixels apart, and may all miss
 // a room that's little more than `minimum`. A smaller crop may have a shape in between.
-fn Picture.frame_closer_crop(self, minimum: Extent, room: Extent) -> Framing? {
+fn Picture.frame_smaller_crop(self, minimum: Extent, room: Extent) -> Framing? {
   require minimum.width >= 1 and minimum.height >= 1
   require 1 <= room.width <= max_side and 1 <= room.height <= max_side
   claim if result is some(framing) { is_framed(self, minimum, room, framing) }
 
-  crops = @crops_to_try(@least_for_focus(minimum))
+  crops = @crops_to_try(@before_trimming(minimum))
   crop = try crops.first_where(each => minimum.fits_in(@box_for(each, room)))
   proof box_suits_its_crop(self, crop, room)
   Framing { box: @box_for(crop, room), crop: @around_focus(crop) }
@@ -108,7 +112,7 @@ fn Picture.frame_least_box(self, minimum: Extent, room: Extent) -> Framing? {
   require 1 <= room.width <= max_side and 1 <= room.height <= max_side
   claim if result is some(framing) { is_framed(self, minimum, room, framing) }
 
-  crop = @crops_near(minimum).0
+  crop = @crops_near(minimum).rounded_up
   box = grown_for(crop, minimum)
   if not box.fits_in(room) { return none }
   Framing { box, crop: @around_focus(crop) }
@@ -118,67 +122,71 @@ fn Picture.frame_least_box(self, minimum: Extent, room: Extent) -> Framing? {
 pub fn Picture.least_rooms(self, minimum: Extent) -> List<Extent> {
   require minimum.width >= 1 and minimum.height >= 1
 
-  least = @least_for_focus(minimum)
-  @crops_to_try(least).map(crop => grown_for(crop, least))
-    + [grown_for(@crops_near(minimum).0, minimum)]
+  untrimmed = @before_trimming(minimum)
+  @crops_to_try(untrimmed).map(crop => grown_for(crop, untrimmed))
+    + [grown_for(@crops_near(minimum).rounded_up, minimum)]
 }
 
-// Returns the two crops of each height that come closest to this box's shape, largest first. It
+// Returns the two crops of each height that come nearest to this box's shape, largest first. It
 // stops at one that covers the box, since no other could need less room.
 fn Picture.crops_to_try(self, box: Extent) -> List<Extent> {
   require box.width >= 1 and box.height >= 1
   claim every crop in result { is_crop(self, crop) }
   claim result.any(crop => barely_overhangs(crop, box))
-    or every height in @focal_area().height..@crops_near(box).0.height + 1 {
-      result.has(@crops_of_height(height, box).0) and result.has(@crops_of_height(height, box).1)
+    or every height in @focal_area().height..@crops_near(box).rounded_up.height + 1 {
+      result.has(@crops_of_height(height, box).rounded_up)
+        and result.has(@crops_of_height(height, box).rounded_down)
     }
 
   var crops = List<Extent>()
-  for height in reverse @focal_area().height..@crops_near(box).0.height + 1 {
-    (wider, narrower) = @crops_of_height(height, box)
-    crops.push(wider)
-    crops.push(narrower)
-    if barely_overhangs(wider, box) or barely_overhangs(narrower, box) { break }
+  for height in reverse @focal_area().height..@crops_near(box).rounded_up.height + 1 {
+    NearCrops { rounded_up, rounded_down } = @crops_of_height(height, box)
+    crops.push(rounded_up)
+    crops.push(rounded_down)
+    if barely_overhangs(rounded_up, box) or barely_overhangs(rounded_down, box) { break }
   }
 
   crops
 }
 
-fn Picture.crops_of_height(self, height: Int, shape: Extent) -> (Extent, Extent) {
-  (across, least) = (height * shape.width, @focal_area().width)
-  (
-    Extent { width: across.ceil_div(shape.height).clamp(least, @width), height },
-    Extent { width: (across / shape.height).clamp(least, @width), height },
-  )
+// The sizes of the two crops that come nearest to some shape. Each holds the focal area.
+data NearCrops { rounded_up: Extent, rounded_down: Extent }
+
+// Of the crops that have the picture's whole width or its whole height, returns the two nearest to
+// this shape.
+fn Picture.crops_near(self, shape: Extent) -> NearCrops {
+  require shape.width >= 1 and shape.height >= 1
+
+  focus = @focal_area()
+  (across, down) = (@height * shape.width, @width * shape.height)
+  NearCrops {
+    rounded_up: Extent {
+      width: across.ceil_div(shape.height).clamp(focus.width, @width),
+      height: down.ceil_div(shape.width).clamp(focus.height, @height),
+    },
+    rounded_down: Extent {
+      width: (across / shape.height).clamp(focus.width, @width),
+      height: (down / shape.width).clamp(focus.height, @height),
+    },
+  }
 }
 
-// The least that `box_for` can start from, and still have `minimum` once it has trimmed the box.
-fn Picture.least_for_focus(self, minimum: Extent) -> Extent {
+// Of the crops that have this height, returns the two nearest to this shape.
+fn Picture.crops_of_height(self, height: Int, shape: Extent) -> NearCrops {
+  (across, focus) = (height * shape.width, @focal_area())
+  NearCrops {
+    rounded_up: Extent { width: across.ceil_div(shape.height).clamp(focus.width, @width), height },
+    rounded_down: Extent { width: (across / shape.height).clamp(focus.width, @width), height },
+  }
+}
+
+// `box_for` trims a box. Returns the smallest size that still meets `minimum` after that.
+fn Picture.before_trimming(self, minimum: Extent) -> Extent {
   focus = @focal_area()
   Extent {
     width: max(minimum.width, (minimum.height - 1) * focus.width / @height + 1),
     height: max(minimum.height, (minimum.width - 1) * focus.height / @width + 1),
   }
-}
-
-// Returns the sizes of the two crops that come closest to this shape, one rounded up and one down.
-// Each holds the focal area, and has the picture's whole width or its whole height.
-fn Picture.crops_near(self, shape: Extent) -> (Extent, Extent) {
-  require shape.width >= 1 and shape.height >= 1
-
-  focus = @focal_area()
-  (across, down) = (@height * shape.width, @width * shape.height)
-  more = Extent {
-    width: across.ceil_div(shape.height).clamp(focus.width, @width),
-    height: down.ceil_div(shape.width).clamp(focus.height, @height),
-  }
-
-  less = Extent {
-    width: (across / shape.height).clamp(focus.width, @width),
-    height: (down / shape.width).clamp(focus.height, @height),
-  }
-
-  (more, less)
 }
 
 // Returns the largest box in `room` for a crop of this size. A side is 0 if there's none.
@@ -201,20 +209,12 @@ fn shrunk_for(crop: Extent, room: Extent) -> Extent {
   }
 }
 
-// The smallest such box that's as large as `least`.
-fn grown_for(crop: Extent, least: Extent) -> Extent {
+// The smallest box that the crop barely overhangs, and that's as large as `start`.
+fn grown_for(crop: Extent, start: Extent) -> Extent {
   Extent {
-    width: max(least.width, least.height * crop.width / crop.height),
-    height: max(least.height, least.width * crop.height / crop.width),
+    width: max(start.width, start.height * crop.width / crop.height),
+    height: max(start.height, start.width * crop.height / crop.width),
   }
-}
-
-// The crop holds the focal area and stays in the picture. Scaled to cover its box, it loses less
-// than a pixel.
-pub spec fn Picture.can_show(self, crop: Rect, box: Extent) -> Bool {
-  is_inside(@focal_area(), crop)
-    and is_inside(crop, @whole())
-    and covers_closely(crop.extent(), box)
 }
 
 // Each side is at least the crop's, times 100 over the zoom.

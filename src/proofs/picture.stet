@@ -16,14 +16,14 @@ pub proof fn no_crop_is_overlooked(
   require covers_closely(crop.extent(), box)
   claim picture.frame(minimum, room) is not none
 
-  least = picture.least_for_focus(minimum)
+  untrimmed = picture.before_trimming(minimum)
   prove suits(crop.extent(), minimum, room)
-  if least == minimum {
-    a_tried_crop_suits(picture, crop.extent(), least, room)
-    closer_crop_is_found(picture, minimum, room)
+  if untrimmed == minimum {
+    a_tried_crop_suits(picture, crop.extent(), untrimmed, room)
+    smaller_crop_is_found(picture, minimum, room)
   } else {
     the_furthest_crop_suits(picture, crop.extent(), minimum, room)
-    grown_fits_if_it_suits(picture.crops_near(minimum).0, minimum, room)
+    grown_fits_if_it_suits(picture.crops_near(minimum).rounded_up, minimum, room)
   }
 }
 
@@ -33,11 +33,11 @@ proof fn the_furthest_crop_suits(picture: Picture, crop: Extent, minimum: Extent
   require 1 <= minimum.width <= room.width <= max_side
   require 1 <= minimum.height <= room.height <= max_side
   require is_crop(picture, crop) and suits(crop, minimum, room)
-  require picture.least_for_focus(minimum) != minimum
-  claim suits(picture.crops_near(minimum).0, minimum, room)
+  require picture.before_trimming(minimum) != minimum
+  claim suits(picture.crops_near(minimum).rounded_up, minimum, room)
 
-  (furthest, focus) = (picture.crops_near(minimum).0, picture.focal_area())
-  if picture.least_for_focus(minimum).height > minimum.height {
+  (furthest, focus) = (picture.crops_near(minimum).rounded_up, picture.focal_area())
+  if picture.before_trimming(minimum).height > minimum.height {
     prove minimum.height * picture.width <= minimum.width * focus.height
     prove furthest == Extent { width: picture.width, height: focus.height }
   } else {
@@ -53,68 +53,70 @@ pub proof fn least_rooms_are_exact(picture: Picture, minimum: Extent, room: Exte
   require [minimum.width, minimum.height, room.width, room.height].all(
     side => 1 <= side <= max_side
   )
-  claim picture.least_rooms(minimum).any(least => least.fits_in(room))
+  claim picture.least_rooms(minimum).any(each => each.fits_in(room))
     == (picture.frame(minimum, room) is not none)
 
-  least = picture.least_for_focus(minimum)
-  closer_crop_is_found(picture, minimum, room)
-  prove every crop in picture.crops_to_try(least) {
-    grown_for(crop, least).fits_in(room) == suits(crop, least, room)
+  untrimmed = picture.before_trimming(minimum)
+  smaller_crop_is_found(picture, minimum, room)
+  prove every crop in picture.crops_to_try(untrimmed) {
+    grown_for(crop, untrimmed).fits_in(room) == suits(crop, untrimmed, room)
   } by {
-    grown_fits_if_it_suits(crop, least, room)
+    grown_fits_if_it_suits(crop, untrimmed, room)
   }
 
-  (more, less) = picture.crops_near(room)
-  box_will_do_if_it_suits(picture, more, minimum, room)
-  box_will_do_if_it_suits(picture, less, minimum, room)
-  if suits(more, least, room) { a_tried_crop_suits(picture, more, least, room) }
-  if suits(less, least, room) { a_tried_crop_suits(picture, less, least, room) }
+  NearCrops { rounded_up, rounded_down } = picture.crops_near(room)
+  box_will_do_if_it_suits(picture, rounded_up, minimum, room)
+  box_will_do_if_it_suits(picture, rounded_down, minimum, room)
+  if suits(rounded_up, untrimmed, room) { a_tried_crop_suits(picture, rounded_up, untrimmed, room) }
+  if suits(rounded_down, untrimmed, room) {
+    a_tried_crop_suits(picture, rounded_down, untrimmed, room)
+  }
 }
 
-proof fn closer_crop_is_found(picture: Picture, minimum: Extent, room: Extent) {
+proof fn smaller_crop_is_found(picture: Picture, minimum: Extent, room: Extent) {
   require [minimum.width, minimum.height, room.width, room.height].all(
     side => 1 <= side <= max_side
   )
 
-  spec least = picture.least_for_focus(minimum)
-  claim (picture.frame_closer_crop(minimum, room) is not none)
-    == picture.crops_to_try(least).any(crop => suits(crop, least, room))
+  spec untrimmed = picture.before_trimming(minimum)
+  claim (picture.frame_smaller_crop(minimum, room) is not none)
+    == picture.crops_to_try(untrimmed).any(crop => suits(crop, untrimmed, room))
 
-  prove every crop in picture.crops_to_try(least) {
-    minimum.fits_in(picture.box_for(crop, room)) == suits(crop, least, room)
+  prove every crop in picture.crops_to_try(untrimmed) {
+    minimum.fits_in(picture.box_for(crop, room)) == suits(crop, untrimmed, room)
   } by {
     box_will_do_if_it_suits(picture, crop, minimum, room)
   }
 }
 
-// If any crop suits, then so does one of the two of its height that are nearest to `least`'s shape.
-proof fn a_tried_crop_suits(picture: Picture, crop: Extent, least: Extent, room: Extent) {
-  require 1 <= least.width <= room.width <= max_side
-    and 1 <= least.height <= room.height <= max_side
-  require is_crop(picture, crop) and suits(crop, least, room)
-  claim picture.crops_to_try(least).any(each => suits(each, least, room))
+// If any crop suits, then so does one of the two of its height that are nearest to `start`'s shape.
+proof fn a_tried_crop_suits(picture: Picture, crop: Extent, start: Extent, room: Extent) {
+  require 1 <= start.width <= room.width <= max_side
+    and 1 <= start.height <= room.height <= max_side
+  require is_crop(picture, crop) and suits(crop, start, room)
+  claim picture.crops_to_try(start).any(each => suits(each, start, room))
 
   // A crop that's higher than any that's tried is further from that shape than the first is.
-  tallest = picture.crops_near(least).0
+  tallest = picture.crops_near(start).rounded_up
   prove is_crop(picture, tallest)
-  start = if crop.height > tallest.height { tallest } else { crop }
+  tried = if crop.height > tallest.height { tallest } else { crop }
   if crop.height > tallest.height {
-    prove tallest.width == picture.width and is_no_wider(tallest, least)
+    prove tallest.width == picture.width and is_no_wider(tallest, start)
     prove is_no_wider(crop, tallest)
   }
 
-  a_crop_of_its_height_suits(picture, start, least, room)
-  prove every each in picture.crops_to_try(least) {
-    if barely_overhangs(each, least) { suits(each, least, room) }
+  a_crop_of_its_height_suits(picture, tried, start, room)
+  prove every each in picture.crops_to_try(start) {
+    if barely_overhangs(each, start) { suits(each, start, room) }
   }
 }
 
-proof fn a_crop_of_its_height_suits(picture: Picture, crop: Extent, least: Extent, room: Extent) {
-  require 1 <= least.width <= room.width <= max_side
-    and 1 <= least.height <= room.height <= max_side
-  require is_crop(picture, crop) and suits(crop, least, room)
-  claim suits(picture.crops_of_height(crop.height, least).0, least, room)
-    or suits(picture.crops_of_height(crop.height, least).1, least, room)
+proof fn a_crop_of_its_height_suits(picture: Picture, crop: Extent, start: Extent, room: Extent) {
+  require 1 <= start.width <= room.width <= max_side
+    and 1 <= start.height <= room.height <= max_side
+  require is_crop(picture, crop) and suits(crop, start, room)
+  claim suits(picture.crops_of_height(crop.height, start).rounded_up, start, room)
+    or suits(picture.crops_of_height(crop.height, start).rounded_down, start, room)
 }
 
 // The size of a crop that holds the focal area.
@@ -127,11 +129,11 @@ spec fn is_full_crop(picture: Picture, crop: Extent) -> Bool {
   is_crop(picture, crop) and (crop.width == picture.width or crop.height == picture.height)
 }
 
-// The crop barely overhangs some box that's between `least` and `room`.
-spec fn suits(crop: Extent, least: Extent, room: Extent) -> Bool {
-  least.fits_in(room)
-    and crop.width * least.height < (room.width + 1) * crop.height
-    and crop.height * least.width < (room.height + 1) * crop.width
+// The crop barely overhangs some box that's between `start` and `room`.
+spec fn suits(crop: Extent, start: Extent, room: Extent) -> Bool {
+  start.fits_in(room)
+    and crop.width * start.height < (room.width + 1) * crop.height
+    and crop.height * start.width < (room.height + 1) * crop.width
 }
 
 // This is why two full crops are enough to try. The shapes that suit have no gaps between them, so
@@ -139,21 +141,27 @@ spec fn suits(crop: Extent, least: Extent, room: Extent) -> Bool {
 proof fn a_near_crop_suits(
   picture: Picture,
   crop: Extent,
-  least: Extent,
+  start: Extent,
   shape: Extent,
   room: Extent,
 ) {
-  require 1 <= least.width <= shape.width <= room.width <= max_side
-  require 1 <= least.height <= shape.height <= room.height <= max_side
-  require is_full_crop(picture, crop) and suits(crop, least, room)
-  claim suits(picture.crops_near(shape).0, least, room)
-    or suits(picture.crops_near(shape).1, least, room)
+  require 1 <= start.width <= shape.width <= room.width <= max_side
+  require 1 <= start.height <= shape.height <= room.height <= max_side
+  require is_full_crop(picture, crop) and suits(crop, start, room)
+  claim suits(picture.crops_near(shape).rounded_up, start, room)
+    or suits(picture.crops_near(shape).rounded_down, start, room)
 
-  (more, less) = picture.crops_near(shape)
+  NearCrops { rounded_up, rounded_down } = picture.crops_near(shape)
   a_near_crop_is_between(picture, crop, shape)
 
   // Whichever of the two is between them suits as well.
-  between_suits(crop, if is_between(crop, more, shape) { more } else { less }, least, shape, room)
+  between_suits(
+    crop,
+    if is_between(crop, rounded_up, shape) { rounded_up } else { rounded_down },
+    start,
+    shape,
+    room,
+  )
 }
 
 spec fn is_no_wider(a: Extent, b: Extent) -> Bool { a.width * b.height <= b.width * a.height }
@@ -168,24 +176,24 @@ spec fn is_between(a: Extent, middle: Extent, b: Extent) -> Bool {
 proof fn a_near_crop_is_between(picture: Picture, crop: Extent, shape: Extent) {
   require 1 <= shape.width <= max_side and 1 <= shape.height <= max_side
   require is_full_crop(picture, crop)
-  claim is_between(crop, picture.crops_near(shape).0, shape)
-    or is_between(crop, picture.crops_near(shape).1, shape)
+  claim is_between(crop, picture.crops_near(shape).rounded_up, shape)
+    or is_between(crop, picture.crops_near(shape).rounded_down, shape)
 
-  (more, less) = picture.crops_near(shape)
+  NearCrops { rounded_up, rounded_down } = picture.crops_near(shape)
   if is_no_wider(picture.whole().extent(), shape) {
-    prove more.width == picture.width and less.width == picture.width
+    prove rounded_up.width == picture.width and rounded_down.width == picture.width
     if is_no_wider(crop, shape) {
-      prove more.height <= crop.height
-      prove is_no_wider(crop, more) and is_no_wider(more, shape)
+      prove rounded_up.height <= crop.height
+      prove is_no_wider(crop, rounded_up) and is_no_wider(rounded_up, shape)
     } else {
-      prove crop.width == picture.width and crop.height <= less.height
+      prove crop.width == picture.width and crop.height <= rounded_down.height
     }
   } else {
-    prove more.height == picture.height and less.height == picture.height
+    prove rounded_up.height == picture.height and rounded_down.height == picture.height
     if is_no_wider(shape, crop) {
-      prove more.width <= crop.width
+      prove rounded_up.width <= crop.width
     } else {
-      prove crop.height == picture.height and crop.width <= less.width
+      prove crop.height == picture.height and crop.width <= rounded_down.width
     }
   }
 }
@@ -208,18 +216,18 @@ proof fn trimming_is_safe(long: Int, short: Int, whole: Int, part: Int, given: I
   claim long * given <= (given * whole).ceil_div(part) * short
 }
 
-proof fn between_suits(crop: Extent, near: Extent, least: Extent, shape: Extent, room: Extent) {
-  require 1 <= least.width <= shape.width <= room.width
-  require 1 <= least.height <= shape.height <= room.height
+proof fn between_suits(crop: Extent, near: Extent, start: Extent, shape: Extent, room: Extent) {
+  require 1 <= start.width <= shape.width <= room.width
+  require 1 <= start.height <= shape.height <= room.height
   require crop.width >= 1 and crop.height >= 1 and near.width >= 1 and near.height >= 1
-  require suits(crop, least, room) and is_between(crop, near, shape)
-  claim suits(near, least, room)
+  require suits(crop, start, room) and is_between(crop, near, shape)
+  claim suits(near, start, room)
 }
 
-proof fn grown_fits_if_it_suits(crop: Extent, least: Extent, room: Extent) {
-  require crop.width >= 1 and crop.height >= 1 and least.width >= 1 and least.height >= 1
-  require [crop.width, crop.height, least.width, least.height].all(side => side <= 2_000_000_000)
-  claim grown_for(crop, least).fits_in(room) == suits(crop, least, room)
+proof fn grown_fits_if_it_suits(crop: Extent, start: Extent, room: Extent) {
+  require crop.width >= 1 and crop.height >= 1 and start.width >= 1 and start.height >= 1
+  require [crop.width, crop.height, start.width, start.height].all(side => side <= 2_000_000_000)
+  claim grown_for(crop, start).fits_in(room) == suits(crop, start, room)
 }
 
 proof fn box_will_do_if_it_suits(picture: Picture, crop: Extent, minimum: Extent, room: Extent) {
@@ -228,11 +236,11 @@ proof fn box_will_do_if_it_suits(picture: Picture, crop: Extent, minimum: Extent
   )
   require is_crop(picture, crop)
   claim minimum.fits_in(picture.box_for(crop, room))
-    == suits(crop, picture.least_for_focus(minimum), room)
+    == suits(crop, picture.before_trimming(minimum), room)
 
-  (most, least, focus) =
-    (shrunk_for(crop, room), picture.least_for_focus(minimum), picture.focal_area())
-  prove least.fits_in(most) == suits(crop, least, room)
+  (most, untrimmed, focus) =
+    (shrunk_for(crop, room), picture.before_trimming(minimum), picture.focal_area())
+  prove untrimmed.fits_in(most) == suits(crop, untrimmed, room)
   rounding_agrees(minimum.width, most.height, picture.width, focus.height)
   rounding_agrees(minimum.height, most.width, picture.height, focus.width)
 }
