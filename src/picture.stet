@@ -58,19 +58,27 @@ spec fn is_framed(picture: Picture, minimum: Extent, room: Extent, framing: Fram
   minimum.fits_in(box) and box.fits_in(room) and picture.can_show(crop, box)
 }
 
+// ## Framing
+
 // Returns a box in `room` that's as large as `minimum`, and a crop for it that holds the focal
-// area.
+// area. A full crop shows the most, so it's preferred.
 pub fn Picture.frame(self, minimum: Extent, room: Extent) -> Framing? {
   require minimum.width >= 1 and minimum.height >= 1
   require 1 <= room.width <= max_side and 1 <= room.height <= max_side
   claim if result is some(framing) { is_framed(self, minimum, room, framing) }
 
-  @frame_full_crop(minimum, room)
-    else @frame_smaller_crop(minimum, room)
-    else @frame_least_box(minimum, room)
+  @frame_full_crop(minimum, room) else @frame_tight_fit(minimum, room)
 }
 
-// Finds the largest box for a crop that has the picture's whole width or its whole height.
+// `frame` finds a box in just the rooms that are as large as one of these. Any room that holds a
+// full crop's box holds a tight fit too, so those are all that it takes.
+pub fn Picture.least_rooms(self, minimum: Extent) -> List<Extent> {
+  require minimum.width >= 1 and minimum.height >= 1
+
+  @tight_fits(minimum).map(fit => fit.box)
+}
+
+// Finds the largest box for a full crop, which has the picture's whole width or its whole height.
 fn Picture.frame_full_crop(self, minimum: Extent, room: Extent) -> Framing? {
   require minimum.width >= 1 and minimum.height >= 1
   require 1 <= room.width <= max_side and 1 <= room.height <= max_side
@@ -91,41 +99,43 @@ fn Picture.frame_full_crop(self, minimum: Extent, room: Extent) -> Framing? {
   Framing { box, crop: @around_focus(crop) }
 }
 
-// Once a picture is enlarged, the shapes of those crops are several pixels apart, and may all miss
-// a room that's little more than `minimum`. A smaller crop may have a shape in between.
-fn Picture.frame_smaller_crop(self, minimum: Extent, room: Extent) -> Framing? {
+// Finds the best tight fit that the room holds, and makes its box as large as it can.
+fn Picture.frame_tight_fit(self, minimum: Extent, room: Extent) -> Framing? {
   require minimum.width >= 1 and minimum.height >= 1
   require 1 <= room.width <= max_side and 1 <= room.height <= max_side
   claim if result is some(framing) { is_framed(self, minimum, room, framing) }
 
-  crops = @crops_to_try(@before_trimming(minimum))
-  crop = try crops.first_where(each => minimum.fits_in(@box_for(each, room)))
+  fits = @tight_fits(minimum)
+  TightFit { crop, box } = try fits.first_where(fit => fit.box.fits_in(room))
   proof box_suits_its_crop(self, crop, room)
-  Framing { box: @box_for(crop, room), crop: @around_focus(crop) }
+  largest = @box_for(crop, room)
+  Framing { box: if minimum.fits_in(largest) { largest } else { box }, crop: @around_focus(crop) }
 }
 
-// Those boxes are trimmed to a shape that the focal area allows, which can take them below
-// `minimum`. The widest crop, or the tallest, may still cover a box that's trimmed no further than
-// that. A logo of 3 by 1 loses two thirds of a pixel in 140 by 46.
-fn Picture.frame_least_box(self, minimum: Extent, room: Extent) -> Framing? {
-  require minimum.width >= 1 and minimum.height >= 1
-  require 1 <= room.width <= max_side and 1 <= room.height <= max_side
-  claim if result is some(framing) { is_framed(self, minimum, room, framing) }
+// A crop's size, and the smallest box for it that meets the slot's minimum size.
+data TightFit { crop: Extent, box: Extent }
 
-  crop = @crops_near(minimum).rounded_up
-  box = grown_for(crop, minimum)
-  if not box.fits_in(room) { return none }
-  Framing { box, crop: @around_focus(crop) }
-}
-
-// `frame` finds a box in just the rooms that are as large as one of these.
-pub fn Picture.least_rooms(self, minimum: Extent) -> List<Extent> {
+// Returns the ways to frame the picture in as little room as `minimum` allows, best first. Full
+// crops aren't enough for that. Once a picture is enlarged their shapes are several pixels apart,
+// and a smaller crop may have a shape in between.
+fn Picture.tight_fits(self, minimum: Extent) -> List<TightFit> {
   require minimum.width >= 1 and minimum.height >= 1
+  claim every fit in result {
+    is_crop(self, fit.crop) and minimum.fits_in(fit.box) and covers_closely(fit.crop, fit.box)
+  }
 
   untrimmed = @before_trimming(minimum)
-  @crops_to_try(untrimmed).map(crop => grown_for(crop, untrimmed))
-    + [grown_for(@crops_near(minimum).rounded_up, minimum)]
+  var fits =
+    @crops_to_try(untrimmed).map(crop => TightFit { crop, box: grown_for(crop, untrimmed) })
+
+  // Trimming alone mustn't get a picture refused, so the last resort is a box that isn't trimmed.
+  // A logo of 3 by 1 loses two thirds of a pixel in 140 by 46, but trimmed, that's only 138 wide.
+  nearest = @crops_near(minimum).rounded_up
+  fits.push(TightFit { crop: nearest, box: grown_for(nearest, minimum) })
+  fits
 }
+
+// ## Crops of a given shape
 
 // Returns the two crops of each height that come nearest to this box's shape, largest first. It
 // stops at one that covers the box, since no other could need less room.
@@ -152,8 +162,7 @@ fn Picture.crops_to_try(self, box: Extent) -> List<Extent> {
 // The sizes of the two crops that come nearest to some shape. Each holds the focal area.
 data NearCrops { rounded_up: Extent, rounded_down: Extent }
 
-// Of the crops that have the picture's whole width or its whole height, returns the two nearest to
-// this shape.
+// Returns the two full crops that are nearest to this shape.
 fn Picture.crops_near(self, shape: Extent) -> NearCrops {
   require shape.width >= 1 and shape.height >= 1
 
@@ -171,7 +180,7 @@ fn Picture.crops_near(self, shape: Extent) -> NearCrops {
   }
 }
 
-// Of the crops that have this height, returns the two nearest to this shape.
+// Returns the two crops of this height that are nearest to this shape.
 fn Picture.crops_of_height(self, height: Int, shape: Extent) -> NearCrops {
   (across, focus) = (height * shape.width, @focal_area())
   NearCrops {
@@ -180,16 +189,22 @@ fn Picture.crops_of_height(self, height: Int, shape: Extent) -> NearCrops {
   }
 }
 
-// `box_for` trims a box. Returns the smallest size that still meets `minimum` after that.
-fn Picture.before_trimming(self, minimum: Extent) -> Extent {
+// Centers a crop on the focal area, as far as the picture's edges allow.
+fn Picture.around_focus(self, size: Extent) -> Rect {
+  Extent { width, height } = size
   focus = @focal_area()
-  Extent {
-    width: max(minimum.width, (minimum.height - 1) * focus.width / @height + 1),
-    height: max(minimum.height, (minimum.width - 1) * focus.height / @width + 1),
+  Rect {
+    x: (focus.x - (width - focus.width) / 2).clamp(0, @width - width),
+    y: (focus.y - (height - focus.height) / 2).clamp(0, @height - height),
+    width,
+    height,
   }
 }
 
-// Returns the largest box in `room` for a crop of this size. A side is 0 if there's none.
+// ## Boxes for a given crop
+
+// Returns the largest box in `room` for a crop of this size, trimmed to a shape that the focal area
+// allows. A side is 0 if there's none.
 fn Picture.box_for(self, crop: Extent, room: Extent) -> Extent {
   most = shrunk_for(crop, room)
 
@@ -198,6 +213,15 @@ fn Picture.box_for(self, crop: Extent, room: Extent) -> Extent {
   Extent {
     width: min(most.width, (most.height * @width).ceil_div(focus.height)),
     height: min(most.height, (most.width * @height).ceil_div(focus.width)),
+  }
+}
+
+// The smallest box that still meets `minimum` once `box_for` has trimmed it.
+fn Picture.before_trimming(self, minimum: Extent) -> Extent {
+  focus = @focal_area()
+  Extent {
+    width: max(minimum.width, (minimum.height - 1) * focus.width / @height + 1),
+    height: max(minimum.height, (minimum.width - 1) * focus.height / @width + 1),
   }
 }
 
@@ -211,11 +235,17 @@ fn shrunk_for(crop: Extent, room: Extent) -> Extent {
 
 // The smallest box that the crop barely overhangs, and that's as large as `start`.
 fn grown_for(crop: Extent, start: Extent) -> Extent {
+  claim if crop.width >= 1 and crop.height >= 1 and start.width >= 1 and start.height >= 1 {
+    covers_closely(crop, result)
+  }
+
   Extent {
     width: max(start.width, start.height * crop.width / crop.height),
     height: max(start.height, start.width * crop.height / crop.width),
   }
 }
+
+// ## Zooming
 
 // Each side is at least the crop's, times 100 over the zoom.
 spec fn is_no_closer(size: Extent, crop: Rect, zoom: Int) -> Bool {
@@ -272,16 +302,4 @@ pub fn Picture.zoomed_crop(self, framing: Framing, zoom: Zoom) -> Rect {
   }
 
   @around_focus(size)
-}
-
-// Centers a crop on the focal area, as far as the picture's edges allow.
-fn Picture.around_focus(self, size: Extent) -> Rect {
-  Extent { width, height } = size
-  focus = @focal_area()
-  Rect {
-    x: (focus.x - (width - focus.width) / 2).clamp(0, @width - width),
-    y: (focus.y - (height - focus.height) / 2).clamp(0, @height - height),
-    width,
-    height,
-  }
 }

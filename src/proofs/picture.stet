@@ -18,12 +18,11 @@ pub proof fn no_crop_is_overlooked(
 
   untrimmed = picture.before_trimming(minimum)
   prove suits(crop.extent(), minimum, room)
+  a_tight_fit_is_found(picture, minimum, room)
   if untrimmed == minimum {
     a_tried_crop_suits(picture, crop.extent(), untrimmed, room)
-    smaller_crop_is_found(picture, minimum, room)
   } else {
     the_furthest_crop_suits(picture, crop.extent(), minimum, room)
-    grown_fits_if_it_suits(picture.crops_near(minimum).rounded_up, minimum, room)
   }
 }
 
@@ -57,13 +56,9 @@ pub proof fn least_rooms_are_exact(picture: Picture, minimum: Extent, room: Exte
     == (picture.frame(minimum, room) is not none)
 
   untrimmed = picture.before_trimming(minimum)
-  smaller_crop_is_found(picture, minimum, room)
-  prove every crop in picture.crops_to_try(untrimmed) {
-    grown_for(crop, untrimmed).fits_in(room) == suits(crop, untrimmed, room)
-  } by {
-    grown_fits_if_it_suits(crop, untrimmed, room)
-  }
-
+  a_tight_fit_is_found(picture, minimum, room)
+  prove picture.least_rooms(minimum).any(each => each.fits_in(room))
+    == picture.tight_fits(minimum).any(fit => fit.box.fits_in(room))
   NearCrops { rounded_up, rounded_down } = picture.crops_near(room)
   box_will_do_if_it_suits(picture, rounded_up, minimum, room)
   box_will_do_if_it_suits(picture, rounded_down, minimum, room)
@@ -73,20 +68,25 @@ pub proof fn least_rooms_are_exact(picture: Picture, minimum: Extent, room: Exte
   }
 }
 
-proof fn smaller_crop_is_found(picture: Picture, minimum: Extent, room: Extent) {
+// The room holds a tight fit just if one of their crops suits it.
+proof fn a_tight_fit_is_found(picture: Picture, minimum: Extent, room: Extent) {
   require [minimum.width, minimum.height, room.width, room.height].all(
     side => 1 <= side <= max_side
   )
 
   spec untrimmed = picture.before_trimming(minimum)
-  claim (picture.frame_smaller_crop(minimum, room) is not none)
-    == picture.crops_to_try(untrimmed).any(crop => suits(crop, untrimmed, room))
+  spec nearest = picture.crops_near(minimum).rounded_up
+  claim (picture.frame_tight_fit(minimum, room) is not none)
+    == (picture.crops_to_try(untrimmed).any(crop => suits(crop, untrimmed, room))
+      or suits(nearest, minimum, room))
 
   prove every crop in picture.crops_to_try(untrimmed) {
-    minimum.fits_in(picture.box_for(crop, room)) == suits(crop, untrimmed, room)
+    grown_for(crop, untrimmed).fits_in(room) == suits(crop, untrimmed, room)
   } by {
-    box_will_do_if_it_suits(picture, crop, minimum, room)
+    grown_fits_if_it_suits(crop, untrimmed, room)
   }
+
+  grown_fits_if_it_suits(nearest, minimum, room)
 }
 
 // If any crop suits, then so does one of the two of its height that are nearest to `start`'s shape.
