@@ -3,6 +3,9 @@ part proofs/fit
 
 import ./brief { Brief, Item, Version, have_distinct_names }
 import ./campaign { Campaign, Format }
+import ./canvas {
+  Canvas, are_sound, canvas_for, have_own_styles, keeps_minimums, own_minimums, slots_of,
+}
 import ./font { Font }
 import ./geometry { Extent, Rect, Side, is_inside, max_side }
 import ./hierarchy { Level, Sizes }
@@ -84,37 +87,32 @@ fn fit(prepared: Brief, size: Extent) -> Outcome {
     == not prepared.template.arrangements.any(each => promises.is_for(each, size))
 
   Brief { template, items, .. } = prepared
-  arrangement = template.arrangement_for(size) else return :refused(:no_arrangement)
-  root = arrangement.root
-  levels = template.levels_for(arrangement)
-  area = arrangement.margins.area_in(size)
-  room = area.extent()
-  if room.width <= 0 or room.height <= 0 { return :refused(:margins_too_large) }
+  canvas = canvas_for(template, size) else return :refused(:no_arrangement)
+  Canvas { arrangement, area, .. } = canvas
+  if area.width <= 0 or area.height <= 0 { return :refused(:margins_too_large) }
 
   // Dropping a slot never raises a minimum, or makes the rest need more room.
   drop_count = template.drop_order.size.partition_point(count => {
-    not fits(root, needs_of(items, left_out(template, root, count), levels), room)
+    not canvas.holds(canvas.needs_of(items, without: left_out(template, arrangement.root, count)))
   })
 
-  gone = left_out(template, root, drop_count)
+  gone = left_out(template, arrangement.root, drop_count)
   shown = items.filter(item => not gone.has(item.name()))
-  var needs = needs_of(items, gone, levels)
-  if not fits(root, needs, room) {
-    return :refused(explain(template, root, levels, shown, size, room))
-  }
+  var needs = canvas.needs_of(items, without: gone)
+  if not canvas.holds(needs) { return :refused(explain(template, canvas, shown)) }
 
   proof filtering_keeps_facts(prepared, gone, shown)
   prove keeps_minimums(needs, shown)
-  shortened = choose_wordings(root, levels, shown, edit needs, room)
+  shortened = choose_wordings(canvas, shown, edit needs)
   proof shown_slots_keep_hierarchy(prepared, arrangement, shown)
-  boxes = place_all(shown, shortened, root, levels, needs, area)
+  boxes = place_all(canvas, shown, shortened, needs)
   dropped = gone.filter(name => items.any(item => item.name() == name))
   layout = Layout { arrangement: arrangement.name, boxes, dropped, shortened }
 
   proof accounts_for_slots(prepared, gone, shown, layout)
   proof shows_copy(prepared, shown, layout)
   proof keeps_small_print(template, prepared.fonts, prepared.campaign, layout)
-  prove promises.drops_in_order(template.drop_order, root, layout)
+  prove promises.drops_in_order(template.drop_order, arrangement.root, layout)
   prove promises.follows_its_arrangement(template, size, layout)
   :fitted(layout)
 }
@@ -131,69 +129,13 @@ fn left_out(template: Template, root: Part, count: Int) -> List<Text> {
   template.drop_order.filter(name => first.has(name) or not arranged.has(name))
 }
 
-spec fn are_sound(items: [Item]) -> Bool {
-  have_distinct_names(items) and every item in items { brief.asks_for_its_minimum(item) }
-}
-
-// None of the items can be given less than its slot's minimum size.
-spec fn keeps_minimums(needs: Map<Text, Needs>, items: [Item]) -> Bool {
-  every item in items {
-    needs.get(item.name()) is not some(own) or own.asks_for(item.slot.minimum())
-  }
-}
-
-// The least type size of each text that's shown.
-fn minimum_sizes(items: [Item], gone: [Text], levels: [Level]) -> Sizes {
-  hierarchy.raise_minimums(levels, own_minimums(items, gone))
-}
-
-fn own_minimums(items: [Item], gone: [Text]) -> Sizes {
-  claim if gone.is_empty() and have_distinct_names(items) and have_own_styles(items) {
-    hierarchy.are_own_minimums(result, slots_of(items))
-  }
-
-  var own = Sizes()
-  for item in items {
-    :text(style, _, _) = item.material else continue
-    if not gone.has(item.name()) { own[item.name()] = style.min_size }
-  }
-
-  own
-}
-
-fn needs_of(items: [Item], gone: [Text], levels: [Level]) -> Map<Text, Needs> {
-  claim if are_sound(items) { keeps_minimums(result, items) }
-
-  minimums = minimum_sizes(items, gone, levels)
-  var needs = Map<Text, Needs>()
-  for item in items {
-    if not gone.has(item.name()) { needs[item.name()] = item.needs(minimums) }
-  }
-
-  needs
-}
-
-fn plan_for(root: Part, needs: Map<Text, Needs>) -> Plan {
-  root.plan(needs) else panic("an arrangement has a required slot")
-}
-
-fn fits(root: Part, needs: Map<Text, Needs>, room: Extent) -> Bool {
-  plan_for(root, needs).needs.fits_in(room)
-}
-
-// Says why the required items don't fit in `room`, which is a format of this size less its margins.
-fn explain(
-  template: Template,
-  root: Part,
-  levels: [Level],
-  required: [Item],
-  size: Extent,
-  room: Extent,
-) -> Refusal {
+// Says why the required items don't fit.
+fn explain(template: Template, canvas: Canvas, required: [Item]) -> Refusal {
   claim result is not :no_arrangement
 
-  needs = needs_of(required, [], levels)
-  together = plan_for(root, needs).needs
+  (size, room) = (canvas.size, canvas.room())
+  needs = canvas.needs_of(required)
+  together = canvas.plan_for(needs).needs
   wider = together.least_along(:horizontal, room).map(width => size.width + width - room.width)
   higher = together.least_along(:vertical, room).map(height => size.height + height - room.height)
   width_needed: Side? = if wider is some(width)
@@ -210,16 +152,14 @@ fn explain(
     none
   }
 
-  without_hierarchy = needs_of(required, [], [])
-  if fits(root, without_hierarchy, room) {
-    return :hierarchy_does_not_fit(width_needed, height_needed)
-  }
+  without_hierarchy = canvas.without_hierarchy().needs_of(required)
+  if canvas.holds(without_hierarchy) { return :hierarchy_does_not_fit(width_needed, height_needed) }
 
   var with_any_crop = needs
   for item in required {
     if item.material is not :picture(_, _) { continue }
     with_any_crop[item.name()] = Needs.any_of([item.slot.minimum()])
-    if fits(root, with_any_crop, room) { return :focal_area_does_not_fit(item.name()) }
+    if canvas.holds(with_any_crop) { return :focal_area_does_not_fit(item.name()) }
   }
 
   // This goes by each slot's own minimum, whatever a focal area or the hierarchy adds to it.
@@ -239,20 +179,13 @@ fn explain(
 // it.
 fn would_fit(template: Template, required: [Item], size: Extent) -> Bool {
   if size.width > max_side or size.height > max_side { return false }
-  arrangement = template.arrangement_for(size) else return false
-  needs = needs_of(required, [], template.levels_for(arrangement))
-  fits(arrangement.root, needs, arrangement.margins.area_in(size).extent())
+  canvas = canvas_for(template, size) else return false
+  canvas.holds(canvas.needs_of(required))
 }
 
 // Settles each text on one wording, in the order of the template's slots. It's the long one if the
 // texts that aren't yet settled can make room for that. Returns the slots that are shortened.
-fn choose_wordings(
-  root: Part,
-  levels: [Level],
-  shown: [Item],
-  edit needs: Map<Text, Needs>,
-  room: Extent,
-) -> List<Text> {
+fn choose_wordings(canvas: Canvas, shown: [Item], edit needs: Map<Text, Needs>) -> List<Text> {
   claim every name in result {
     any item in shown {
       item.name() == name and item.material is :text(_, _, some(_))
@@ -262,12 +195,12 @@ fn choose_wordings(
   proved require are_sound(shown) and keeps_minimums(needs, shown)
   claim keeps_minimums(needs, shown)
 
-  minimums = minimum_sizes(shown, [], levels)
+  minimums = canvas.minimum_sizes(shown)
   var shortened = List<Text>()
   for item in shown {
     :text(style, long, some(short)) = item.material else continue
     needs[item.name()] = long.needs_at(style, minimums[item.name()])
-    if not fits(root, needs, room) {
+    if not canvas.holds(needs) {
       needs[item.name()] = short.needs_at(style, minimums[item.name()])
       shortened.push(item.name())
     }
@@ -294,24 +227,23 @@ spec fn has_its_size(sizes: Sizes, placed: Placement) -> Bool {
 }
 
 fn place_all(
+  canvas: Canvas,
   items: [Item],
   shortened: [Text],
-  root: Part,
-  levels: [Level],
   needs: Map<Text, Needs>,
-  area: Rect,
 ) -> List<Placement> {
   proved require have_distinct_names(items) and keeps_minimums(needs, items)
-  proved require have_own_styles(items) and hierarchy.is_possible(levels, slots_of(items))
+  proved require have_own_styles(items) and hierarchy.is_possible(canvas.levels, slots_of(items))
   claim result.size == items.size and promises.has_no_overlap(result)
-  claim promises.keeps_hierarchy(levels, result)
+  claim promises.keeps_hierarchy(canvas.levels, result)
   claim every at, placed in result {
-    is_inside(placed.box, area) and is_placed(items[at], shortened.has(items[at].name()), placed)
+    is_inside(placed.box, canvas.area)
+      and is_placed(items[at], shortened.has(items[at].name()), placed)
   }
 
-  plan = plan_for(root, needs)
-  cells = plan.divide(area)
-  sizes = type_sizes(items, shortened, levels, cells)
+  plan = canvas.plan_for(needs)
+  cells = plan.divide(canvas.area)
+  sizes = type_sizes(items, shortened, canvas.levels, cells)
   var boxes = List<Placement>()
   for at, item in items {
     invariant boxes.size == at and promises.has_no_overlap(boxes)
@@ -357,7 +289,7 @@ fn type_sizes(items: [Item], shortened: [Text], levels: [Level], cells: [Cell]) 
     }
   }
 
-  own = own_minimums(items, [])
+  own = own_minimums(items)
   raised = hierarchy.raise_minimums(levels, own)
   prove every item in items { has_allowed_size(raised, item) } by {
     hierarchy.no_minimum_passes_its_maximum(levels, slots_of(items), own, item.slot)

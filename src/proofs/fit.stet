@@ -94,18 +94,6 @@ proof fn keeps_small_print(
 
 // ## Type sizes
 
-spec fn slots_of(items: [Item]) -> [Slot] { items.map(item => item.slot) }
-
-// Each text has its slot's style, and a picture's slot has none.
-spec fn have_own_styles(items: [Item]) -> Bool {
-  every item in items {
-    match item.material {
-      :text(style, _, _) => item.slot.style() == style
-      :picture(_, _) => item.slot.style() is none
-    }
-  }
-}
-
 // A template's hierarchies are possible with all of its slots, and so with any of them.
 proof fn shown_slots_keep_hierarchy(prepared: Brief, arrangement: Arrangement, shown: [Item]) {
   require prepared.template.arrangements.has(arrangement)
