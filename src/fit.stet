@@ -6,6 +6,7 @@ import ./campaign { Campaign, Format }
 import ./canvas {
   Canvas, are_sound, canvas_for, have_own_styles, keeps_minimums, own_minimums, slots_of,
 }
+import ./explaining
 import ./font { Font }
 import ./geometry { Extent, Rect, Side, is_inside, max_side }
 import ./hierarchy { Level, Sizes }
@@ -99,7 +100,9 @@ fn fit(prepared: Brief, size: Extent) -> Outcome {
   gone = left_out(template, arrangement.root, drop_count)
   shown = items.filter(item => not gone.has(item.name()))
   var needs = canvas.needs_of(items, without: gone)
-  if not canvas.holds(needs) { return :refused(explain(template, canvas, shown)) }
+  if not canvas.holds(needs) {
+    return :refused(explaining.refusal_for(template, canvas, shown))
+  }
 
   proof filtering_keeps_facts(prepared, gone, shown)
   prove keeps_minimums(needs, shown)
@@ -127,60 +130,6 @@ fn left_out(template: Template, root: Part, count: Int) -> List<Text> {
   arranged = root.slot_names()
   first = template.drop_order[..count]
   template.drop_order.filter(name => first.has(name) or not arranged.has(name))
-}
-
-// Says why the required items don't fit.
-fn explain(template: Template, canvas: Canvas, required: [Item]) -> Refusal {
-  claim result is not :no_arrangement
-
-  (size, room) = (canvas.size, canvas.room())
-  needs = canvas.needs_of(required)
-  together = canvas.plan_for(needs).needs
-  wider = together.least_along(:horizontal, room).map(width => size.width + width - room.width)
-  higher = together.least_along(:vertical, room).map(height => size.height + height - room.height)
-  width_needed: Side? = if wider is some(width)
-      and would_fit(template, required, Extent { ..size, width }) {
-    width
-  } else {
-    none
-  }
-
-  height_needed: Side? = if higher is some(height)
-      and would_fit(template, required, Extent { ..size, height }) {
-    height
-  } else {
-    none
-  }
-
-  without_hierarchy = canvas.without_hierarchy().needs_of(required)
-  if canvas.holds(without_hierarchy) { return :hierarchy_does_not_fit(width_needed, height_needed) }
-
-  var with_any_crop = needs
-  for item in required {
-    if item.material is not :picture(_, _) { continue }
-    with_any_crop[item.name()] = Needs.any_of([item.slot.minimum()])
-    if canvas.holds(with_any_crop) { return :focal_area_does_not_fit(item.name()) }
-  }
-
-  // This goes by each slot's own minimum, whatever a focal area or the hierarchy adds to it.
-  for item in required {
-    fits_alone = match item.material {
-      :picture(_, _) => item.slot.minimum().fits_in(room)
-      :text(_, _, _) => without_hierarchy[item.name()].fits_in(room)
-    }
-
-    if not fits_alone { return :slot_does_not_fit(item.name()) }
-  }
-
-  :not_enough_room(width_needed, height_needed)
-}
-
-// Whether a format of this size can be asked for, and gets a layout in whichever arrangement suits
-// it.
-fn would_fit(template: Template, required: [Item], size: Extent) -> Bool {
-  if size.width > max_side or size.height > max_side { return false }
-  canvas = canvas_for(template, size) else return false
-  canvas.holds(canvas.needs_of(required))
 }
 
 // Settles each text on one wording, in the order of the template's slots. It's the long one if the

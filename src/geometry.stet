@@ -42,8 +42,15 @@ pub spec fn covers_closely(crop: Extent, box: Extent) -> Bool {
 // The direction in which a row or a column lines up its parts.
 pub type Axis = horizontal | vertical
 
-pub fn Rect.length_along(self, axis: Axis) -> Int {
+pub fn Extent.length_along(self, axis: Axis) -> Int {
   if axis is :horizontal { @width } else { @height }
+}
+
+pub fn Extent.with_length(self, axis: Axis, length: Int) -> Extent {
+  match axis {
+    :horizontal => Extent { ..self, width: length }
+    :vertical => Extent { ..self, height: length }
+  }
 }
 
 // Returns the strip that starts `offset` pixels along the axis, and goes all the way across it.

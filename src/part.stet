@@ -129,7 +129,7 @@ fn divide_among(plans: [Plan], axis: Axis, gap: Length, area: Rect) -> List<Cell
     Demand { least: Length(least), weight: plan.weight }
   })
 
-  lengths = share_out(area.length_along(axis) - gap * (plans.size - 1), demands)
+  lengths = share_out(area.extent().length_along(axis) - gap * (plans.size - 1), demands)
   var cells = List<Cell>(), offset = 0
   for at, plan in plans {
     invariant offset == lengths[..at].sum() + gap * at and offset >= 0
