@@ -1,10 +1,10 @@
 // How the files in example/ are laid out, with one thing changed at a time.
 import json
 import ./campaign { Campaign, Format }
-import ./fit { Outcome }
+import ./fit
 import ./font { Font }
 import ./geometry { Extent, Rect, Side }
-import ./layout { Layout }
+import ./layout { Layout, Outcome }
 import ./picture { Focus, Picture }
 import ./template { Template }
 

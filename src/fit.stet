@@ -10,16 +10,15 @@ import ./explaining
 import ./font { Font }
 import ./geometry { Extent, Rect, Side, is_inside, max_side }
 import ./hierarchy { Level, Sizes }
-import ./layout { Layout, Placement }
+import ./layout { Layout, Outcome, Placement }
 import ./needs { Needs }
 import ./part { Cell, Part, Plan }
-import ./picture { Framing, Zoom }
+import ./picture { Framing }
 import ./promises
 import ./refusal { Refusal }
 import ./slot { Slot }
 import ./template { Arrangement, Template }
-
-pub type Outcome = fitted(Layout) | refused(Refusal)
+import ./zooming { is_zoom_of, zoom_in }
 
 // Returns an outcome for each of the campaign's formats, in order.
 pub fn lay_out(template: Template, fonts: Map<Text, Font>, campaign: Campaign) -> List<Outcome> {
@@ -52,29 +51,6 @@ pub fn lay_out(template: Template, fonts: Map<Text, Font>, campaign: Campaign) -
     proof zooming_keeps_promises(template, fonts, campaign, format, before, zoomed)
     zoomed
   })
-}
-
-// A refusal stays as it is, and so does a layout with no zoom.
-spec fn is_zoom_of(plain: Outcome, campaign: Campaign, zoom: Zoom?, zoomed: Outcome) -> Bool {
-  percent = zoom else return zoomed == plain
-  :fitted(before) = plain else return zoomed == plain
-  zoomed is :fitted(after) and promises.zooms_only_crops(campaign, percent, before, after)
-}
-
-// A format is zoomed once it has been fitted, so that nothing but its crops can change.
-fn zoom_in(take outcome: Outcome, campaign: Campaign, zoom: Zoom?) -> Outcome {
-  proved require outcome is not :fitted(layout) or has_sound_crops(campaign, layout)
-  claim is_zoom_of(outcome, campaign, zoom, result)
-
-  percent = zoom else return outcome
-  :fitted(layout) = outcome else return outcome
-  boxes = layout.boxes.map(placed => {
-    crop = placed.crop else return placed
-    framing = Framing { box: placed.box.extent(), crop }
-    Placement { ..placed, crop: campaign.pictures[placed.slot].zoomed_crop(framing, percent) }
-  })
-
-  :fitted(Layout { ..layout, boxes })
 }
 
 // Gives up as little as it can. Slots are dropped only if short wordings aren't enough, and then

@@ -3,7 +3,7 @@ import random
 import ./campaign { Format, Wordings }
 import ./column_ad
 import ./names { Name }
-import ./picture { Focus, Picture, Span }
+import ./picture { Focus, Picture, Span, Zoom }
 import ./plain_fit { Ad, Attempt, has_place }
 import ./plain_text { PlainLine }
 import ./random_ad { random_ad, random_ad_with_hierarchies }

@@ -1,7 +1,10 @@
-// What a format gets if it fits.
+// What a format gets: a layout if it fits, and otherwise a refusal.
 import json { Json }
 import ./geometry { Rect }
+import ./refusal { Refusal }
 import ./text { Setting }
+
+pub type Outcome = fitted(Layout) | refused(Refusal)
 
 // `dropped` has the slots whose copy isn't shown, and `shortened` those in their short wording.
 pub data Layout {

@@ -6,7 +6,7 @@ import server/http { Request, SignedIn }
 import server/verbs { Verbs }
 import ./access { Viewer }
 import ./campaign { Campaign, Format }
-import ./fit { Outcome }
+import ./fit
 import ./font { Font }
 import ./geometry { Extent }
 import ./layout { Layout }

@@ -117,17 +117,6 @@ proof fn shown_slots_keep_hierarchy(prepared: Brief, arrangement: Arrangement, s
 
 // ## A zoom
 
-// Each crop is of its slot's picture, and suits its box.
-spec fn has_sound_crops(campaign: Campaign, layout: Layout) -> Bool {
-  every placed in layout.boxes {
-    placed.crop is none
-      or (placed.box.width >= 1
-        and placed.box.height >= 1
-        and campaign.pictures.get(placed.slot) is some(picture)
-        and promises.shows_picture(picture, placed))
-  }
-}
-
 proof fn zooming_keeps_promises(
   template: Template,
   fonts: Map<Text, Font>,
