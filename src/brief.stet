@@ -30,6 +30,10 @@ pub fn Version.needs_at(self, style: TextSlot, size: Int) -> Needs {
   if size == style.min_size { @needs } else { @shapes.needs(style, size) }
 }
 
+pub fn version_used(long: Version, short: Version?, is_shortened: Bool) -> read Version {
+  if is_shortened and short is some(shorter) { shorter } else { long }
+}
+
 pub fn Item.name(self) -> Str { @slot.name() }
 
 // The room that the item needs, in whichever wording suits that room. A short wording isn't always

@@ -2,11 +2,15 @@ import json
 import random
 import ./campaign { Format, Wordings }
 import ./column_ad
+import ./geometry { Rect, Side }
+import ./hierarchy { Level }
+import ./layout { Placement }
 import ./names { Name }
 import ./picture { Focus, Picture, Span, Zoom }
 import ./plain_fit { Ad, Attempt, has_place }
 import ./plain_text { PlainLine }
 import ./random_ad { random_ad, random_ad_with_hierarchies }
+import ./refusal { Refusal }
 import ./slot { PictureSlot, Slot, TextSlot }
 import ./template { Arrangement }
 import ./text { Line, Setting, Wording }

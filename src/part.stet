@@ -97,6 +97,12 @@ fn Group.plan(self, axis: Axis, shown: Map<Text, Needs>) -> Plan? {
 // The area that one slot is given.
 pub data Cell { slot: Text, area: Rect }
 
+pub fn cell_for(slot: Str, cells: [Cell]) -> read Cell {
+  from cells
+
+  cells.first_where(cell => cell.slot == slot) else panic("the plan has every slot that's shown")
+}
+
 pub spec fn is_division(cells: [Cell], area: Rect) -> Bool {
   (every cell in cells { is_inside(cell.area, area) }) and every j in 0..cells.size {
     every i in 0..j { are_apart(cells[i].area, cells[j].area) }

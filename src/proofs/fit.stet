@@ -1,5 +1,8 @@
-// How the promises follow from what `place_all` does for each item that's shown.
+// The lemmas that take `fit` and `lay_out` from what each step claims to the promises. The spec
+// functions that they name are beside the code that claims them.
 part of fit
+
+// ## Which slots are shown, and what's in their boxes
 
 proof fn filtering_keeps_facts(prepared: Brief, gone: [Text], shown: [Item]) {
   require identical(shown, prepared.items.filter(item => not gone.has(item.name())))
