@@ -5,8 +5,10 @@ import server/access_test { Customer }
 import server/request_search
 import server/scenarios { Reply, TestClient, anonymous, as_user, day, kill, start, wait }
 import server/two_worlds
-import ./campaign { Campaign }
+import ./campaign { Campaign, Format, Wordings }
 import ./column_ad
+import ./one_slot_ad
+import ./plain_fit { Ad }
 import ./template { Template }
 
 const sans = `{"units_per_em":1000,"widths":{" ":250,"i":250},"default_width":500}`
@@ -210,13 +212,19 @@ test "a campaign that makes no sense is refused, and the reply says where" with 
   })
 }
 
-const even_font = `{"units_per_em":1000,"widths":{},"default_width":1000}`
-const only_terms = `{"slots":[{"type":"small_print","name":"terms","font":"even","min_size":10,"max_size":10}],"arrangements":[{"name":"a","root":{"type":"slot","name":"terms"}}]}`
+fn terms_ad(long: Str, short: Str = "*") -> Ad {
+  one_slot_ad.of_terms(Wordings { long, short: Text(short) }, [
+    Format { name: "a", width: 100, height: 100 },
+  ])
+}
 
-fn with_terms(long: Str, short: Str = "*") -> Text {
-  `{"template":"terms","formats":[{"name":"a","width":100,"height":100}],"wordings":{"terms":`
-    + json.object().put("long", long).put("short", short).finish()
-    + "}}"
+fn with_terms(long: Str, short: Str = "*") -> Text { json.encode(terms_ad(long, short).campaign) }
+
+// Saves the font and the template that `with_terms` needs.
+fn add_terms_template(client: TestClient, studio: Str) {
+  Ad { template, fonts, .. } = terms_ad("Terms")
+  expect client.put("{studio}/fonts/even", json.encode(fonts["even"])).status() == 201
+  expect client.put("{studio}/templates/one", json.encode_deep(template)).status() == 201
 }
 
 test "a wording with nothing to read is refused, and the saved campaign stays as it was"
@@ -224,8 +232,7 @@ test "a wording with nothing to read is refused, and the saved campaign stays as
   with_server(() => {
     (ann, studio) = sign_up("ann")
     path = "{studio}/campaigns/sale"
-    expect ann.put("{studio}/fonts/even", even_font).status() == 201
-    expect ann.put("{studio}/templates/terms", only_terms).status() == 201
+    add_terms_template(ann, studio)
     expect ann.put(path, with_terms("Terms")).status() == 201
     saved = ann.get(path).body
     for unseen in ["\u{200b}", "\u{2060}", "\u{feff}", "\u{fe0f}", "\u{200b} \u{200d}"] {
@@ -250,8 +257,7 @@ test "a campaign is saved right up to the limits on its formats, its size and it
     (ann, studio) = sign_up("ann")
     path = "{studio}/campaigns/sale"
     sale = with_terms("Sale")
-    expect ann.put("{studio}/fonts/even", even_font).status() == 201
-    expect ann.put("{studio}/templates/terms", only_terms).status() == 201
+    add_terms_template(ann, studio)
 
     // It has one format already.
     for (more, status) in [(49, 201), (50, 400)] {
