@@ -7,14 +7,13 @@ import server/scenarios { Reply, TestClient, anonymous, as_user, day, kill, star
 import server/two_worlds
 import ./campaign { Campaign, Format, Wordings }
 import ./column_ad
+import ./example { sans, seasonal, summer }
 import ./one_slot_ad
 import ./plain_fit { Ad }
 import ./template { Template }
 
-const sans = `{"units_per_em":1000,"widths":{" ":250,"i":250},"default_width":500}`
-const example_font: Str = embed "../example/font.json"
-const seasonal: Str = embed "../example/template.json"
-const summer: Str = embed "../example/campaign.json"
+// This is written as the server writes it, so a reply can be compared with it.
+const small_font = `{"units_per_em":1000,"widths":{" ":250,"i":250},"default_width":500}`
 
 fn with_server(scenario: fn()) { scenarios.run(main, scenario) }
 
@@ -29,6 +28,7 @@ fn log_in(name: Str) -> TestClient {
     .with_login(anonymous().post("/login", "name={name}&password={name}+password", :form))
 }
 
+// Saves the files in example/, as README.md does.
 fn add_examples(client: TestClient, studio: Str) {
   expect client.put("{studio}/fonts/sans", sans).status() == 201
   expect client.put("{studio}/templates/seasonal", seasonal).status() == 201
@@ -39,12 +39,12 @@ test "a font is saved, replaced, and survives a crash" with scenarios {
   with_server(() => {
     (ann, studio) = sign_up("ann")
     expect ann.get("{studio}/fonts/sans").status() == 404
-    expect ann.put("{studio}/fonts/sans", sans.replace("1000", "2048")).status() == 201
-    expect ann.put("{studio}/fonts/sans", sans).status() == 200
+    expect ann.put("{studio}/fonts/sans", small_font.replace("1000", "2048")).status() == 201
+    expect ann.put("{studio}/fonts/sans", small_font).status() == 200
 
     kill()
     start([])
-    expect ann.get("{studio}/fonts/sans").body == sans
+    expect ann.get("{studio}/fonts/sans").body == small_font
   })
 }
 
@@ -52,7 +52,7 @@ test "a font that makes no sense is refused" with scenarios {
   with_server(() => {
     (ann, studio) = sign_up("ann")
     for (good, bad) in [("1000", "0"), ("250", "-1"), (`"i"`, `"fi"`), (`"i"`, `" "`)] {
-      expect ann.put("{studio}/fonts/sans", sans.replace(good, bad)).status() == 400
+      expect ann.put("{studio}/fonts/sans", small_font.replace(good, bad)).status() == 400
     }
   })
 }
@@ -61,7 +61,7 @@ test "a template is saved once its fonts are, and survives a crash" with scenari
   with_server(() => {
     (ann, studio) = sign_up("ann")
     expect ann.put("{studio}/templates/seasonal", seasonal).text_at("error") == "no_such_font"
-    expect ann.put("{studio}/fonts/sans", sans).status() == 201
+    expect ann.put("{studio}/fonts/sans", small_font).status() == 201
     expect ann.put("{studio}/templates/seasonal", seasonal).status() == 201
 
     kill()
@@ -149,7 +149,7 @@ test "a bad hierarchy is refused with the reason, and the saved template stays a
 test "a font can't be deleted while a template uses it" with scenarios {
   with_server(() => {
     (ann, studio) = sign_up("ann")
-    expect ann.put("{studio}/fonts/sans", sans).status() == 201
+    expect ann.put("{studio}/fonts/sans", small_font).status() == 201
     expect ann.put("{studio}/templates/seasonal", seasonal).status() == 201
     expect ann.delete("{studio}/fonts/sans").status() == 409
     expect ann.delete("{studio}/templates/seasonal").status() == 204
@@ -163,7 +163,7 @@ test "when a font is deleted just as a template starts to use it, only one succe
     with scenarios {
   with_server(() => {
     (ann, studio) = sign_up("ann")
-    expect ann.put("{studio}/fonts/sans", sans).status() == 201
+    expect ann.put("{studio}/fonts/sans", small_font).status() == 201
     statuses = simulate(
       only: [],
       () => tasks.all(
@@ -381,7 +381,6 @@ test "a zoom changes one crop, and still does once it's read and sent back, and 
   with_server(() => {
     (ann, studio) = sign_up("ann")
     add_examples(ann, studio)
-    expect ann.put("{studio}/fonts/sans", example_font).status() == 200
     (path, layouts) = ("{studio}/campaigns/summer", "{studio}/campaigns/summer/layouts")
     photo = `{"slot":"photo","box":{"x":8,"y":4,"width":154,"height":82},"crop":`
     far = photo + `{"x":0,"y":151,"width":3000,"height":1598}}`
@@ -432,7 +431,6 @@ test "a logo fits between margins that leave just its min_width" with scenarios 
     (ann, studio) = sign_up("ann")
     add_examples(ann, studio)
     wide_logo = seasonal.replace(`"min_width": 48`, `"min_width": 140`)
-    expect ann.put("{studio}/fonts/sans", example_font).status() == 200
     expect ann.put("{studio}/templates/seasonal", wide_logo).status() == 200
 
     report = ann.get("{studio}/campaigns/summer/layouts")
@@ -449,7 +447,8 @@ test "layouts follow a change to the font or the template" with scenarios {
     add_examples(ann, studio)
     layouts = "{studio}/campaigns/summer/layouts"
 
-    expect ann.put("{studio}/fonts/sans", sans.replace(`,"default_width":500`, "")).status() == 200
+    expect ann.put("{studio}/fonts/sans", small_font.replace(`,"default_width":500`, "")).status()
+      == 200
     expect ann.get(layouts).text_at("formats.0.refusal.letter") == "T"
 
     expect ann.put("{studio}/templates/seasonal", seasonal.replace("terms", "legal")).status()
@@ -476,7 +475,7 @@ test "a copywriter writes campaigns, and an art director designs too" with scena
     expect cy.put("{studio}/campaigns/summer", summer).status() == 200
     expect cy.get("{studio}/campaigns/summer/layouts").status() == 200
     expect cy.put("{studio}/templates/seasonal", seasonal).status() == 403
-    expect cy.put("{studio}/fonts/sans", sans).status() == 403
+    expect cy.put("{studio}/fonts/sans", small_font).status() == 403
     expect "/studios/{cy.get("/studios").text_at("studios.1.id")}" == studio
     expect cy.get("{studio}/people").int_at("people.size") == 3
 
@@ -487,7 +486,7 @@ test "a copywriter writes campaigns, and an art director designs too" with scena
     expect ann.put("{studio}/people/{studio.trim_prefix("/studios/")}", promotion).status() == 422
     expect ann.put("{studio}/people/nobody", promotion).status() == 404
     expect ann.put(cy_seat, promotion).status() == 204
-    expect cy.put("{studio}/fonts/sans", sans).status() == 200
+    expect cy.put("{studio}/fonts/sans", small_font).status() == 200
   })
 }
 
@@ -539,7 +538,7 @@ test "whatever fails, a document that was acknowledged is kept" with scenarios {
   with_server(() => {
     (ann, studio) = sign_up("ann")
     add_examples(ann, studio)
-    documents = [("fonts/new", sans), ("templates/new", seasonal), ("campaigns/new", summer)]
+    documents = [("fonts/new", small_font), ("templates/new", seasonal), ("campaigns/new", summer)]
     replies =
       simulate(() => tasks.map(documents, ((path, body)) => ann.put("{studio}/{path}", body)))
     for at, (path, _) in documents {
@@ -558,8 +557,8 @@ fn set_up_customer(name: Str) -> Customer {
   (writer, _) = hire(owner, studio, "{name}_writer", "copywriter")
   (director, seat) = hire(owner, studio, "{name}_director", "art_director")
   spare = log_in(name)
-  expect owner.put("{studio}/fonts/sans", sans).status() == 201
-  expect owner.put("{studio}/fonts/{name}", sans).status() == 201
+  expect owner.put("{studio}/fonts/sans", small_font).status() == 201
+  expect owner.put("{studio}/fonts/{name}", small_font).status() == 201
   expect owner.put("{studio}/templates/seasonal", seasonal.replace("tile", name)).status() == 201
   expect owner.put("{studio}/templates/{name}", every_option).status() == 201
   campaign = summer_with_zoom("poster", "150").replace("sea\"", "{name}\"")
@@ -596,7 +595,7 @@ const one_slot = `{"slots":[{"type":"text","name":"a","font":"sans","min_size":8
 const one_word = `{"template":"plain","formats":[{"name":"a","width":90,"height":90}],"wordings":{"a":{"long":"Sale"}}}`
 
 const small_documents = [
-  ("fonts/sans", sans),
+  ("fonts/sans", small_font),
   ("templates/plain", one_slot),
   ("campaigns/sale", one_word),
 ]

@@ -64,7 +64,7 @@ test "a focus that leaves the picture is refused" {
   expect json.try_decode<Picture>(sent.replace(`"y":0`, `"y":1`)) is none
 }
 
-test "a picture is stretched by no more than rounding" (
+test "with no minimum size, a picture gets a full crop that's within a pixel of its box's shape" (
   picture: Picture,
   width: geometry.Side,
   height: geometry.Side,
