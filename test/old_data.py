@@ -7,12 +7,11 @@ example/. Each build replied with before_hierarchies/layouts.json. ETAGS are fro
 In before_readable, the font has a default_width. The campaign `invisible` is the example's, with a
 lone zero-width space for its terms, and that build gave it eight layouts.
 """
-import json
 import os
 import shutil
-import subprocess
-import urllib.request
 from pathlib import Path
+
+import service
 
 HERE = Path(__file__).parent
 ETAGS = {
@@ -21,34 +20,20 @@ ETAGS = {
 }
 INVISIBLE_ETAG = '"ae079a23b37bdf393bf7b1c15f20643e6aa0dd1ae50fb61f5c49c10ce3189c3c"'
 
-
-def call(path, headers, body=None):
-    request = urllib.request.Request(os.environ["URL"] + path, body, headers)
-    return urllib.request.urlopen(request, timeout=60)
-
-
 for old in ["before_hierarchies", "before_zoom", "before_readable"]:
     os.mkdir(old, 0o700)
     for file in (HERE / old).glob("state.*"):
         shutil.copy(file, old)
 
-    server = subprocess.Popen([os.environ["PROGRAM"]], stdout=subprocess.PIPE, env={**os.environ, "DATA": old})
-    try:
-        assert server.stdout.readline(), f"the server didn't start on {old}"
-        ann = json.load(call("/login", {}, b"name=ann&password=ann+password"))
-        signed_in, studio = {"Authorization": f"Bearer {ann['token']}"}, f"/studios/{ann['id']}"
-
-        layouts = call(f"{studio}/campaigns/summer/layouts", signed_in)
-        assert layouts.read() == (HERE / "before_hierarchies" / "layouts.json").read_bytes()
+    with service.running(DATA=old):
+        ann = service.log_in("ann")
+        layouts = ann.get("campaigns/summer/layouts").ok()
+        assert layouts.body == (HERE / "before_hierarchies" / "layouts.json").read_bytes()
         for path, etag in ETAGS.items():
-            assert call(f"{studio}/{path}", signed_in).headers["etag"] == etag
+            assert ann.get(path).ok().headers["etag"] == etag
 
         if old == "before_readable":
-            invisible = f"{studio}/campaigns/invisible"
-            assert call(invisible, signed_in).headers["etag"] == INVISIBLE_ETAG
-            formats = json.load(call(f"{invisible}/layouts", signed_in))["formats"]
+            assert ann.get("campaigns/invisible").ok().headers["etag"] == INVISIBLE_ETAG
+            formats = ann.get("campaigns/invisible/layouts").json()["formats"]
             refusals = [each.get("refusal", {}) for each in formats]
             assert [(each.get("reason"), each.get("slot")) for each in refusals] == [("missing_copy", "terms")] * 8
-    finally:
-        server.kill()
-        server.wait()

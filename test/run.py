@@ -1,30 +1,12 @@
 #!/usr/bin/env python3
 """Tries the built server over a real socket and a real disk, on the largest inputs that it takes."""
 import itertools
-import json
-import os
 import random
 import string
-import subprocess
 import time
-import urllib.request
 from concurrent.futures import ThreadPoolExecutor
 
-
-def start():
-    server = subprocess.Popen([os.environ["PROGRAM"]], stdout=subprocess.PIPE)
-    assert server.stdout.readline(), "the server didn't start"
-    return server
-
-
-def call(method, path, body=None, token=None):
-    headers = {"Content-Type": "application/json"}
-    if token:
-        headers["Authorization"] = f"Bearer {token}"
-    data = body and json.dumps(body, separators=(",", ":"), ensure_ascii=False).encode()
-    request = urllib.request.Request(os.environ["URL"] + path, data, headers, method=method)
-    with urllib.request.urlopen(request, timeout=60) as response:
-        return json.load(response)
+import service
 
 
 def largest_font():
@@ -169,20 +151,17 @@ def check_hierarchies(report, template):
 
 
 random.seed(1)
-server = start()
-try:
-    ann = call("POST", "/join", {"name": "ann", "password": "a long password"})
-    token, studio = ann["token"], f"/studios/{ann['id']}"
+with service.running():
+    ann = service.sign_up("ann")
     names = [f"s{i}" for i in range(32)]
     fonts = {name: largest_font() for name in names}
     for name, font in fonts.items():
-        call("PUT", f"{studio}/fonts/{name}", font, token)
+        ann.put(f"fonts/{name}", font).ok()
 
     # No template is too large to save, either as it's written or as it comes back.
-    call("PUT", f"{studio}/fonts/{'f' * 64}", largest_font(), token)
-    longest = f"{studio}/templates/longest"
-    call("PUT", longest, longest_template("f" * 64), token)
-    call("PUT", longest, call("GET", longest, token=token), token)
+    ann.put(f"fonts/{'f' * 64}", largest_font()).ok()
+    ann.put("templates/longest", longest_template("f" * 64)).ok()
+    ann.put("templates/longest", ann.get("templates/longest").json()).ok()
 
     reports = {}
     shapes = [("row", "column", 32), ("column", "row", 32), ("row", "row", 6)]
@@ -192,37 +171,33 @@ try:
         template = deepest_template(names, outer, inner)
         if kind == "levels":
             template = with_hierarchies(template, campaign)
-        call("PUT", f"{studio}/templates/{name}", template, token)
-        call("PUT", f"{studio}/campaigns/{name}", campaign, token)
+        ann.put(f"templates/{name}", template).ok()
+        ann.put(f"campaigns/{name}", campaign).ok()
 
-        path, began = f"{studio}/campaigns/{name}/layouts", time.monotonic()
-        reports[path] = call("GET", path, token=token)
+        path, began = f"campaigns/{name}/layouts", time.monotonic()
+        reports[path] = ann.get(path).json()
         print(f"{name}: {time.monotonic() - began:.2f} s")
         check_report(reports[path], campaign, fonts)
         check_hierarchies(reports[path], template)
 
     template, campaign = most_pictures(names)
-    call("PUT", f"{studio}/templates/pictures", template, token)
-    call("PUT", f"{studio}/campaigns/pictures", campaign, token)
-    path = f"{studio}/campaigns/pictures/layouts"
-    plain = call("GET", path, token=token)
+    ann.put("templates/pictures", template).ok()
+    ann.put("campaigns/pictures", campaign).ok()
+    path = "campaigns/pictures/layouts"
+    plain = ann.get(path).json()
     for i, format in enumerate(campaign["formats"]):
         format["zoom"] = 400 - 6 * i
-    call("PUT", f"{studio}/campaigns/pictures", campaign, token)
+    ann.put("campaigns/pictures", campaign).ok()
     began = time.monotonic()
-    reports[path] = call("GET", path, token=token)
+    reports[path] = ann.get(path).json()
     print(f"zoomed pictures: {time.monotonic() - began:.2f} s")
     check_zooms(plain, reports[path], campaign)
 
-    # What was saved is really on the disk, and gives the same layouts to several callers at once.
-    server.kill()
-    server.wait()
-    server = start()
+# That server was killed. What it saved is on the disk, and gives the same layouts to several callers at once.
+with service.running() as server:
     with ThreadPoolExecutor() as pool:
-        again = pool.map(lambda path: call("GET", path, token=token), reports)
+        again = pool.map(lambda path: ann.get(path).json(), reports)
         assert list(again) == list(reports.values())
 
     server.terminate()
     assert server.wait(10) == 0, "the server didn't stop cleanly"
-finally:
-    server.kill()
