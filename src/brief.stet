@@ -8,16 +8,15 @@ import ./needs { Needs }
 import ./picture { Picture }
 import ./promises { has_slots_for_all_copy }
 import ./refusal { Refusal }
-import ./slot { Slot, TextSlot }
+import ./slot { PictureSlot, Slot, TextSlot }
 import ./template { Template }
 import ./text { Measured, Shapes, Wording, has_something_to_read }
 
 // A slot, and the copy that goes in it.
-pub data Item { slot: Slot, material: Material }
+pub type Item = text(TextItem) | picture(PictureItem)
 
-pub type Material =
-  | text(style: TextSlot, long: Version, short: Version?)
-  | picture(picture: Picture, needs: Needs)
+pub data TextItem { style: TextSlot, is_small_print: Bool, long: Version, short: Version? }
+pub data PictureItem { slot: PictureSlot, picture: Picture, needs: Needs }
 
 // One wording of a text. `needs` is for the slot's own minimum type size.
 pub data Version { words: Measured, shapes: Shapes, needs: Needs }
@@ -30,44 +29,61 @@ pub fn Version.needs_at(self, style: TextSlot, size: Int) -> Needs {
   if size == style.min_size { @needs } else { @shapes.needs(style, size) }
 }
 
-pub fn version_used(long: Version, short: Version?, is_shortened: Bool) -> read Version {
-  if is_shortened and short is some(shorter) { shorter } else { long }
+pub fn TextItem.words(self, is_shortened: Bool) -> read Measured {
+  if is_shortened and @short is some(short) { short.words } else { @long.words }
 }
 
-pub fn Item.name(self) -> Str { @slot.name() }
+pub fn Item.name(self) -> Str {
+  match self {
+    :text(item) => item.style.name
+    :picture(item) => item.slot.name
+  }
+}
 
 // The room that the item needs, in whichever wording suits that room. A short wording isn't always
 // the smaller, since it may have a longer word. `minimums` has to have a size for a text.
 pub fn Item.needs(self, minimums: Sizes) -> Needs {
-  claim if asks_for_its_minimum(self) { result.asks_for(@slot.minimum()) }
+  claim if asks_for_its_minimum(self) { result.asks_for(@slot().minimum()) }
 
-  match @material {
-    :text(style, long, some(short)) => {
+  match self {
+    :text(TextItem { style, long, short, .. }) => {
       size = minimums[style.name]
-      long.needs_at(style, size).either(short.needs_at(style, size))
+      shorter = short else return long.needs_at(style, size)
+      long.needs_at(style, size).either(shorter.needs_at(style, size))
     }
-    :text(style, long, none) => long.needs_at(style, minimums[style.name])
-    :picture(_, needs) => needs
+    :picture(item) => item.needs
   }
 }
+
+// ## What's claimed of items
+
+// The slot as its template has it.
+pub spec fn Item.slot(self) -> Slot {
+  match self {
+    :text(item) => if item.is_small_print { :small_print(item.style) } else { :text(item.style) }
+    :picture(item) => :picture(item.slot)
+  }
+}
+
+pub spec fn slots_of(items: [Item]) -> [Slot] { items.map(item => item.slot()) }
+
+pub spec fn Item.has_short_wording(self) -> Bool { self is :text(item) and item.short is not none }
 
 // The item has the campaign's own copy for its slot, measured in the slot's font. Small print has
 // no short wording.
 pub spec fn is_from(campaign: Campaign, fonts: Map<Text, Font>, item: Item) -> Bool {
-  match item.material {
-    :picture(picture, _) =>
-      item.slot is :picture(_) and campaign.pictures.get(item.name()) == picture
-    :text(style, long, short) => {
-      :text(own) | :small_print(own) = item.slot else return false
-      style == own
-        and campaign.wordings.get(style.name) is some(wordings)
-        and fonts.get(style.font) is some(font)
-        and is_version_of(long, wordings.long, font)
-        and (short is not some(shorter)
-          or (item.slot is :text(_)
-            and wordings.short is some(wording)
-            and is_version_of(shorter, wording, font)))
-    }
+  claim if result { campaign.has_copy_for(item.name()) }
+
+  match item {
+    :picture(PictureItem { slot, picture, .. }) => campaign.pictures.get(slot.name) == picture
+    :text(TextItem { style, is_small_print, long, short }) => campaign.wordings.get(style.name)
+        is some(wordings)
+      and fonts.get(style.font) is some(font)
+      and is_version_of(long, wordings.long, font)
+      and (short is not some(shorter)
+        or (not is_small_print
+          and wordings.short is some(wording)
+          and is_version_of(shorter, wording, font)))
   }
 }
 
@@ -77,13 +93,11 @@ pub spec fn is_version_of(version: Version, wording: Str, font: Font) -> Bool {
 
 // Whichever wording is chosen, it needs at least its slot's minimum size.
 pub spec fn asks_for_its_minimum(item: Item) -> Bool {
-  minimum = item.slot.minimum()
-  match item.material {
-    :text(style, long, short) => style.min_width == minimum.width
-      and style.min_height == minimum.height
-      and long.needs.asks_for(minimum)
+  minimum = item.slot().minimum()
+  match item {
+    :text(TextItem { long, short, .. }) => long.needs.asks_for(minimum)
       and (short is not some(shorter) or shorter.needs.asks_for(minimum))
-    :picture(_, needs) => needs.asks_for(minimum)
+    :picture(PictureItem { needs, .. }) => needs.asks_for(minimum)
   }
 }
 
@@ -92,6 +106,12 @@ pub spec fn have_distinct_names(items: [Item]) -> Bool {
     every i in 0..j { items[i].name() != items[j].name() }
   }
 }
+
+pub spec fn are_sound(items: [Item]) -> Bool {
+  have_distinct_names(items) and every item in items { asks_for_its_minimum(item) }
+}
+
+// ## A campaign's items
 
 pub spec fn has_readable_small_print(template: Template, campaign: Campaign) -> Bool {
   every slot in template.slots {
@@ -111,16 +131,16 @@ pub type Brief {
   claim have_distinct_names(@items)
   claim has_slots_for_all_copy(@template, @campaign)
   claim has_readable_small_print(@template, @campaign)
-  claim every item in @items { @template.slots.has(item.slot) }
+  claim every item in @items { @template.slots.has(item.slot()) }
   claim every item in @items {
     is_from(@campaign, @fonts, item) and asks_for_its_minimum(item)
   }
   claim every item in @items {
-    item.slot is not :small_print(_) or not @template.drop_order.has(item.name())
+    item.slot() is not :small_print(_) or not @template.drop_order.has(item.name())
   }
   claim every slot in @template.slots {
     if @campaign.has_copy_for(slot.name()) or not @template.drop_order.has(slot.name()) {
-      any item in @items { item.slot == slot }
+      any item in @items { item.slot() == slot }
     }
   }
 
@@ -165,18 +185,18 @@ pub fn Brief.new(template: Template, fonts: Map<Text, Font>, campaign: Campaign)
     invariant every item in items {
       is_from(campaign, fonts, item)
         and asks_for_its_minimum(item)
-        and any i in 0..at { item.slot == template.slots[i] }
+        and any i in 0..at { item.slot() == template.slots[i] }
     }
 
     invariant every i in 0..at {
       if campaign.has_copy_for(template.slots[i].name())
           or not template.drop_order.has(template.slots[i].name()) {
-        any item in items { item.slot == template.slots[i] }
+        any item in items { item.slot() == template.slots[i] }
       }
     }
 
-    if material_for(slot, fonts, campaign) is some(material) {
-      items.push(Item { slot, material })
+    if item_for(slot, fonts, campaign) is some(item) {
+      items.push(item)
     } else if not template.drop_order.has(slot.name()) {
       fail Refusal.missing_copy(slot.name())
     }
@@ -185,10 +205,9 @@ pub fn Brief.new(template: Template, fonts: Map<Text, Font>, campaign: Campaign)
   Brief { template, fonts: proof_only(fonts), campaign, items }
 }
 
-fn material_for(slot: Slot, fonts: Map<Text, Font>, campaign: Campaign) -> Material? {
-  claim if succeeds and result is some(material) {
-    is_from(campaign, fonts, Item { slot, material })
-      and asks_for_its_minimum(Item { slot, material })
+fn item_for(slot: Slot, fonts: Map<Text, Font>, campaign: Campaign) -> Item? {
+  claim if succeeds and result is some(item) {
+    item.slot() == slot and is_from(campaign, fonts, item) and asks_for_its_minimum(item)
   }
 
   claim if succeeds and result is none {
@@ -200,18 +219,22 @@ fn material_for(slot: Slot, fonts: Map<Text, Font>, campaign: Campaign) -> Mater
   }
 
   match slot {
-    :text(style) => {
+    :text(style) | :small_print(style) => {
       wordings = try campaign.wordings.get(style.name)
+      is_small_print = slot is :small_print(_)
       long = version_of(wordings.long, style, fonts)
-      :text(style, long, wordings.short.map(short => version_of(short, style, fonts)))
+      short = if not is_small_print and wordings.short is some(wording) {
+        version_of(wording, style, fonts)
+      } else {
+        none
+      }
+
+      :text(TextItem { style, is_small_print, long, short })
     }
-    :small_print(style) => {
-      wordings = try campaign.wordings.get(style.name)
-      :text(style, version_of(wordings.long, style, fonts), none)
-    }
-    :picture(_) => {
-      picture = try campaign.pictures.get(slot.name())
-      :picture(picture, Needs.any_of(picture.least_rooms(slot.minimum())))
+    :picture(picture_slot) => {
+      picture = try campaign.pictures.get(picture_slot.name)
+      needs = Needs.any_of(picture.least_rooms(picture_slot.minimum()))
+      :picture(PictureItem { slot: picture_slot, picture, needs })
     }
   }
 }

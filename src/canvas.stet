@@ -1,10 +1,9 @@
 // What a format offers its copy, and how much of that some items need.
-import ./brief { Item, have_distinct_names }
+import ./brief { Item, TextItem, are_sound, have_distinct_names, slots_of }
 import ./geometry { Extent, Rect }
 import ./hierarchy { Level, Sizes }
 import ./needs { Needs }
 import ./part { Plan }
-import ./slot { Slot }
 import ./template { Arrangement, Template }
 
 // A format's size, the arrangement and the hierarchy that it gets, and the area inside its margins.
@@ -40,14 +39,10 @@ pub fn Canvas.needs_of(self, items: [Item], without: [Text] = []) -> Map<Text, N
   needs
 }
 
-pub spec fn are_sound(items: [Item]) -> Bool {
-  have_distinct_names(items) and every item in items { brief.asks_for_its_minimum(item) }
-}
-
 // None of the items can be given less than its slot's minimum size.
 pub spec fn keeps_minimums(needs: Map<Text, Needs>, items: [Item]) -> Bool {
   every item in items {
-    needs.get(item.name()) is not some(own) or own.asks_for(item.slot.minimum())
+    needs.get(item.name()) is not some(own) or own.asks_for(item.slot().minimum())
   }
 }
 
@@ -57,29 +52,17 @@ pub fn Canvas.minimum_sizes(self, items: [Item], without: [Text] = []) -> Sizes 
 }
 
 pub fn own_minimums(items: [Item], without: [Text] = []) -> Sizes {
-  claim if without.is_empty() and have_distinct_names(items) and have_own_styles(items) {
+  claim if without.is_empty() and have_distinct_names(items) {
     hierarchy.are_own_minimums(result, slots_of(items))
   }
 
   var own = Sizes()
   for item in items {
-    :text(style, _, _) = item.material else continue
+    :text(TextItem { style, .. }) = item else continue
     if not without.has(item.name()) { own[item.name()] = style.min_size }
   }
 
   own
-}
-
-pub spec fn slots_of(items: [Item]) -> [Slot] { items.map(item => item.slot) }
-
-// Each text has its slot's style, and a picture's slot has none.
-pub spec fn have_own_styles(items: [Item]) -> Bool {
-  every item in items {
-    match item.material {
-      :text(style, _, _) => item.slot.style() == style
-      :picture(_, _) => item.slot.style() is none
-    }
-  }
 }
 
 // Arranges the slots that `needs` names.

@@ -1,7 +1,7 @@
 // Says why a format's required slots don't fit, and what size would do.
-import ./brief { Item }
+import ./brief { Item, PictureItem }
 import ./canvas { Canvas, canvas_for }
-import ./geometry { Axis, Extent, Side, max_side }
+import ./geometry { Axis, Extent, Side }
 import ./needs { Needs }
 import ./refusal { Refusal }
 import ./template { Template }
@@ -40,8 +40,8 @@ fn suggested_side(
 // Lets each picture in turn cut into its focal area, and returns the one that makes everything fit.
 fn picture_to_cut(canvas: Canvas, required: [Item], take needs: Map<Text, Needs>) -> Text? {
   for item in required {
-    if item.material is not :picture(_, _) { continue }
-    needs[item.name()] = Needs.any_of([item.slot.minimum()])
+    :picture(PictureItem { slot, .. }) = item else continue
+    needs[item.name()] = Needs.any_of([slot.minimum()])
     if canvas.holds(needs) { return Text(item.name()) }
   }
 
@@ -50,9 +50,9 @@ fn picture_to_cut(canvas: Canvas, required: [Item], take needs: Map<Text, Needs>
 
 // This goes by each slot's own minimum, whatever a focal area or the hierarchy adds to it.
 fn too_large_alone(canvas: Canvas, required: [Item], own_needs: Map<Text, Needs>) -> Text? {
-  too_large = try required.first_where(item => match item.material {
-    :picture(_, _) => not item.slot.minimum().fits_in(canvas.room())
-    :text(_, _, _) => not own_needs[item.name()].fits_in(canvas.room())
+  too_large = try required.first_where(item => match item {
+    :picture(PictureItem { slot, .. }) => not slot.minimum().fits_in(canvas.room())
+    :text(_) => not own_needs[item.name()].fits_in(canvas.room())
   })
 
   Text(too_large.name())

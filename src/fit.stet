@@ -2,9 +2,9 @@
 // It then has `placing` make the boxes, or `explaining` give the reason why there are none.
 part proofs/fit
 
-import ./brief { Brief, Item, have_distinct_names }
+import ./brief { Brief, Item, TextItem, are_sound, have_distinct_names, slots_of }
 import ./campaign { Campaign, Format }
-import ./canvas { Canvas, are_sound, canvas_for, have_own_styles, keeps_minimums, slots_of }
+import ./canvas { Canvas, canvas_for, keeps_minimums }
 import ./explaining
 import ./font { Font }
 import ./geometry { Extent }
@@ -109,9 +109,7 @@ fn left_out(template: Template, root: Part, count: Int) -> List<Text> {
 // texts that aren't yet settled can make room for that. Returns the slots that are shortened.
 fn choose_wordings(canvas: Canvas, shown: [Item], edit needs: Map<Text, Needs>) -> List<Text> {
   claim every name in result {
-    any item in shown {
-      item.name() == name and item.material is :text(_, _, some(_))
-    }
+    any item in shown { item.name() == name and item.has_short_wording() }
   }
 
   proved require are_sound(shown) and keeps_minimums(needs, shown)
@@ -120,7 +118,7 @@ fn choose_wordings(canvas: Canvas, shown: [Item], edit needs: Map<Text, Needs>) 
   minimums = canvas.minimum_sizes(shown)
   var shortened = List<Text>()
   for item in shown {
-    :text(style, long, some(short)) = item.material else continue
+    :text(TextItem { style, long, short: some(short), .. }) = item else continue
     needs[item.name()] = long.needs_at(style, minimums[item.name()])
     if not canvas.holds(needs) {
       needs[item.name()] = short.needs_at(style, minimums[item.name()])

@@ -1,6 +1,6 @@
 // Gives each item that's shown a box, and sets its text or frames its picture there.
-import ./brief { Item, have_distinct_names, version_used }
-import ./canvas { Canvas, have_own_styles, keeps_minimums, slots_of }
+import ./brief { Item, PictureItem, TextItem, have_distinct_names, slots_of }
+import ./canvas { Canvas, keeps_minimums }
 import ./geometry { Rect, is_inside }
 import ./hierarchy { Sizes }
 import ./layout { Placement }
@@ -12,15 +12,13 @@ import ./sizing { has_allowed_size, type_sizes }
 
 // What `place` does for one item, from which `fit` gets the promises.
 pub spec fn is_placed(item: Item, is_shortened: Bool, placed: Placement) -> Bool {
-  placed.slot == item.name()
-    and item.slot.minimum().fits_in(placed.box.extent())
-    and match item.material {
-      :text(style, long, short) => {
-        version = if is_shortened and short is some(shorter) { shorter } else { long }
-        promises.shows_text(version.words.text, style, version.words.font, placed)
-      }
-      :picture(picture, _) => promises.shows_picture(picture, placed)
+  placed.slot == item.name() and item.slot().minimum().fits_in(placed.box.extent()) and match item {
+    :text(TextItem { style, long, short, .. }) => {
+      version = if is_shortened and short is some(shorter) { shorter } else { long }
+      promises.shows_text(version.words.text, style, version.words.font, placed)
     }
+    :picture(PictureItem { picture, .. }) => promises.shows_picture(picture, placed)
+  }
 }
 
 spec fn has_its_size(sizes: Sizes, placed: Placement) -> Bool {
@@ -34,7 +32,7 @@ pub fn place_all(
   needs: Map<Text, Needs>,
 ) -> List<Placement> {
   proved require have_distinct_names(items) and keeps_minimums(needs, items)
-  proved require have_own_styles(items) and hierarchy.is_possible(canvas.levels, slots_of(items))
+  proved require hierarchy.is_possible(canvas.levels, slots_of(items))
   claim result.size == items.size and promises.has_no_overlap(result)
   claim promises.keeps_hierarchy(canvas.levels, result)
   claim every at, placed in result {
@@ -66,19 +64,19 @@ pub fn place_all(
 
 // Text takes its whole cell. A picture takes as much as it can, in the middle.
 fn place(item: Item, is_shortened: Bool, sizes: Sizes, cell: Rect) -> Placement {
-  proved require item.slot.minimum().fits_in(cell.extent()) and has_allowed_size(sizes, item)
+  proved require item.slot().minimum().fits_in(cell.extent()) and has_allowed_size(sizes, item)
   claim is_inside(result.box, cell) and is_placed(item, is_shortened, result)
   claim has_its_size(sizes, result)
 
   slot = item.name()
-  match item.material {
-    :text(style, long, short) => {
-      words = version_used(long, short, is_shortened).words
-      text = words.set_at(style, sizes[slot], cell) else panic("a cell meets its text's needs")
+  match item {
+    :text(text_item) => {
+      text = text_item.words(is_shortened).set_at(text_item.style, sizes[slot], cell)
+        else panic("a cell meets its text's needs")
       Placement { slot, box: cell, text }
     }
-    :picture(picture, _) => {
-      Framing { box: size, crop } = picture.frame(item.slot.minimum(), cell.extent())
+    :picture(PictureItem { slot: picture_slot, picture, .. }) => {
+      Framing { box: size, crop } = picture.frame(picture_slot.minimum(), cell.extent())
         else panic("a cell meets its picture's needs")
       box = Rect {
         x: cell.x + (cell.width - size.width) / 2,

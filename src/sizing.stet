@@ -1,19 +1,19 @@
 // Chooses each text's type size, once the room has been divided into cells.
-import ./brief { Item, have_distinct_names, version_used }
-import ./canvas { have_own_styles, own_minimums, slots_of }
+import ./brief { Item, TextItem, have_distinct_names, slots_of }
+import ./canvas { own_minimums }
 import ./hierarchy { Level, Sizes }
 import ./part { Cell, cell_for }
 import ./promises
 
 // A text's size is one that its slot allows.
 pub spec fn has_allowed_size(sizes: Sizes, item: Item) -> Bool {
-  :text(style, _, _) = item.material else return true
+  :text(TextItem { style, .. }) = item else return true
   sizes.get(item.name()) is some(size) and style.min_size <= size <= style.max_size
 }
 
 // Each text is as large as its cell and the hierarchy allow.
 pub fn type_sizes(items: [Item], shortened: [Text], levels: [Level], cells: [Cell]) -> Sizes {
-  proved require have_distinct_names(items) and have_own_styles(items)
+  proved require have_distinct_names(items)
   proved require hierarchy.is_possible(levels, slots_of(items))
   claim every item in items { has_allowed_size(result, item) }
   claim every upper, upper_size in result {
@@ -25,13 +25,13 @@ pub fn type_sizes(items: [Item], shortened: [Text], levels: [Level], cells: [Cel
   own = own_minimums(items)
   raised = hierarchy.raise_minimums(levels, own)
   prove every item in items { has_allowed_size(raised, item) } by {
-    hierarchy.no_minimum_passes_its_maximum(levels, slots_of(items), own, item.slot)
+    hierarchy.no_minimum_passes_its_maximum(levels, slots_of(items), own, item.slot())
   }
 
   largest = largest_sizes(items, shortened, raised, cells)
   sizes = hierarchy.lower_to_shares(levels, largest)
   prove every item in items {
-    if item.material is :text(_, _, _) { has_allowed_size(sizes, item) }
+    if item is :text(_) { has_allowed_size(sizes, item) }
   } by {
     hierarchy.no_text_goes_below_its_minimum(levels, own, largest, item.name())
   }
@@ -47,15 +47,15 @@ fn largest_sizes(items: [Item], shortened: [Text], minimums: Sizes, cells: [Cell
   claim every name, size in result {
     minimums.get(name) is some(least)
       and least <= size
-      and any item in items { item.name() == name and item.material is :text(_, _, _) }
+      and any item in items { item.name() == name and item is :text(_) }
   }
 
   var largest = Sizes()
   for item in items {
-    :text(style, long, short) = item.material else continue
-    words = version_used(long, short, shortened.has(item.name())).words
-    largest[item.name()] =
-      words.largest_size(style, minimums[item.name()], cell_for(item.name(), cells).area.extent())
+    :text(text) = item else continue
+    name = item.name()
+    room = cell_for(name, cells).area.extent()
+    largest[name] = text.words(shortened.has(name)).largest_size(text.style, minimums[name], room)
   }
 
   largest

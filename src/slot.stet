@@ -33,11 +33,13 @@ pub fn Slot.minimum(self) -> Extent {
 
   match self {
     :text(slot) | :small_print(slot) => Extent { width: slot.min_width, height: slot.min_height }
-    :picture(slot) => Extent { width: slot.min_width, height: slot.min_height }
+    :picture(slot) => slot.minimum()
   }
 }
 
 pub data PictureSlot { name: Name, min_width: Side, min_height: Side }
+
+pub fn PictureSlot.minimum(self) -> Extent { Extent { width: @min_width, height: @min_height } }
 
 pub const max_type_size = 5_000
 

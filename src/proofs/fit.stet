@@ -9,7 +9,7 @@ proof fn filtering_keeps_facts(prepared: Brief, gone: [Text], shown: [Item]) {
   claim are_sound(shown)
   claim every item in shown {
     brief.is_from(prepared.campaign, prepared.fonts, item)
-      and prepared.template.slots.has(item.slot)
+      and prepared.template.slots.has(item.slot())
   }
 
   claim every item in shown {
@@ -66,13 +66,11 @@ proof fn shows_copy(prepared: Brief, shown: [Item], layout: Layout) {
   require have_distinct_names(shown) and layout.boxes.size == shown.size
   require every item in shown {
     brief.is_from(prepared.campaign, prepared.fonts, item)
-      and prepared.template.slots.has(item.slot)
+      and prepared.template.slots.has(item.slot())
   }
 
   require every name in layout.shortened {
-    any item in shown {
-      item.name() == name and item.material is :text(_, _, some(_))
-    }
+    any item in shown { item.name() == name and item.has_short_wording() }
   }
 
   require every at, placed in layout.boxes {
@@ -100,12 +98,7 @@ proof fn keeps_small_print(
 // A template's hierarchies are possible with all of its slots, and so with any of them.
 proof fn shown_slots_keep_hierarchy(prepared: Brief, arrangement: Arrangement, shown: [Item]) {
   require prepared.template.arrangements.has(arrangement)
-  require every item in shown {
-    brief.is_from(prepared.campaign, prepared.fonts, item)
-      and prepared.template.slots.has(item.slot)
-  }
-
-  claim have_own_styles(shown)
+  require every item in shown { prepared.template.slots.has(item.slot()) }
   claim hierarchy.is_possible(prepared.template.levels_for(arrangement), slots_of(shown))
 
   levels = prepared.template.levels_for(arrangement)
