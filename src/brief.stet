@@ -15,14 +15,21 @@ import ./text { Measured, Shapes, Wording, has_something_to_read }
 // A slot, and the copy that goes in it.
 pub type Item = text(TextItem) | picture(PictureItem)
 
-pub data TextItem { style: TextSlot, is_small_print: Bool, long: Version, short: Version? }
+pub data TextItem {
+  style: TextSlot,
+  is_small_print: Bool,
+  long: PreparedWording,
+  short: PreparedWording?,
+}
+
 pub data PictureItem { slot: PictureSlot, picture: Picture, needs: Needs }
 
-// One wording of a text. `needs` is for the slot's own minimum type size.
-pub data Version { words: Measured, shapes: Shapes, needs: Needs }
+// One wording of a text, measured and ready to wrap. `needs` is for the slot's own minimum type
+// size.
+pub data PreparedWording { words: Measured, shapes: Shapes, needs: Needs }
 
 // The room that the wording needs at a type size, to which a hierarchy may have raised its minimum.
-pub fn Version.needs_at(self, style: TextSlot, size: Int) -> Needs {
+pub fn PreparedWording.needs_at(self, style: TextSlot, size: Int) -> Needs {
   spec minimum = Extent { width: style.min_width, height: style.min_height }
   claim if @needs.asks_for(minimum) { result.asks_for(minimum) }
 
@@ -76,19 +83,20 @@ pub spec fn is_from(campaign: Campaign, fonts: Map<Text, Font>, item: Item) -> B
 
   match item {
     :picture(PictureItem { slot, picture, .. }) => campaign.pictures.get(slot.name) == picture
-    :text(TextItem { style, is_small_print, long, short }) => campaign.wordings.get(style.name)
-        is some(wordings)
-      and fonts.get(style.font) is some(font)
-      and is_version_of(long, wordings.long, font)
-      and (short is not some(shorter)
-        or (not is_small_print
-          and wordings.short is some(wording)
-          and is_version_of(shorter, wording, font)))
+    :text(TextItem { style, is_small_print, long, short }) => {
+      wordings = campaign.wordings.get(style.name) else return false
+      font = fonts.get(style.font) else return false
+      is_prepared_from(long, wordings.long, font)
+        and (short is not some(shorter)
+          or (not is_small_print
+            and wordings.short is some(wording)
+            and is_prepared_from(shorter, wording, font)))
+    }
   }
 }
 
-pub spec fn is_version_of(version: Version, wording: Str, font: Font) -> Bool {
-  version.words.text == wording and identical(version.words.font, font)
+pub spec fn is_prepared_from(prepared: PreparedWording, wording: Str, font: Font) -> Bool {
+  prepared.words.text == wording and identical(prepared.words.font, font)
 }
 
 // Whichever wording is chosen, it needs at least its slot's minimum size.
@@ -144,7 +152,8 @@ pub type Brief {
     }
   }
 
-// Only an optional slot may have no copy. `fonts` has to have all of the template's.
+// Fails with the first fault that it finds in the copy, so the order of its steps decides which
+// reason is given. `fonts` has to have all of the template's.
 pub fn Brief.new(template: Template, fonts: Map<Text, Font>, campaign: Campaign) -> Brief {
   claim if succeeds {
     identical(result.template, template)
@@ -152,14 +161,40 @@ pub fn Brief.new(template: Template, fonts: Map<Text, Font>, campaign: Campaign)
       and identical(result.campaign, campaign)
   }
 
-  // A campaign that's already saved may have small print that can't be seen.
+  check_small_print(template, campaign)
+  check_slots_for_copy(template, campaign)
+  items = items_for(template, fonts, campaign)
+  Brief { template, fonts: proof_only(fonts), campaign, items }
+}
+
+// A campaign that's already saved may have small print that can't be seen.
+fn check_small_print(template: Template, campaign: Campaign) {
+  claim if succeeds { has_readable_small_print(template, campaign) }
+
   for slot in template.slots {
     :small_print(style) = slot else continue
     wordings = campaign.wordings.get(style.name) else continue
     if not has_something_to_read(wordings.long) { fail Refusal.missing_copy(style.name) }
   }
+}
 
-  // Copy with nowhere to go might be small print, so it's never just left out.
+// No picture's slot has a wording, and no text's slot has a picture.
+spec fn has_right_kinds(template: Template, campaign: Campaign) -> Bool {
+  every slot in template.slots {
+    if slot is :picture(_) {
+      not campaign.wordings.has(slot.name())
+    } else {
+      not campaign.pictures.has(slot.name())
+    }
+  }
+}
+
+// Copy with nowhere to go might be small print, so it's never just left out.
+fn check_slots_for_copy(template: Template, campaign: Campaign) {
+  claim if succeeds {
+    has_slots_for_all_copy(template, campaign) and has_right_kinds(template, campaign)
+  }
+
   for name, _ in campaign.wordings {
     if not template.slots.any(slot => slot.name() == name and slot is not :picture(_)) {
       fail Refusal.no_such_slot(name)
@@ -171,12 +206,22 @@ pub fn Brief.new(template: Template, fonts: Map<Text, Font>, campaign: Campaign)
       fail Refusal.no_such_slot(name)
     }
   }
+}
 
-  prove every slot in template.slots {
-    if slot is :picture(_) {
-      not campaign.wordings.has(slot.name())
-    } else {
-      not campaign.pictures.has(slot.name())
+// Returns an item for each slot that has copy. Only an optional slot may have none.
+fn items_for(template: Template, fonts: Map<Text, Font>, campaign: Campaign) -> List<Item> {
+  proved require has_right_kinds(template, campaign)
+  claim if succeeds {
+    are_sound(result) and every item in result {
+      is_from(campaign, fonts, item) and template.slots.has(item.slot())
+    }
+  }
+
+  claim if succeeds {
+    every slot in template.slots {
+      if campaign.has_copy_for(slot.name()) or not template.drop_order.has(slot.name()) {
+        any item in result { item.slot() == slot }
+      }
     }
   }
 
@@ -202,7 +247,7 @@ pub fn Brief.new(template: Template, fonts: Map<Text, Font>, campaign: Campaign)
     }
   }
 
-  Brief { template, fonts: proof_only(fonts), campaign, items }
+  items
 }
 
 fn item_for(slot: Slot, fonts: Map<Text, Font>, campaign: Campaign) -> Item? {
@@ -222,9 +267,9 @@ fn item_for(slot: Slot, fonts: Map<Text, Font>, campaign: Campaign) -> Item? {
     :text(style) | :small_print(style) => {
       wordings = try campaign.wordings.get(style.name)
       is_small_print = slot is :small_print(_)
-      long = version_of(wordings.long, style, fonts)
+      long = prepare(wordings.long, style, fonts)
       short = if not is_small_print and wordings.short is some(wording) {
-        version_of(wording, style, fonts)
+        prepare(wording, style, fonts)
       } else {
         none
       }
@@ -239,12 +284,12 @@ fn item_for(slot: Slot, fonts: Map<Text, Font>, campaign: Campaign) -> Item? {
   }
 }
 
-fn version_of(wording: Wording, style: TextSlot, fonts: Map<Text, Font>) -> Version {
+fn prepare(wording: Wording, style: TextSlot, fonts: Map<Text, Font>) -> PreparedWording {
   font = fonts.get(style.font) else panic("a font that's in use can't be deleted")
   words = text.measure(wording, font) catch MissingLetter { letter } {
     fail Refusal.missing_letter(style.name, letter)
   }
 
   shapes = words.shapes(style)
-  Version { words, shapes, needs: shapes.needs(style, style.min_size) }
+  PreparedWording { words, shapes, needs: shapes.needs(style, style.min_size) }
 }

@@ -14,8 +14,8 @@ import ./sizing { has_allowed_size, type_sizes }
 pub spec fn is_placed(item: Item, is_shortened: Bool, placed: Placement) -> Bool {
   placed.slot == item.name() and item.slot().minimum().fits_in(placed.box.extent()) and match item {
     :text(TextItem { style, long, short, .. }) => {
-      version = if is_shortened and short is some(shorter) { shorter } else { long }
-      promises.shows_text(version.words.text, style, version.words.font, placed)
+      wording = if is_shortened and short is some(shorter) { shorter } else { long }
+      promises.shows_text(wording.words.text, style, wording.words.font, placed)
     }
     :picture(PictureItem { picture, .. }) => promises.shows_picture(picture, placed)
   }
