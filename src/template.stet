@@ -92,8 +92,5 @@ pub fn Margins.area_in(self, size: Extent) -> Rect {
 }
 
 pub fn Template.font_names(self) -> Set<Text> {
-  Set.of(@slots.filter_map(slot => match slot {
-    :text(text) | :small_print(text) => Text(text.font)
-    :picture(_) => none
-  }))
+  Set.of(@slots.filter_map(slot => Text((try slot.style()).font)))
 }
