@@ -8,18 +8,19 @@ pub fn pieces(text: Str) -> List<Str> {
   claim result.flat_map(piece => piece.bytes) == text.bytes
 
   var found = List<Str>(), start = 0, at = 0
-  var earlier = '\n', before = '\n', place = Place.outside
+  var earlier = '\n', before = '\n', price_part = PricePart.outside
 
   // A letter is never parted from its accents, so only the first character of each cluster counts.
   for cluster in unicode.graphemes(text) {
     after = cluster.chars.first() else panic("a cluster isn't empty")
     later = text[at + cluster.size..].chars.first() else '\n'
-    if at > 0 and may_break(earlier, before, after, later) and not place.holds(after) {
+    if at > 0 and may_break(earlier, before, after, later) and not splits_price(price_part, after) {
       found.push(text[start..at])
       start = at
     }
 
-    (earlier, before, place) = (before, after, place.after(after))
+    price_part = next_price_part(price_part, after)
+    (earlier, before) = (before, after)
     at += cluster.size
   }
 
@@ -27,12 +28,15 @@ pub fn pieces(text: Str) -> List<Str> {
   found
 }
 
-// Whether a line may end between `before` and `after`. `earlier` and `later` are the characters on
-// each side of those.
+// Whether a line may end between `before` and `after`, leaving prices aside. `earlier` and `later`
+// are the characters on each side of those.
+//
+// The first rule that applies decides, so their order matters. Line feeds and spaces come first,
+// then what forbids a break, and last what allows one where there's no space.
 fn may_break(earlier: Char, before: Char, after: Char, later: Char) -> Bool {
   if before == '\n' { return true }
   if after is ' ' | '\n' { return false }
-  if before is ' ' | '\u{200b}' | '\u{3000}' {
+  if is_breaking_space(before) {
     return not cannot_start_line(after) or (can_open_word(after) and is_letter_or_numeral(later))
   }
 
@@ -49,31 +53,45 @@ fn may_break(earlier: Char, before: Char, after: Char, later: Char) -> Bool {
     return not (unicode.is_digit(earlier) and unicode.is_digit(after))
   }
 
-  // Chinese and Japanese have no spaces, but a number stays with whatever comes next.
-  (is_spaceless(before) or is_spaceless(after)) and not is_numeral(before)
+  is_spaceless(before) or is_spaceless(after)
 }
 
-// Where a character is in a price or a measure, such as 500円/月. At a numeral, the unit's length
-// is 0.
-type Place = outside | unit(length: Int, is_all_katakana: Bool) | slash
+// ## Prices
 
-// Whether the next character has to be on the same line. There's no knowing where a unit ends, so
-// it's taken to be two letters or digits, or a whole word of katakana.
-fn Place.holds(self, next: Char) -> Bool {
-  match self {
+// What a character is in a price or a measure, such as 500円/月. A unit's fields cover it so far.
+type PricePart = outside | number | unit(length: Int, is_all_katakana: Bool) | slash
+
+// Whether a break before `char` would split a price. There's no knowing where a unit ends, so it's
+// taken to be two letters or digits, or a whole word of katakana.
+fn splits_price(previous: PricePart, char: Char) -> Bool {
+  match previous {
     :outside => false
-    :unit(length, is_all_katakana) => is_slash(next)
-      or (length < 2 and is_letter_or_numeral(next))
-      or (is_all_katakana and is_katakana(next))
-    :slash => true
+    :number | :slash => true
+    :unit(length, is_all_katakana) => is_slash(char)
+      or (length < 2 and is_letter_or_numeral(char))
+      or (is_all_katakana and is_katakana(char))
   }
 }
 
-fn Place.after(self, next: Char) -> Place {
-  if is_numeral(next) { return :unit(0, true) }
-  :unit(length, is_all_katakana) = self else return :outside
-  if is_slash(next) { return :slash }
-  if @holds(next) { :unit(length + 1, is_all_katakana and is_katakana(next)) } else { :outside }
+// Returns the part that `char` is, given the part that the character before it is.
+fn next_price_part(previous: PricePart, char: Char) -> PricePart {
+  if is_numeral(char) { return :number }
+  match previous {
+    :number | :unit(_, _) if is_slash(char) => :slash
+    :number if unicode.is_letter(char) or is_katakana(char) => :unit(1, is_katakana(char))
+    :unit(length, is_all_katakana) if splits_price(previous, char) =>
+      :unit(length + 1, is_all_katakana and is_katakana(char))
+    else => :outside
+  }
+}
+
+// ## Kinds of character
+
+const zero_width_space: Char = '\u{200b}'
+const japanese_space: Char = '\u{3000}'
+
+fn is_breaking_space(char: Char) -> Bool {
+  char == ' ' or char == zero_width_space or char == japanese_space
 }
 
 fn cannot_start_line(char: Char) -> Bool {
@@ -105,4 +123,5 @@ fn is_slash(char: Char) -> Bool { char is '/' | '\u{ff0f}' }
 // Hiragana shares the marks for a long vowel, so Unicode files them under neither.
 fn is_katakana(char: Char) -> Bool { unicode.script(char) is :katakana or char is 'ー' | 'ｰ' }
 
+// Chinese and Japanese have no spaces between their words.
 fn is_spaceless(char: Char) -> Bool { unicode.script(char) is :han | :hiragana | :katakana }
