@@ -1,7 +1,7 @@
 // Says why a format's required slots don't fit, and what size would do.
 import ./brief { Item, PictureItem }
 import ./canvas { Canvas, canvas_for }
-import ./geometry { Axis, Extent, Side }
+import ./geometry { Axis, Side }
 import ./needs { Needs }
 import ./refusal { Refusal }
 import ./template { Template }

@@ -12,7 +12,9 @@ import ./sizing { has_allowed_size, type_sizes }
 
 // What `place` does for one item, from which `fit` gets the promises.
 pub spec fn is_placed(item: Item, is_shortened: Bool, placed: Placement) -> Bool {
-  placed.slot == item.name() and item.slot().minimum().fits_in(placed.box.extent()) and match item {
+  if placed.slot != item.name() { return false }
+  if not item.slot().minimum().fits_in(placed.box.extent()) { return false }
+  match item {
     :text(TextItem { style, long, short, .. }) => {
       wording = if is_shortened and short is some(shorter) { shorter } else { long }
       promises.shows_text(wording.words.text, style, wording.words.font, placed)

@@ -38,27 +38,11 @@ proof fn accounts_for_slots(prepared: Brief, gone: [Text], shown: [Item], layout
   claim every name in gone { not promises.has_box(layout.boxes, name) }
   claim promises.accounts_for_every_slot(prepared.template, prepared.campaign, layout)
 
-  Brief { template, campaign, items, .. } = prepared
+  // Each item has copy, and has a box just if it isn't gone.
+  Brief { campaign, items, .. } = prepared
   prove every item in items { campaign.has_copy_for(item.name()) }
   prove every item in items {
     promises.has_box(layout.boxes, item.name()) == not gone.has(item.name())
-  }
-
-  prove every name in layout.dropped {
-    any optional in template.drop_order { optional == name and campaign.has_copy_for(optional) }
-  }
-
-  prove every slot in template.slots {
-    campaign.has_copy_for(slot.name()) == items.any(item => item.name() == slot.name())
-  }
-
-  prove every slot in template.slots {
-    layout.dropped.has(slot.name())
-      == (campaign.has_copy_for(slot.name()) and gone.has(slot.name()))
-  }
-
-  prove every slot in template.slots {
-    promises.has_box(layout.boxes, slot.name()) or template.drop_order.has(slot.name())
   }
 }
 
@@ -102,8 +86,6 @@ proof fn shown_slots_keep_hierarchy(prepared: Brief, arrangement: Arrangement, s
   claim hierarchy.is_possible(prepared.template.levels_for(arrangement), slots_of(shown))
 
   levels = prepared.template.levels_for(arrangement)
-  prove hierarchy.are_allowed(levels, prepared.template.slots, [])
-  prove hierarchy.is_possible(levels, prepared.template.slots)
   prove every sizes: [Int] {
     if hierarchy.are_allowed(levels, prepared.template.slots, sizes) {
       hierarchy.are_allowed(levels, slots_of(shown), sizes)

@@ -17,7 +17,6 @@ pub proof fn no_crop_is_overlooked(
   claim picture.frame(minimum, room) is not none
 
   untrimmed = picture.before_trimming(minimum)
-  prove suits(crop.extent(), minimum, room)
   a_tight_fit_is_found(picture, minimum, room)
   if untrimmed == minimum {
     a_tried_crop_suits(picture, crop.extent(), untrimmed, room)
@@ -82,8 +81,6 @@ proof fn a_tight_fit_is_found(picture: Picture, minimum: Extent, room: Extent) {
 
   prove every crop in picture.crops_to_try(untrimmed) {
     grown_for(crop, untrimmed).fits_in(room) == suits(crop, untrimmed, room)
-  } by {
-    grown_fits_if_it_suits(crop, untrimmed, room)
   }
 
   grown_fits_if_it_suits(nearest, minimum, room)
@@ -106,6 +103,8 @@ proof fn a_tried_crop_suits(picture: Picture, crop: Extent, start: Extent, room:
   }
 
   a_crop_of_its_height_suits(picture, tried, start, room)
+
+  // The list may stop before that height, but only at a crop that suits.
   prove every each in picture.crops_to_try(start) {
     if barely_overhangs(each, start) { suits(each, start, room) }
   }
